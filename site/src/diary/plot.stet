@@ -1,0 +1,57 @@
+// The few dozen turns that shape the giant's life. They're all that is settled in advance.
+import ./calendar { days_a_year, year_count }
+import ./cast { Craft, Neighbor, Place, Possession }
+import ./dice { Dice, Seed }
+import ./lore { Lore, Move, Turn, Whereabouts }
+import ./script { Beat }
+
+// One year. If it has a turn, that comes on `day`.
+pub type Chapter { pub readonly opening: Lore, pub readonly turn: Turn?, pub readonly day: Int }
+  claim 0 <= @day < days_a_year
+  claim if @turn is some(turn) { @opening.allows(turn) }
+
+pub fn Chapter.closing(self) -> Lore {
+  if @turn is some(turn) { @opening.after(turn) } else { @opening }
+}
+
+pub type Plot { pub readonly chapters: List<Chapter> }
+  claim @chapters.size == year_count
+  // Each year begins as the one before it ended.
+  claim every year in 1..year_count { @chapters[year].opening == @chapters[year - 1].closing() }
+
+pub fn Plot.new(seed: Seed) -> Plot {
+  beats = script.outline(Dice(seed, :plot, 0, 0))
+  var dice = Dice(seed, :plot, 1, 0)
+  var lore = Lore(dice.pick(Neighbor.all), dice.pick(Place.all))
+  var chapters = List<Chapter>()
+  for year in 0..year_count {
+    choices = ways_to_play(beats[year], lore).filter(turn => lore.allows(turn))
+    turn = if choices.is_empty() { none } else { some(dice.pick(choices)) }
+    chapter = Chapter { opening: lore, turn, day: dice.below(days_a_year) }
+    lore = chapter.closing()
+    chapters.push(chapter)
+  }
+
+  Plot { chapters }
+}
+
+// Every turn that would suit the beat, whether or not it could happen.
+fn ways_to_play(beat: Beat, lore: Lore) -> List<Turn> {
+  match beat {
+    :quiet => []
+    :meet => Neighbor.all.map(neighbor => Turn.meet(neighbor))
+    :discover => Place.all.map(place => Turn.discover(place))
+    :learn => Craft.all.flat_map(craft => Neighbor.all.map(teacher => Turn.learn(craft, teacher)))
+    :wander(possession) => moves(lore, possession, away + [:home, :home, :home])
+    :send_away(possession) => moves(lore, possession, away)
+    :bring_home(possession) => moves(lore, possession, [:home])
+    :tuck(possession, container) => moves(lore, possession, [:inside(container)])
+  }
+}
+
+const away = Neighbor.all.map(neighbor => Whereabouts.held_by(neighbor))
+  + Place.all.map(place => Whereabouts.lost(place))
+
+fn moves(lore: Lore, possession: Possession, destinations: [Whereabouts]) -> List<Turn> {
+  destinations.map(to => Turn.move(Move { possession, from: lore.whereabouts(possession), to }))
+}
