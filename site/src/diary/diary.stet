@@ -1,7 +1,7 @@
 // The facts of the diary. Each is worked out when it's asked for, from the seed and the time alone.
 import ./calendar { Level, Span, Time, days_a_year, moment_count, moments_a_day, year_count }
 import ./dice { Dice, Seed }
-import ./event { Event, Lot }
+import ./event { Event, Lot, amount_in }
 import ./ledger { Account, Good }
 import ./lore { Lore, Turn }
 import ./plot { Plot }
@@ -57,17 +57,29 @@ pub fn Diary.event(self, moment: MomentNumber) -> Event {
   // He only uses what he has at hand, and only deals with the people and places that he knows.
   claim result.suits(@lore(moment))
 
+  // The event accounts for all that came and went in its moment.
+  claim every it: Good { result.gained(it) == amount_in(@gain_at(moment), it) }
+  claim every it: Good { result.lost(it) == amount_in(@loss_at(moment), it) }
+
   if @turn_at(moment) is some(turn) { return :turn(turn) }
   var dice = Dice(@seed, :event, 0, moment)
   event.explain(edit dice, @lore(moment), @gain_at(moment), @loss_at(moment))
 }
 
 fn Diary.gain_at(self, moment: MomentNumber) -> Lot? {
+  claim every it: Good {
+    amount_in(result, it) == @account(it, moment + 1).gained - @account(it, moment).gained
+  }
+
   good = try Routine(@seed, moment / moments_a_day).good_gained_at(moment % moments_a_day)
   lot_of(good, @account(good, moment + 1).gained - @account(good, moment).gained)
 }
 
 fn Diary.loss_at(self, moment: MomentNumber) -> Lot? {
+  claim every it: Good {
+    amount_in(result, it) == @account(it, moment + 1).lost - @account(it, moment).lost
+  }
+
   good = try Routine(@seed, moment / moments_a_day).good_lost_at(moment % moments_a_day)
   lot_of(good, @account(good, moment + 1).lost - @account(good, moment).lost)
 }

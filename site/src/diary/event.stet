@@ -6,6 +6,10 @@ import ./lore { Lore, Turn }
 
 pub data Lot { good: Good, amount: Amount } where amount > 0
 
+pub spec fn amount_in(lot: Lot?, good: Good) -> Int {
+  if lot is some(it) and it.good == good { it.amount } else { 0 }
+}
+
 pub type Pastime = use(Possession) | visit(Neighbor) | ramble(Place) | practice(Craft) | want_tea
 
 pub type Event =
@@ -44,6 +48,8 @@ pub fn Event.suits(self, lore: Lore) -> Bool {
 // Makes up an event in which exactly these goods come and go.
 pub fn explain(edit dice: Dice, lore: Lore, gain: Lot?, loss: Lot?) -> Event {
   claim result.suits(lore) and result is not :turn(_)
+  claim every good: Good { result.gained(good) == amount_in(gain, good) }
+  claim every good: Good { result.lost(good) == amount_in(loss, good) }
 
   match (gain, loss) {
     (some(got), some(gave)) => :trade(gave, got, dice.pick(lore.neighbors))

@@ -1,0 +1,55 @@
+// The rules that every diary keeps. Nothing here runs, and `stet prove` proves it all.
+import ./calendar { Span, Time }
+import ./diary { Diary, MomentNumber }
+import ./ledger { Good }
+
+// The finer entries add up to their summary, with the same goods gained and lost.
+pub proof fn parts_add_up(diary: Diary, span: Span, good: Good) {
+  require span.level != :moment
+  claim span.parts().sum(part => diary.tally(part, good).gained) == diary.tally(span, good).gained
+  claim span.parts().sum(part => diary.tally(part, good).lost) == diary.tally(span, good).lost
+
+  neighbors_add_up(diary, span.parts(), good)
+}
+
+proof fn neighbors_add_up(diary: Diary, spans: [Span], good: Good) {
+  require not spans.is_empty()
+  require every i in 1..spans.size { spans[i - 1].end() == spans[i].start() }
+
+  spec opening = diary.account(good, spans[0].start())
+  spec closing = diary.account(good, spans[spans.size - 1].end())
+  claim spans.sum(part => diary.tally(part, good).gained) == closing.gained - opening.gained
+  claim spans.sum(part => diary.tally(part, good).lost) == closing.lost - opening.lost
+
+  if spans.size > 1 { neighbors_add_up(diary, spans[..spans.size - 1], good) }
+}
+
+// At the finest level, the figures are just what the event gains and loses.
+pub proof fn a_moment_counts_its_event(diary: Diary, span: Span, good: Good) {
+  require span.level == :moment
+  claim diary.tally(span, good).gained == diary.event(span.index).gained(good)
+  claim diary.tally(span, good).lost == diary.event(span.index).lost(good)
+}
+
+// He never trades away or loses more of a good than he has as that moment begins.
+pub proof fn he_only_loses_what_he_has(diary: Diary, moment: MomentNumber, good: Good) {
+  claim diary.event(moment).lost(good) <= diary.account(good, moment).in_store()
+}
+
+// Nothing is learned and no possession moves, except by an event that the diary tells of.
+pub proof fn nothing_changes_unwritten(diary: Diary, moment: MomentNumber) {
+  claim diary.lore(moment + 1) == match diary.event(moment) {
+    :turn(turn) => diary.lore(moment).after(turn)
+    else => diary.lore(moment)
+  }
+}
+
+// A possession is only ever passed on from where it really is, so its trail has no jump in it.
+pub proof fn trails_are_unbroken(diary: Diary, moment: MomentNumber) {
+  claim if diary.event(moment) is :turn(:move(move)) {
+    diary.lore(moment).whereabouts(move.possession) == move.from
+      and diary.lore(moment + 1).whereabouts(move.possession) == move.to
+  }
+
+  nothing_changes_unwritten(diary, moment)
+}
