@@ -1,0 +1,73 @@
+// What a summary lets slip about the turns within it. A hint never says where a possession went.
+import ../diary/calendar { Span }
+import ../diary/cast { Possession }
+import ../diary/diary { TurningPoint }
+import ../diary/dice { Dice }
+import ../diary/lore { Move, Turn }
+import ./grammar { number, say }
+
+// The possessions that these turns move, each once, in the order that they first do.
+pub fn moved(points: [TurningPoint]) -> List<Possession> {
+  var possessions = List<Possession>()
+  for point in points {
+    :move(move) = point.turn else continue
+    if not possessions.has(move.possession) { possessions.push(move.possession) }
+  }
+
+  possessions
+}
+
+// Returns a clause, or none if the span has no turns.
+pub fn hint(edit dice: Dice, span: Span, points: [TurningPoint]) -> Text? {
+  pattern = match points {
+    [] => return none
+    [point] => "{roughly_when(span, point.moment)} {one_turn(span, point.turn)}"
+    else => several_turns(moved(points))
+  }
+
+  say(edit dice, [pattern])
+}
+
+fn several_turns(possessions: [Possession]) -> Text {
+  restless = "[would not stay put|went traveling|changed places]"
+  match possessions {
+    [] => "my world [grew|widened] more than once"
+    [only] => "my {only.name} [would not stay put|went traveling]"
+    [first, second] => "my {first.name} and my {second.name} {restless}"
+    else => {
+      named = if possessions.has(:kettle) { Possession.kettle } else { possessions[0] }
+      "my {named.name} and {number(possessions.size - 1)} other things {restless}"
+    }
+  }
+}
+
+fn one_turn(span: Span, turn: Turn) -> Text {
+  match turn {
+    :meet(_) => "[I met somebody new|there was a new face]"
+    :discover(_) => "[I found somewhere new|the map got bigger]"
+    :learn(_, _) => "[I learned something|I was educated]"
+    :move(move) => {
+      is_close = span.level is :month | :day
+      thing = if is_close { move.possession.riddle } else { "my {move.possession.name}" }
+      "{thing} {vague_verb(move)}"
+    }
+  }
+}
+
+fn vague_verb(move: Move) -> Str {
+  match move.to {
+    :home => "[turned up|came back]"
+    :held_by(_) => "[changed hands|found a new owner]"
+    :lost(_) => "[went astray|was mislaid]"
+    :inside(_) => "[was tidied away|was put somewhere clever]"
+  }
+}
+
+fn roughly_when(span: Span, moment: Int) -> Text {
+  periods: List<Text> = match span.level {
+    :year => ["in spring", "in summer", "in autumn", "in winter"]
+    else => ["early on", "about halfway", "near the end"]
+  }
+
+  periods[(moment - span.start()) * periods.size / span.level.length]
+}

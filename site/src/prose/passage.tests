@@ -1,0 +1,89 @@
+import ../diary/calendar { Level, whole_diary }
+import ../diary/cast { Neighbor, Place }
+import ../diary/diary { MomentNumber }
+import ../diary/dice { Seed }
+import ./grammar { quantity }
+
+test "a passage doesn't depend on what was read before it" (
+  seed: Seed,
+  moments: List<MomentNumber>,
+  level: Level,
+) {
+  spans = moments.map(moment => Span.around(moment, level))
+  (first, second) = (Diary(seed), Diary(seed))
+  backward = spans.reversed().map(span => write(second, span))
+  expect spans.map(span => write(first, span)) == backward.reversed()
+}
+
+// The spans round every turn of a diary, and as many others that are spread through it.
+fn sample(diary: Diary) -> List<Span> {
+  moments = diary.turning_points(whole_diary).map(point => Int(point.moment))
+    + List.filled_by(60, i => i * 37_771)
+  moments.flat_map(moment => Level.all.map(level => Span.around(moment, level)))
+}
+
+test "every passage is tidy, and short enough for its line" {
+  diary = Diary(each(1..=8))
+  for span in sample(diary) {
+    text = write(diary, span).text
+    expect text.char_count() <= 160
+    expect text[0] is 'A'..='Z' and text.ends_with(".")
+    expect not ["[", "]", "|", "  ", ".."].any(slip => text.contains(slip))
+    if span.level != :moment { expect not text.contains(". ") }
+  }
+}
+
+test "a summary hints at a possession if one moved, and at none that didn't" {
+  diary = Diary(each(1..=4))
+  for span in sample(diary).filter(it => it.level != :moment) {
+    passage = write(diary, span)
+    hinted = Possession.all.filter(
+      it => passage.text.contains(it.name) or passage.text.contains(it.riddle)
+    )
+    expect hinted.is_empty() == passage.moved.is_empty()
+    expect hinted.all(it => passage.moved.has(it))
+    expect hinted.has(:kettle) == passage.moved.has(:kettle)
+  }
+}
+
+test "a hint points to the right third of its month" {
+  diary = Diary(each(1..=4))
+  for point in diary.turning_points(whole_diary) {
+    expected = match Span.around(point.moment, :day).position() + 1 {
+      1..=10 => "early on"
+      11..=20 => "about halfway"
+      else => "near the end"
+    }
+
+    expect write(diary, Span.around(point.moment, :month)).text.contains(expected)
+  }
+}
+
+test "a summary's words agree with its figures" {
+  diary = Diary(each(1..=4))
+  for span in sample(diary).filter(it => it.level != :moment) {
+    passage = write(diary, span)
+    var truths = List<Text>()
+    for i, good in Good.all {
+      (gained, lost) = (passage.tallies[i].gained, passage.tallies[i].lost)
+      for verb in ["came by", "brought home"] { truths.push("{verb} {quantity(gained, good)}") }
+      for verb in ["got through", "parted with"] { truths.push("{verb} {quantity(lost, good)}") }
+      truths.push("ended {quantity(gained - lost, good)} the richer")
+      truths.push("ended {quantity(lost - gained, good)} the poorer")
+    }
+
+    if passage.tallies.all(it => it.gained + it.lost == 0) { truths = ["neither gained nor lost"] }
+    expect truths.any(truth => passage.text.contains(truth))
+  }
+}
+
+test "no passage names a neighbor or a place that he has yet to know" {
+  diary = Diary(each(1..=4))
+  for span in sample(diary) {
+    (lore, text) = (diary.lore(span.end()), write(diary, span).text.lower_ascii())
+    expect Neighbor.all.all(
+      it => lore.neighbors.has(it) or not text.contains(it.title.lower_ascii())
+    )
+    expect Place.all.all(it => lore.places.has(it) or not text.contains(it.title.lower_ascii()))
+  }
+}
