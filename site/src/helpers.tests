@@ -1,0 +1,12 @@
+import test_tabs { BrowserTab, css, wait }
+
+// A part of the entry that has this reference.
+pub fn in_entry(reference: Str, part: Str) -> Text { css("[data-at='{reference}'] {part}") }
+
+// Clicks, and waits for the zoom to end.
+pub fn go(tab: BrowserTab, target: Str) {
+  tab.click(target)
+  wait(4s)
+}
+
+pub fn crumbs(tab: BrowserTab) -> Text { tab.texts(css(".crumbs button")).join(" > ") }

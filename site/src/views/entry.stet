@@ -1,0 +1,54 @@
+// One line of the diary: its date, its sentence and its figures.
+import ../diary/diary { Tally }
+import ../diary/ledger { Good }
+import ../prose/dates
+import ../prose/passage
+import ../reading
+import ../zoom/lines { Line }
+import ./drawings { GoodDoodle }
+
+pub view Entry(line: Line) {
+  live span = line.span
+  live written = passage.write(reading.book, @span)
+
+  <li
+    class="entry level-{@span.level.name}"
+    class.open={line.is_open}
+    data-at={@span.reference()}
+    aria-hidden={not line.is_legible()}
+    style.transform="translateY({line.y * reading.line_pixels}px)"
+  >
+    <div
+      class="line"
+      style.transform="scale({line.scale})"
+      style.opacity={0.35 + 0.65 * line.scale}
+    >
+      <button
+        class="plain date"
+        aria-expanded={line.is_open}
+        on.click={if line.is_open { reading.close(@span) } else { reading.open(@span) }}
+      >
+        {dates.short(@span)}
+      </button>
+      <p class="sentence">{@written.text}</p>
+      <Figures tallies={@written.tallies}/>
+    </div>
+    <div class="fine-print" style.height="{line.fine_print * reading.line_pixels}px"></div>
+  </li>
+}
+
+view Figures(tallies: [Tally]) {
+  <div class="figures">
+    for good in Good.all {
+      tally = tallies[Int(good)]
+      <span class="tally" class.blank={tally.gained + tally.lost == 0} data-good={good.name}>
+        if tally.gained + tally.lost > 0 {
+          if reading.is_narrow { <GoodDoodle good={good}/> }
+          <span class="sr-only">{good.plural}</span>
+        }
+        if tally.gained > 0 { <span class="gained">"+{tally.gained.with_commas()}"</span> }
+        if tally.lost > 0 { <span class="lost">"−{tally.lost.with_commas()}"</span> }
+      </span>
+    }
+  </div>
+}
