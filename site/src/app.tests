@@ -1,11 +1,11 @@
-import test_tabs { BrowserTab, css, open_tab }
+import test_tabs { BrowserTab, css, wait }
 import ./diary/ledger { Good }
-import ./helpers { crumbs, go, in_entry }
+import ./helpers { crumbs, go, in_entry, open_diary }
 
 with test_tabs
 
 test "the reader starts with one sentence for each century" {
-  tab = open_tab("/")
+  tab = open_diary()
   dates = tab.texts(css(".entry .date"))
   expect (dates.size, dates[0], dates[8]) == (9, "First century", "Ninth century")
   expect tab.texts(in_entry("3", ".sentence")) == [
@@ -15,7 +15,7 @@ test "the reader starts with one sentence for each century" {
 }
 
 test "a sentence opens into its parts, and closes again" {
-  tab = open_tab("/")
+  tab = open_diary()
   go(tab, in_entry("4", ".date"))
   expect crumbs(tab) == "All 900 years > Fourth century"
   expect tab.is_visible("Years 301–310")
@@ -31,7 +31,7 @@ fn total(tab: BrowserTab, selector: Str) -> Int {
 }
 
 test "at every level, the figures on the page add up to those of their summary" {
-  tab = open_tab("/")
+  tab = open_diary()
   tab.resize(1280, 3600)
   var reference = "4"
   for level in ["decade", "year", "month", "day", "moment"] {
@@ -48,4 +48,14 @@ test "at every level, the figures on the page add up to those of their summary" 
     expect total(tab, "[data-at='{reference}'] .lost") < 0
     reference += ".3"
   }
+}
+
+test "finer sentences grow between the lines while a zoom is under way" {
+  tab = open_diary()
+  tab.set_frame_rate(60)
+  tab.click("Fourth century")
+  wait(400ms)
+  partway = tab.bounding_box(in_entry("4.1", ".line")).height
+  wait(600ms)
+  expect 5.0 < partway < tab.bounding_box(in_entry("4.1", ".line")).height / 2.0
 }

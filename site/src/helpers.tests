@@ -1,4 +1,11 @@
-import test_tabs { BrowserTab, css, wait }
+import test_tabs { BrowserTab, css, open_tab, wait }
+
+// A few frames a second are enough to see where a zoom ends, and far quicker to draw.
+pub fn open_diary(address: Str = "/") -> BrowserTab {
+  tab = open_tab(address)
+  tab.set_frame_rate(2)
+  tab
+}
 
 // A part of the entry that has this reference.
 pub fn in_entry(reference: Str, part: Str) -> Text { css("[data-at='{reference}'] {part}") }

@@ -2,6 +2,7 @@
 import ./diary/calendar { Span, whole_diary }
 import ./diary/diary { Diary }
 import ./zoom/camera { Camera, closed_height }
+import ./zoom/flight { Flight }
 
 pub var book = Diary(1)
 pub var eye = Camera {}
@@ -31,6 +32,20 @@ pub fn resize(width: F64, height: F64) {
 
 fn look_through(next: Camera) { @eye = next.kept_within(@window_height) }
 
-pub fn open(span: Span) { look_through(Camera.opening(span)) }
+action fly_to(destination: Camera) {
+  restart if running
+
+  journey = Flight(@eye, destination.kept_within(@window_height))
+  if not Window.matches_media("(prefers-reduced-motion: reduce)") {
+    start = await Window.next_frame()
+    while journey.camera_after((await Window.next_frame() - start) / 1000.0) is some(next) {
+      look_through(next)
+    }
+  }
+
+  look_through(destination)
+}
+
+pub fn open(span: Span) { fly_to(Camera.opening(span)) }
 
 pub fn close(span: Span) { open(span.parent() else whole_diary) }

@@ -52,6 +52,9 @@
   font-size: 12px;
   font-variant-numeric: lining-nums tabular-nums;
   line-height: 15px;
+  transition: opacity 0.3s;
+
+  @starting-style { opacity: 0 }
 }
 
 .column-head {

@@ -31,7 +31,7 @@ pub view Entry(line: Line) {
         {dates.short(@span)}
       </button>
       <p class="sentence">{@written.text}</p>
-      <Figures tallies={@written.tallies}/>
+      if line.is_legible() { <Figures tallies={@written.tallies}/> }
     </div>
     <div class="fine-print" style.height="{line.fine_print * reading.line_pixels}px"></div>
   </li>
