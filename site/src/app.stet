@@ -1,5 +1,15 @@
+import widgets/shortcuts
+import ./keys
 import ./views/book { Book }
 
 view Page() {
-  <div class="desk light"><aside></aside><Book/></div>
+  var listener = shortcuts.Listener()
+
+  <div
+    class="desk light"
+    on.keydown={if @listener.press(event, keys.heard) is some(it) { keys.run(it) }}
+  >
+    <aside></aside>
+    <Book/>
+  </div>
 }

@@ -1,11 +1,15 @@
 // What the reader has in front of them.
-import ./diary/calendar { Span, whole_diary }
+import ./diary/calendar { Level, Span }
 import ./diary/diary { Diary }
 import ./zoom/camera { Camera, closed_height }
 import ./zoom/flight { Flight }
 
 pub var book = Diary(1)
 pub var eye = Camera {}
+
+// Where the latest flight ends. A key that's pressed in flight goes on from there.
+var landing = Camera {}
+live aim = if fly_to.running { @landing } else { @eye }
 
 // The size of the window onto the diary, in pixels.
 var paper = (800.0, 660.0)
@@ -35,6 +39,8 @@ fn look_through(next: Camera) { @eye = next.kept_within(@window_height) }
 action fly_to(destination: Camera) {
   restart if running
 
+  coast.stop()
+  @landing = destination
   journey = Flight(@eye, destination.kept_within(@window_height))
   if not Window.matches_media("(prefers-reduced-motion: reduce)") {
     start = await Window.next_frame()
@@ -48,4 +54,53 @@ action fly_to(destination: Camera) {
 
 pub fn open(span: Span) { fly_to(Camera.opening(span)) }
 
-pub fn close(span: Span) { open(span.parent() else whole_diary) }
+// Goes to where the span's sentence is closed, among its neighbors.
+pub fn turn_to(span: Span) {
+  fly_to(Camera.opening(span.parent() else span).showing(span, @window_height))
+}
+
+pub fn zoom_out() { turn_to(@aim.open_span()) }
+
+pub fn zoom_in() {
+  if @aim.level().finer() is some(finer) { read_at(finer) }
+}
+
+// Zooms in or out at the first sentence under the heading.
+pub fn read_at(wanted: Level) {
+  first = @aim.spot_at(if @aim.level() == :century { 0.5 } else { 1.5 }).span
+  open(Span.around(first.start(), wanted.coarser() else :whole))
+}
+
+pub fn bring_into_view(span: Span) {
+  if span.level == @level and not fly_to.running {
+    look_through(@eye.showing(span, @window_height))
+  }
+}
+
+pub fn scroll_by_lines(count: F64) { follow_hand(0.0, -count * @line_pixels, 1.0) }
+
+// Follows a hand that has moved down by `dy` pixels to `y`, and has spread by `scale`.
+pub fn follow_hand(y: F64, dy: F64, scale: F64) {
+  fly_to.stop()
+  coast.stop()
+  moved = @eye.scrolled_by(-dy / @line_pixels)
+
+  // Each level is ten times the last, which is more than one pinch would otherwise reach.
+  zoom = moved.zoom * scale * scale
+  look_through(if scale == 1.0 { moved } else { moved.zoomed_to(zoom, y / @line_pixels) })
+}
+
+// Lets the paper slide on after a flick. The speed is in pixels a millisecond.
+pub action coast(first_speed: F64) {
+  restart if running
+
+  var speed = first_speed
+  var last_frame = await Window.next_frame()
+  while speed.abs() > 0.02 {
+    now = await Window.next_frame()
+    elapsed = min(now - last_frame, 50.0)
+    last_frame = now
+    look_through(@eye.scrolled_by(-speed * elapsed / @line_pixels))
+    speed *= 0.996.pow(elapsed)
+  }
+}

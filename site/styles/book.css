@@ -71,6 +71,8 @@
   margin: 0;
   padding: 0;
   overflow: clip;
+  touch-action: none;
+  user-select: none;
   list-style: none;
 }
 
@@ -86,8 +88,10 @@
   inset: 0 0 auto;
   height: 0;
   margin: 0;
+  cursor: zoom-in;
 
-  &.open { z-index: 1 }
+  &.open { z-index: 1; cursor: zoom-out }
+  &.level-moment { cursor: default }
 }
 
 .line {
@@ -99,6 +103,10 @@
   padding-right: 10px;
   transform-origin: var(--date-width) 0;
   transition: background-color 0.25s, box-shadow 0.25s;
+
+  @media (hover: hover) {
+    :not(.level-moment, .open):hover > & { background: #ecc67333 }
+  }
 
   .open > & {
     background: var(--old-paper);
@@ -143,4 +151,29 @@
     repeating-linear-gradient(62deg, transparent 0 9px, var(--paper) 9px 11px),
     repeating-linear-gradient(141deg, transparent 0 13px, var(--paper) 13px 15px),
     repeating-linear-gradient(#33271b4d 0 1px, transparent 1px 3px);
+}
+
+.foot {
+  display: flex;
+  align-items: center;
+  justify-content: space-between;
+  height: 42px;
+  padding: 0 10px 0 14px;
+  border-top: 3px double var(--rule);
+  color: var(--faint-ink);
+  font-size: 14px;
+}
+
+.depths {
+  display: flex;
+  align-items: center;
+}
+
+.depth {
+  padding: 3px 10px;
+  border-radius: 99px;
+  transition: background-color 0.2s, color 0.2s;
+
+  &:hover { color: var(--red-ink) }
+  &[aria-pressed="true"] { background: var(--ink); color: var(--paper) }
 }

@@ -1,4 +1,5 @@
 // The open book: its running head, and the paper under that.
+import icons { Icon }
 import ../diary/calendar { Level, Span }
 import ../diary/ledger { Good }
 import ../prose/dates
@@ -13,6 +14,7 @@ pub view Book() {
       if not reading.is_narrow { <ColumnHeads/> }
     </header>
     <Paper/>
+    <footer class="foot"><Depths/></footer>
   </main>
 }
 
@@ -29,6 +31,36 @@ view Breadcrumbs() {
       </button>
     }
   </nav>
+}
+
+view Depths() {
+  <div class="depths" role="group" aria-label="Zoom">
+    <button
+      class="ghost icon"
+      aria-label="Zoom out"
+      disabled={reading.level == :century}
+      on.click={reading.zoom_out()}
+    >
+      <Icon name={icons.zoom_out}/>
+    </button>
+    for level in Level.all if level != :whole {
+      <button
+        class="plain depth"
+        aria-pressed={level == reading.level}
+        on.click={reading.read_at(level)}
+      >
+        {level.plural}
+      </button>
+    }
+    <button
+      class="ghost icon"
+      aria-label="Zoom in"
+      disabled={reading.level == :moment}
+      on.click={reading.zoom_in()}
+    >
+      <Icon name={icons.zoom_in}/>
+    </button>
+  </div>
 }
 
 view ColumnHeads() {

@@ -7,7 +7,7 @@ import ../reading
 import ../zoom/lines { Line }
 import ./drawings { GoodDoodle }
 
-pub view Entry(line: Line) {
+pub view Entry(line: Line, on.choose: PointerEvent) {
   live span = line.span
   live written = passage.write(reading.book, @span)
 
@@ -16,6 +16,8 @@ pub view Entry(line: Line) {
     class.open={line.is_open}
     data-at={@span.reference()}
     aria-hidden={not line.is_legible()}
+    on.click={on.choose(event)}
+    on.keyup={if event.key == "Tab" { reading.bring_into_view(@span) }}
     style.transform="translateY({line.y * reading.line_pixels}px)"
   >
     <div
@@ -26,7 +28,7 @@ pub view Entry(line: Line) {
       <button
         class="plain date"
         aria-expanded={line.is_open}
-        on.click={if line.is_open { reading.close(@span) } else { reading.open(@span) }}
+        tabindex={if line.is_legible() { 0 } else { -1 }}
       >
         {dates.short(@span)}
       </button>

@@ -1,22 +1,75 @@
-// The window onto the diary.
+// The window onto the diary, which is clicked, dragged, scrolled and pinched.
 import page
+import extra/gestures
 import ../reading
-import ../zoom/lines
+import ../zoom/lines { Line }
 import ./entry { Entry }
 
 pub view Paper() {
+  var pointers = gestures.Pointers.new()
+  var flick = gestures.Flick.new()
+  var has_dragged = false
+
   task follow_size {
-    await page.watch_rect("#paper", box => if box is some(it) {
-      reading.resize(it.width, it.height)
+    await page.watch_rect("#paper", box => {
+      if box is some(it) { reading.resize(it.width, it.height) }
     })
+  }
+
+  fn press(event: PointerEvent) {
+    if event.button != 0 { return }
+
+    // A touch that stops the paper from sliding shouldn't also open a sentence.
+    @has_dragged = reading.coast.running
+    reading.coast.stop()
+    @flick = gestures.Flick.new()
+    @pointers.press(event)
+  }
+
+  fn drag(event: PointerEvent) {
+    motion = @pointers.move(event) else return
+    @has_dragged = true
+    @flick.add(motion, event.time_stamp)
+    reading.follow_hand(motion.y, motion.dy, motion.scale)
+  }
+
+  fn lift(event: PointerEvent) {
+    @pointers.lift(event)
+    if @pointers.count() == 0 and @flick.speed(event.time_stamp) is some((_, speed)) {
+      reading.coast(speed)
+    }
+  }
+
+  fn turn_wheel(event: PointerEvent) {
+    motion = gestures.wheel(event)
+    reading.follow_hand(motion.y, motion.dy, motion.scale)
+  }
+
+  fn choose(line: Line, click: PointerEvent) {
+    // The second half of a double click would land on whatever the first has brought under it.
+    is_by_key = click.click_count == 0
+    if not is_by_key and (@has_dragged or click.click_count == 2) { return }
+    if line.is_open or not line.is_legible() {
+      reading.turn_to(line.span)
+    } else if line.span.level != :moment {
+      reading.open(line.span)
+    }
   }
 
   <ol
     id="paper"
     class.narrow-paper={reading.is_narrow}
     aria-label="The diary"
+    tabindex="-1"
     style.--line="{reading.line_pixels}px"
+    on.pointerdown={press(event)}
+    on.pointermove={drag(event)}
+    on.pointerup={lift(event)}
+    on.pointercancel={@pointers.cancel(event)}
+    on.wheel.prevent={turn_wheel(event)}
   >
-    for line in lines.in_window(reading.eye, reading.window_height) { <Entry line={line}/> }
+    for line in lines.in_window(reading.eye, reading.window_height) {
+      <Entry line={line} on.choose={choose(line, value)}/>
+    }
   </ol>
 }

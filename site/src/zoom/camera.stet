@@ -97,6 +97,13 @@ pub fn Camera.zoomed_to(self, zoom: F64, y: F64) -> Camera {
 
 pub fn Camera.scrolled_by(self, distance: F64) -> Camera { Camera { ..self, top: @top + distance } }
 
+// Scrolls just enough for the span's sentence to clear the heading above it, and for the next one
+// to peep in below it.
+pub fn Camera.showing(self, span: Span, window_height: F64) -> Camera {
+  y = @top_of(span)
+  @scrolled_by(y - y.clamp(1.0, max(window_height - 1.5, 1.0)))
+}
+
 // Stops at the diary's ends, but lets the last span be opened at the top, like any other.
 pub fn Camera.kept_within(self, window_height: F64) -> Camera {
   last_page = min(window_height, @height(@level().coarser() else :whole))

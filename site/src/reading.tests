@@ -1,0 +1,86 @@
+import test_tabs { BrowserTab, css, wait }
+import ./helpers { crumbs, go, in_entry, open_diary }
+
+with test_tabs
+
+const paper_target = css("#paper")
+
+fn top_of(tab: BrowserTab, reference: Str) -> F64 {
+  tab.bounding_box(in_entry(reference, ".line")).y
+}
+
+test "a click on a sentence opens it, and a double click opens it just once" {
+  tab = open_diary()
+  go(tab, in_entry("2", ".sentence"))
+  tab.double_click(in_entry("2.3", ".sentence"))
+  wait(4s)
+  expect crumbs(tab) == "All 900 years > Second century > Years 121–130"
+}
+
+test "the wheel scrolls the parts under their summary" {
+  tab = open_diary()
+  go(tab, "Fifth century")
+  (summary, part) = (top_of(tab, "5"), top_of(tab, "5.4"))
+  tab.scroll_by(paper_target, 0.0, 40.0)
+  expect top_of(tab, "5").is_near(summary, 0.5) and top_of(tab, "5.4").is_near(part - 40.0, 0.5)
+}
+
+test "a drag moves the paper, and opens nothing" {
+  tab = open_diary()
+  go(tab, "Second century")
+  before = top_of(tab, "2.5")
+  tab.point_at(paper_target, 300.0, 400.0)
+  tab.pointer_down()
+  tab.point_at(paper_target, 300.0, 300.0)
+  wait(1s)
+  tab.pointer_up()
+  wait(4s)
+  expect top_of(tab, "2.5").is_near(before - 100.0, 0.5)
+  expect crumbs(tab) == "All 900 years > Second century"
+}
+
+test "a pinch zooms, and one that's interrupted leaves taps working" {
+  tab = open_diary()
+  tab.finger_down(paper_target, 300.0, 300.0)
+  tab.finger_down(paper_target, 300.0, 380.0, finger: 2)
+  tab.finger_move(paper_target, 300.0, 200.0)
+  tab.finger_move(paper_target, 300.0, 480.0, finger: 2)
+  tab.cancel_touch()
+  expect tab.attribute("Decades", "aria-pressed") == "true"
+  tab.tap("Years 411–420")
+  wait(4s)
+  expect crumbs(tab) == "All 900 years > Fifth century > Years 411–420"
+}
+
+test "the wheel takes over from a flight" {
+  tab = open_diary()
+  tab.click("Moments")
+  tab.scroll_by(paper_target, 0.0, 10.0)
+  wait(4s)
+  expect crumbs(tab) == "All 900 years"
+}
+
+test "zoom keys that are pressed in quick succession each count" {
+  tab = open_diary()
+  for _ in 0..7 { tab.press("+") }
+  wait(4s)
+  expect crumbs(tab) == "All 900 years > First century > Years 1–10 > Year 1 > Thaw > The 1st"
+  expect tab.is_disabled("Zoom in")
+  for _ in 0..2 { tab.press("-") }
+  wait(4s)
+  expect crumbs(tab) == "All 900 years > First century > Years 1–10 > Year 1"
+}
+
+test "Tab reaches a day below the window, which is still in sight after zooming out of it" {
+  tab = open_diary()
+  go(tab, "Days")
+  tab.focus("The 7th")
+  for _ in 0..5 { tab.press("tab") }
+  tab.press("enter")
+  wait(4s)
+  expect crumbs(tab).ends_with("Thaw > The 12th")
+  go(tab, "Zoom out")
+  expect crumbs(tab).ends_with("Thaw") and tab.is_visible("The 12th")
+  for _ in 0..4 { tab.press("pagedown") }
+  expect crumbs(tab).ends_with("Sprout")
+}
