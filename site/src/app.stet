@@ -1,4 +1,5 @@
 import widgets/shortcuts
+import widgets/tooltips
 import ./keys
 import ./views/book { Book }
 
@@ -11,5 +12,6 @@ view Page() {
   >
     <aside></aside>
     <Book/>
+    <tooltips.Tooltips/>
   </div>
 }

@@ -59,3 +59,10 @@ test "finer sentences grow between the lines while a zoom is under way" {
   wait(600ms)
   expect 5.0 < partway < tab.bounding_box(in_entry("4.1", ".line")).height / 2.0
 }
+
+test "a summary has a doodle of each possession that moved, and inks those that it names" {
+  tab = open_diary()
+  expect tab.name_of(in_entry("3", ".doodles")) == "What moved: trunk, kettle"
+  expect tab.count(in_entry("3", ".doodles svg")) == 2
+  expect tab.texts(in_entry("3", "em.ink-kettle")) == ["kettle"]
+}

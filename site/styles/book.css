@@ -114,9 +114,21 @@
   }
 }
 
+.margin {
+  display: grid;
+  justify-items: start;
+  padding-left: 20px;
+  line-height: 1.2;
+}
+
+.doodles {
+  display: flex;
+  max-width: 116px;
+
+  .doodle { flex: 0 1 20px; min-width: 0 }
+}
+
 .date {
-  justify-self: start;
-  margin-left: 20px;
   color: var(--red-ink);
   font-size: 15px;
   font-style: italic;
@@ -130,6 +142,8 @@
   padding-right: 14px;
   font-size: clamp(15px, 1.95cqw, 20px);
   line-height: 1.2;
+
+  em { color: var(--own-ink); font-weight: bold }
 }
 
 .tally {

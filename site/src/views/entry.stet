@@ -1,11 +1,13 @@
 // One line of the diary: its date, its sentence and its figures.
+import ../diary/cast { Possession }
 import ../diary/diary { Tally }
 import ../diary/ledger { Good }
 import ../prose/dates
+import ../prose/ink
 import ../prose/passage
 import ../reading
 import ../zoom/lines { Line }
-import ./drawings { GoodDoodle }
+import ./drawings { GoodDoodle, PossessionDoodle }
 
 pub view Entry(line: Line, on.choose: PointerEvent) {
   live span = line.span
@@ -25,18 +27,44 @@ pub view Entry(line: Line, on.choose: PointerEvent) {
       style.transform="scale({line.scale})"
       style.opacity={0.35 + 0.65 * line.scale}
     >
-      <button
-        class="plain date"
-        aria-expanded={line.is_open}
-        tabindex={if line.is_legible() { 0 } else { -1 }}
-      >
-        {dates.short(@span)}
-      </button>
-      <p class="sentence">{@written.text}</p>
+      <div class="margin">
+        <button
+          class="plain date"
+          aria-expanded={line.is_open}
+          tabindex={if line.is_legible() { 0 } else { -1 }}
+        >
+          {dates.short(@span)}
+        </button>
+        // Only these sentences have more to hint at than they have room for.
+        if @span.level is :century | :decade { <Doodles moved={@written.moved}/> }
+      </div>
+      <Sentence text={@written.text}/>
       if line.is_legible() { <Figures tallies={@written.tallies}/> }
     </div>
     <div class="fine-print" style.height="{line.fine_print * reading.line_pixels}px"></div>
   </li>
+}
+
+view Sentence(text: Str) {
+  <p class="sentence">
+    for i, phrase in ink.phrases(text) key i {
+      if phrase.about is some(possession) {
+        <em class="ink-{possession.name}">{phrase.text}</em>
+      } else {
+        {phrase.text}
+      }
+    }
+  </p>
+}
+
+view Doodles(moved: [Possession]) {
+  if moved.is_empty() { return }
+
+  names = moved.map(possession => possession.name).join(", ")
+
+  <span class="doodles" role="img" aria-label="What moved: {names}" data-tip="What moved: {names}">
+    for possession in moved { <PossessionDoodle possession={possession}/> }
+  </span>
 }
 
 view Figures(tallies: [Tally]) {
