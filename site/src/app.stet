@@ -1,7 +1,11 @@
+import site
 import widgets/shortcuts
 import widgets/tooltips
+import ./address
 import ./keys
 import ./views/book { Book }
+
+const config = site.Config { base: "./" }
 
 view Page() {
   var listener = shortcuts.Listener()

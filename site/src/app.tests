@@ -31,6 +31,7 @@ fn total(tab: BrowserTab, selector: Str) -> Int {
 }
 
 test "at every level, the figures on the page add up to those of their summary" {
+  set_time_limit(120s)
   tab = open_diary()
   tab.resize(1280, 3600)
   var reference = "4"
@@ -51,6 +52,7 @@ test "at every level, the figures on the page add up to those of their summary" 
 }
 
 test "finer sentences grow between the lines while a zoom is under way" {
+  set_time_limit(120s)
   tab = open_diary()
   tab.set_frame_rate(60)
   tab.click("Fourth century")

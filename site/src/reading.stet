@@ -1,6 +1,7 @@
 // What the reader has in front of them.
 import ./diary/calendar { Level, Span }
 import ./diary/diary { Diary }
+import ./diary/dice { Seed }
 import ./zoom/camera { Camera, closed_height }
 import ./zoom/flight { Flight }
 
@@ -28,6 +29,14 @@ pub live window_height = @paper.1 / @line_pixels
 
 pub live level = @eye.level()
 pub live open_span = @eye.open_span()
+pub live destination = @aim.open_span()
+
+// Takes a diary off the shelf, already open at the span.
+pub fn take_down(seed: Seed, span: Span) {
+  hold_still()
+  if seed != @book.seed { @book = Diary(seed) }
+  look_through(Camera.opening(span))
+}
 
 pub fn resize(width: F64, height: F64) {
   @paper = (width, height)
@@ -35,6 +44,11 @@ pub fn resize(width: F64, height: F64) {
 }
 
 fn look_through(next: Camera) { @eye = next.kept_within(@window_height) }
+
+fn hold_still() {
+  fly_to.stop()
+  coast.stop()
+}
 
 action fly_to(destination: Camera) {
   restart if running
@@ -81,8 +95,7 @@ pub fn scroll_by_lines(count: F64) { follow_hand(0.0, -count * @line_pixels, 1.0
 
 // Follows a hand that has moved down by `dy` pixels to `y`, and has spread by `scale`.
 pub fn follow_hand(y: F64, dy: F64, scale: F64) {
-  fly_to.stop()
-  coast.stop()
+  hold_still()
   moved = @eye.scrolled_by(-dy / @line_pixels)
 
   // Each level is ten times the last, which is more than one pinch would otherwise reach.

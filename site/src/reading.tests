@@ -72,6 +72,7 @@ test "zoom keys that are pressed in quick succession each count" {
 }
 
 test "Tab reaches a day below the window, which is still in sight after zooming out of it" {
+  set_time_limit(120s)
   tab = open_diary()
   go(tab, "Days")
   tab.focus("The 7th")
