@@ -1,0 +1,50 @@
+// A possession's trail, as far as the reader has bookmarked it.
+import ../diary/calendar { Span, whole_diary }
+import ../diary/cast { Possession }
+import ../diary/diary { Diary, MomentNumber }
+import ../diary/lore { Move }
+
+pub data Step { key moment: MomentNumber, move: Move }
+
+// Every move of every possession, in order.
+pub fn all_steps(diary: Diary) -> List<Step> {
+  diary.turning_points(whole_diary).filter_map(point => {
+    if point.turn is :move(move) { Step { moment: point.moment, move } } else { none }
+  })
+}
+
+// Tucking one thing into another is on the trail of both.
+pub fn Step.concerns(self, possession: Possession) -> Bool {
+  @move.possession == possession or @move.to == :inside(possession)
+}
+
+// A gap stands for steps that have yet to be found. The first of them is somewhere in `lead`.
+pub type Link = found(Step) | gap(step_count: Int, lead: Span)
+
+spec fn steps_in(link: Link) -> Int {
+  if link is :gap(step_count, _) { step_count } else { 1 }
+}
+
+spec fn shown_in(link: Link) -> [Step] {
+  if link is :found(step) { [step] } else { [] }
+}
+
+pub fn links(steps: [Step], bookmarks: [MomentNumber]) -> List<Link> {
+  // The bookmarked steps are shown in order, and the gaps count all the others.
+  claim result.flat_map(shown_in) == steps.filter(step => bookmarks.has(step.moment))
+  claim result.sum(steps_in) == steps.size
+
+  var chain = List<Link>()
+  for step in steps {
+    if bookmarks.has(step.moment) {
+      chain.push(:found(step))
+    } else if chain.last() is some(:gap(step_count, lead)) {
+      chain[chain.size - 1] = :gap(step_count + 1, lead)
+    } else {
+      // Having the step before jogs the giant's memory.
+      chain.push(:gap(1, Span.around(step.moment, if chain.is_empty() { :century } else { :year })))
+    }
+  }
+
+  chain
+}
