@@ -1,5 +1,6 @@
 @import "stet/look";
 @import "./styles/book.css";
+@import "./styles/bookmarks.css";
 
 @palette { color: #8a3b1e; gray: warm }
 
@@ -42,6 +43,16 @@ body {
   height: 100dvh;
   padding: 16px 40px 16px 20px;
   background: radial-gradient(ellipse at 12% 0%, #35504f, var(--night) 65%);
+}
+
+.side {
+  display: flex;
+  flex-direction: column;
+  gap: 12px;
+  margin: -16px -12px;
+  padding: 14px 12px 10px;
+  overflow-y: auto;
+  scrollbar-color: var(--faint-ink) transparent;
 }
 
 .doodle {

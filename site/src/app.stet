@@ -4,6 +4,7 @@ import widgets/tooltips
 import ./address
 import ./keys
 import ./views/book { Book }
+import ./views/bookmarks { Trails }
 
 const config = site.Config { base: "./" }
 
@@ -14,7 +15,7 @@ view Page() {
     class="desk light"
     on.keydown={if @listener.press(event, keys.heard) is some(it) { keys.run(it) }}
   >
-    <aside></aside>
+    <aside class="side"><Trails/></aside>
     <Book/>
     <tooltips.Tooltips/>
   </div>

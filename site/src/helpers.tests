@@ -17,3 +17,9 @@ pub fn go(tab: BrowserTab, target: Str) {
 }
 
 pub fn crumbs(tab: BrowserTab) -> Text { tab.texts(css(".crumbs button")).join(" > ") }
+
+// Bookmarks the move that happens on the day that has this reference.
+pub fn bookmark(tab: BrowserTab, day: Str) {
+  tab.visit("/?at={day}")
+  tab.click("Bookmark")
+}

@@ -108,6 +108,8 @@
     :not(.level-moment, .open):hover > & { background: #ecc67333 }
   }
 
+  &:has(.bookmark) { background: #ecc67359 }
+
   .open > & {
     background: var(--old-paper);
     box-shadow: 0 1px 0 var(--rule), 0 4px 8px -4px #6b4a1a66;

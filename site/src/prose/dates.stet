@@ -36,6 +36,15 @@ pub fn full(span: Span) -> Text {
   }
 }
 
+// The full name, for the middle of a sentence.
+pub fn in_words(span: Span) -> Text {
+  match span.level {
+    :century => "the {short(span).lower_ascii()}"
+    :whole | :decade | :year => short(span).lower_ascii()
+    else => full(span)
+  }
+}
+
 fn full_around(span: Span, level: Level) -> Text { full(Span.around(span.start(), level)) }
 
 fn ordinal(day: Int) -> Text {

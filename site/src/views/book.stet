@@ -4,6 +4,7 @@ import ../diary/calendar { Level, Span }
 import ../diary/ledger { Good }
 import ../prose/dates
 import ../reading
+import ./bookmarks { Ribbons }
 import ./drawings { GoodDoodle }
 import ./paper { Paper }
 
@@ -15,6 +16,7 @@ pub view Book() {
     </header>
     <Paper/>
     <footer class="foot"><Depths/></footer>
+    <Ribbons/>
   </main>
 }
 

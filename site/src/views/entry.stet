@@ -2,16 +2,23 @@
 import ../diary/cast { Possession }
 import ../diary/diary { Tally }
 import ../diary/ledger { Good }
+import ../progress
 import ../prose/dates
 import ../prose/ink
 import ../prose/passage
 import ../reading
 import ../zoom/lines { Line }
+import ./bookmarks { BookmarkButton }
 import ./drawings { GoodDoodle, PossessionDoodle }
 
 pub view Entry(line: Line, on.choose: PointerEvent) {
   live span = line.span
   live written = passage.write(reading.book, @span)
+  live step = if @span.level == :moment {
+    progress.steps.first_where(it => it.moment == @span.index)
+  } else {
+    none
+  }
 
   <li
     class="entry level-{@span.level.name}"
@@ -37,6 +44,7 @@ pub view Entry(line: Line, on.choose: PointerEvent) {
         </button>
         // Only these sentences have more to hint at than they have room for.
         if @span.level is :century | :decade { <Doodles moved={@written.moved}/> }
+        if @step is some(step) and line.is_legible() { <BookmarkButton step={step}/> }
       </div>
       <Sentence text={@written.text}/>
       if line.is_legible() { <Figures tallies={@written.tallies}/> }

@@ -1,0 +1,33 @@
+// What the reader has found out so far. It's kept in the browser, for each diary.
+import json { Json }
+import storage
+import ./diary/cast { Possession }
+import ./diary/diary { MomentNumber }
+import ./hunt/trail { Step }
+import ./reading
+
+data Notes { bookmarks: List<MomentNumber> = [] }
+Notes is Json
+
+live saved = storage.slot("notes", Map<Int, Notes>())
+live notes = @saved.value.get(reading.book.seed) else Notes {}
+
+pub live bookmarks = @notes.bookmarks
+pub live steps = trail.all_steps(reading.book)
+
+// The possession whose trail is on show.
+pub var followed = Possession.kettle
+pub live followed_links = trail.links(@steps.filter(step => step.concerns(@followed)), @bookmarks)
+
+pub fn follow(possession: Possession) { @followed = possession }
+
+pub fn set_bookmark(step: Step, is_wanted: Bool) {
+  seed = reading.book.seed
+  @saved.change(all => {
+    edit marked = all.get_or_insert(seed, Notes {}).bookmarks
+    marked.retain(moment => moment != step.moment)
+    if is_wanted { marked.push(step.moment) }
+  })
+
+  if is_wanted and not step.concerns(@followed) { follow(step.move.possession) }
+}

@@ -1,0 +1,99 @@
+// The trail of each possession, and the ribbons that mark it in the book.
+import icons { Icon }
+import widgets/tabs
+import ../diary/calendar { Span, moment_count }
+import ../diary/cast { Possession }
+import ../hunt/trail { Link, Step }
+import ../progress
+import ../prose/dates
+import ../prose/grammar { at }
+import ../reading
+import ./drawings { PossessionDoodle }
+
+pub view Trails() {
+  <section class="trails ink-{progress.followed.name}" aria-label="Bookmarks">
+    <tabs.Tabs
+      id="trails"
+      aria-label="Possessions"
+      items={Possession.all}
+      selected={progress.followed}
+      on.select={progress.follow(value)}
+    >
+      view label(possession) {
+        <span data-tip={possession.name}><PossessionDoodle possession={possession}/></span>
+        <span class="sr-only">{possession.name}</span>
+      }
+    </tabs.Tabs>
+    <tabs.Panel id="trails">
+      <h2>"The trail of the {progress.followed.name}"</h2>
+      <ol class="trail">
+        for i, link in progress.followed_links key i { <TrailLink link={link}/> }
+      </ol>
+    </tabs.Panel>
+  </section>
+}
+
+view TrailLink(link: Link) {
+  match link {
+    :found(step) => <li class="found">
+      <button class="plain" on.click={reading.turn_to(span_of(step))}>
+        <span>{caption(step, progress.followed)}</span>
+        <small>{dates.short(Span.around(step.moment, :year))}</small>
+      </button>
+      if step.move.to is :inside(container) and container != progress.followed {
+        <button class="link" on.click={progress.follow(container)}>
+          "Follow the {container.name}"
+        </button>
+      }
+    </li>
+    :gap(step_count, lead) => <li class="gap">
+      <button class="plain" on.click={reading.open(lead)}>
+        <span>"{step_count.with_noun("step", "steps")} to find"</span>
+        <small>"Try {dates.in_words(lead)}"</small>
+      </button>
+    </li>
+  }
+}
+
+fn span_of(step: Step) -> Span { Span.around(step.moment, :moment) }
+
+// What the step meant for this possession.
+pub fn caption(step: Step, possession: Possession) -> Text {
+  match step.move.to {
+    :home => "Came home"
+    :held_by(neighbor) => "Went to {neighbor.title}"
+    :lost(place) => "Lost {at(place)}"
+    :inside(container) if container == possession => "Had the {step.move.possession.name} put in it"
+    :inside(container) => "Tucked inside the {container.name}"
+  }
+}
+
+pub view BookmarkButton(step: Step) {
+  live is_marked = progress.bookmarks.has(step.moment)
+
+  <button
+    class="plain bookmark ink-{step.move.possession.name}"
+    aria-pressed={@is_marked}
+    on.click={progress.set_bookmark(step, not @is_marked)}
+  >
+    <Icon name={if @is_marked { icons.bookmark_check } else { icons.bookmark }}/>
+    "Bookmark"
+  </button>
+}
+
+// Each sticks out of the book's edge, as far down as its moment is through the diary.
+pub view Ribbons() {
+  <div class="ribbons">
+    for step in progress.steps if progress.bookmarks.has(step.moment) {
+      label = "The {step.move.possession.name}: {dates.full(span_of(step))}"
+      <button
+        class="plain ribbon ink-{step.move.possession.name}"
+        class.followed={step.concerns(progress.followed)}
+        style.top="{100.0 * F64(step.moment) / F64(moment_count)}%"
+        aria-label={label}
+        data-tip={label}
+        on.click={reading.turn_to(span_of(step))}
+      ></button>
+    }
+  </div>
+}

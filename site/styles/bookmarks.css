@@ -1,0 +1,113 @@
+.trails {
+  display: grid;
+  flex: 1 0 190px;
+  grid-template-rows: auto minmax(0, 1fr);
+  min-height: 0;
+  overflow: hidden;
+  border-radius: 8px;
+  background: var(--paper);
+  color: var(--ink);
+  box-shadow: 0 6px 20px #0006;
+
+  [role="tablist"] {
+    display: grid;
+    grid-auto-columns: 1fr;
+    grid-auto-flow: column;
+    gap: 0;
+    margin: 0;
+    background: var(--old-paper);
+  }
+
+  [role="tab"] {
+    justify-content: center;
+    height: 42px;
+    margin: 0;
+    padding: 0;
+    border: 0;
+    border-radius: 0;
+
+    &[aria-selected="true"] { background: var(--paper); box-shadow: inset 0 3px var(--own-ink) }
+    .doodle { display: block; width: 28px; height: 28px }
+  }
+
+  [role="tabpanel"] { margin: 0; padding: 10px 16px; overflow-y: auto }
+  h2 { margin: 0 0 4px; color: var(--own-ink); font-size: 17px }
+}
+
+/* The trail is a thread with a knot for each step. */
+.trail {
+  margin: 0;
+  padding: 0 0 0 5px;
+  font-size: 15px;
+  list-style: none;
+
+  li {
+    position: relative;
+    margin: 0;
+    padding-left: 14px;
+    border-left: 2px solid var(--own-ink);
+  }
+
+  li::before {
+    content: "";
+    position: absolute;
+    top: 8px;
+    left: -7px;
+    box-sizing: border-box;
+    width: 12px;
+    height: 12px;
+    border: 2px solid var(--own-ink);
+    border-radius: 50%;
+    background: var(--own-ink);
+  }
+
+  .gap { border-left-style: dotted; color: var(--faint-ink); font-style: italic }
+  .gap::before { background: var(--paper) }
+  .gap small { color: var(--red-ink); text-decoration: underline }
+  small { flex: none; color: var(--faint-ink); font-size: 14px }
+
+  .plain {
+    display: flex;
+    justify-content: space-between;
+    gap: 8px;
+    width: 100%;
+    padding: 3px 0;
+
+    &:hover { color: var(--own-ink) }
+  }
+}
+
+.bookmark {
+  display: flex;
+  align-items: center;
+  gap: 3px;
+  margin-top: 3px;
+  padding: 3px 10px 3px 6px;
+  border: 1px solid var(--own-ink);
+  border-radius: 99px;
+  color: var(--own-ink);
+  font-size: 14px;
+  font-weight: bold;
+
+  &[aria-pressed="true"] { background: var(--own-ink); color: white }
+}
+
+.ribbons {
+  position: absolute;
+  inset: 20px auto 40px 100%;
+}
+
+.ribbon {
+  position: absolute;
+  width: 24px;
+  height: 14px;
+  border-radius: 0;
+  background: linear-gradient(90deg, #0006, transparent 8px), var(--own-ink);
+  clip-path: polygon(0 0, 100% 0, calc(100% - 6px) 50%, 100% 100%, 0 100%);
+  filter: brightness(1.35);
+  transition: width 0.3s;
+
+  &.followed, &:hover, &:focus-visible { width: 36px }
+
+  @starting-style { &.followed { width: 0 } }
+}
