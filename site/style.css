@@ -1,6 +1,7 @@
 @import "stet/look";
 @import "./styles/book.css";
 @import "./styles/bookmarks.css";
+@import "./styles/map.css";
 
 @palette { color: #8a3b1e; gray: warm }
 

@@ -5,6 +5,7 @@ import ./address
 import ./keys
 import ./views/book { Book }
 import ./views/bookmarks { Trails }
+import ./views/map { Country }
 
 const config = site.Config { base: "./" }
 
@@ -15,7 +16,7 @@ view Page() {
     class="desk light"
     on.keydown={if @listener.press(event, keys.heard) is some(it) { keys.run(it) }}
   >
-    <aside class="side"><Trails/></aside>
+    <aside class="side"><Country/><Trails/></aside>
     <Book/>
     <tooltips.Tooltips/>
   </div>

@@ -68,3 +68,12 @@ test "a summary has a doodle of each possession that moved, and inks those that 
   expect tab.count(in_entry("3", ".doodles svg")) == 2
   expect tab.texts(in_entry("3", "em.ink-kettle")) == ["kettle"]
 }
+
+test "the store after a year is the store before it, with that year's gains and losses" {
+  (before, after) = (open_diary("/?at=4.5.2"), open_diary("/?at=4.5.3"))
+  for good in Good.all {
+    store = ".store [data-good={good.name}]"
+    change = total(after, "[data-at='4.5.3'] [data-good={good.name}] :is(.gained, .lost)")
+    expect total(after, store) == total(before, store) + change
+  }
+}

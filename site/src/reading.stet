@@ -31,6 +31,9 @@ pub live level = @eye.level()
 pub live open_span = @eye.open_span()
 pub live destination = @aim.open_span()
 
+// What the giant knew and had as the open span ended.
+pub live lore = @book.lore(@open_span.end())
+
 // Takes a diary off the shelf, already open at the span.
 pub fn take_down(seed: Seed, span: Span) {
   hold_still()

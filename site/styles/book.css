@@ -193,3 +193,13 @@
   &:hover { color: var(--red-ink) }
   &[aria-pressed="true"] { background: var(--ink); color: var(--paper) }
 }
+
+.store {
+  display: flex;
+  align-items: center;
+  gap: 6px;
+  white-space: nowrap;
+
+  .figures { align-items: center; color: var(--ink); font-size: 14px; text-align: right }
+  [data-good] { padding-right: 3px }
+}

@@ -45,6 +45,14 @@ pub fn in_words(span: Span) -> Text {
   }
 }
 
+pub fn at_end_of(span: Span) -> Text {
+  match span.level {
+    :whole => "today"
+    :month | :day => "after this {span.level.name}"
+    else => "after {in_words(span)}"
+  }
+}
+
 fn full_around(span: Span, level: Level) -> Text { full(Span.around(span.start(), level)) }
 
 fn ordinal(day: Int) -> Text {

@@ -15,7 +15,10 @@ pub view Book() {
       if not reading.is_narrow { <ColumnHeads/> }
     </header>
     <Paper/>
-    <footer class="foot"><Depths/></footer>
+    <footer class="foot">
+      <Depths/>
+      if not reading.is_narrow { <Store/> }
+    </footer>
     <Ribbons/>
   </main>
 }
@@ -62,6 +65,21 @@ view Depths() {
     >
       <Icon name={icons.zoom_in}/>
     </button>
+  </div>
+}
+
+// The foot of each column has what was left when the open span ended.
+view Store() {
+  <div class="store" data-tip="What he had {dates.at_end_of(reading.open_span)}">
+    <i>"In store"</i>
+    <div class="figures">
+      for good in Good.all {
+        <span class="sr-only">{good.plural}</span>
+        <span data-good={good.name}>
+          "{reading.book.account(good, reading.open_span.end()).in_store()}"
+        </span>
+      }
+    </div>
   </div>
 }
 

@@ -3,22 +3,20 @@ import ../diary/cast { Possession }
 import ../diary/ledger { Good }
 
 // Both paths fit a square of 32. The body is tinted, and the details are only ink.
-data Sketch { body: Literal, details: Literal }
+pub data Sketch { body: Literal, details: Literal }
 
-pub view PossessionDoodle(possession: Possession) {
-  <svg class="doodle ink-{possession.name}" viewBox="0 0 32 32" aria-hidden="true">
-    <Strokes sketch={of_possession(possession)}/>
+pub view Doodle(sketch: Sketch, ...svg) {
+  <svg class="doodle" viewBox="0 0 32 32" aria-hidden="true" ...>
+    <path class="body" d={sketch.body}/>
+    <path d={sketch.details}/>
   </svg>
 }
 
-pub view GoodDoodle(good: Good) {
-  <svg class="doodle" viewBox="0 0 32 32" aria-hidden="true"><Strokes sketch={of_good(good)}/></svg>
+pub view PossessionDoodle(possession: Possession) {
+  <Doodle sketch={of_possession(possession)} class="ink-{possession.name}"/>
 }
 
-view Strokes(sketch: Sketch) {
-  <path class="body" d={sketch.body}/>
-  <path d={sketch.details}/>
-}
+pub view GoodDoodle(good: Good) { <Doodle sketch={of_good(good)}/> }
 
 fn of_possession(possession: Possession) -> Sketch {
   match possession {
