@@ -41,3 +41,9 @@ pub fn quantity(count: Int, good: Good) -> Text {
 }
 
 pub fn at(place: Place) -> Text { "{place.preposition} {place.title}" }
+
+// Joins the items as in "this, that and the other".
+pub fn series(items: [Text]) -> Text {
+  if items.size < 2 { return items.join("") }
+  "{items[..items.size - 1].join(", ")} and {items[items.size - 1]}"
+}

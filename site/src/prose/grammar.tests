@@ -10,3 +10,5 @@ expect with_capitals("") == ""
 expect quantity(1, :ale) == "one barrel of ale"
 expect quantity(12, :cheese) == "twelve cheeses"
 expect quantity(1300, :sheep) == "1,300 sheep"
+expect series(["fee"]) == "fee"
+expect series(["fee", "fi", "fo"]) == "fee, fi and fo"

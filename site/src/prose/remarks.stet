@@ -1,0 +1,45 @@
+// What the giant says to the reader.
+import ../diary/calendar { Span }
+import ../diary/cast { Possession }
+import ../hunt/sites { Site }
+import ../hunt/trail { Step }
+import ./dates
+import ./grammar
+
+pub fn advice(quarry: Possession?, has_bookmarks: Bool) -> Text {
+  match quarry {
+    none => "So that’s where it went! Point to the place on the map, and I’ll go and look."
+    some(:kettle) if has_bookmarks =>
+      "Ah, I remember that. But where did my kettle go last of all? Try further on."
+    some(:kettle) => "I’ve mislaid my kettle. It’ll be in my diary somewhere. Pick a sentence, and read between the lines."
+    some(container) => "Inside my {container.name}! Of course. Now, what became of that in the end?"
+  }
+}
+
+pub const thanks = "Tea at last! Read on, if you like. I’ve mislaid plenty of other things."
+
+pub fn disappointment(site: Site, things: [Possession]) -> Text {
+  if things.is_empty() { return "No kettle {at(site)}, nor anything else of mine." }
+  names = things.map(thing => "my {thing.name}")
+  "I saw no kettle {at(site)}. Only {grammar.series(names)}."
+}
+
+pub fn at(site: Site) -> Text {
+  match site {
+    :home => "at home"
+    :house(neighbor) => "at {neighbor.title}’s"
+    :wild(place) => grammar.at(place)
+  }
+}
+
+// One step of the story that he tells once the kettle is found.
+pub fn recap(step: Step) -> Text {
+  fate = match step.move.to {
+    :home => "came home"
+    :held_by(neighbor) => "went to {neighbor.title}"
+    :lost(place) => "was left {grammar.at(place)}"
+    :inside(container) => "went into the {container.name}"
+  }
+
+  "In {dates.in_words(Span.around(step.moment, :year))} the {step.move.possession.name} {fate}."
+}
