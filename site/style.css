@@ -1,6 +1,8 @@
 @import "stet/look";
 @import "./styles/book.css";
 @import "./styles/bookmarks.css";
+@import "./styles/dialogs.css";
+@import "./styles/giant.css";
 @import "./styles/map.css";
 
 @palette { color: #8a3b1e; gray: warm }

@@ -6,13 +6,14 @@ import ./diary/diary { MomentNumber }
 import ./hunt/trail { Step }
 import ./reading
 
-data Notes { bookmarks: List<MomentNumber> = [] }
+data Notes { bookmarks: List<MomentNumber> = [], is_kettle_found: Bool = false }
 Notes is Json
 
 live saved = storage.slot("notes", Map<Int, Notes>())
 live notes = @saved.value.get(reading.book.seed) else Notes {}
 
 pub live bookmarks = @notes.bookmarks
+pub live is_kettle_found = @notes.is_kettle_found
 pub live steps = trail.all_steps(reading.book)
 
 // The possession whose trail is on show.
@@ -20,6 +21,11 @@ pub var followed = Possession.kettle
 pub live followed_links = trail.links(@steps.filter(step => step.concerns(@followed)), @bookmarks)
 
 pub fn follow(possession: Possession) { @followed = possession }
+
+pub fn note_kettle_found() {
+  seed = reading.book.seed
+  @saved.change(all => all.get_or_insert(seed, Notes {}).is_kettle_found = true)
+}
 
 pub fn set_bookmark(step: Step, is_wanted: Bool) {
   seed = reading.book.seed

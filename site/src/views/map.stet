@@ -1,12 +1,14 @@
 // The giant's country, with the bookmarked part of a trail drawn across it.
 import ../diary/cast { Possession }
 import ../diary/lore { Move }
+import ../giant
 import ../hunt/sites { Site }
 import ../progress
 import ../prose/dates
 import ../reading
 import ./drawings { Doodle, PossessionDoodle }
 import ./landmarks { Landscape, map_height, map_width, position }
+import ./portrait { Figure }
 
 pub view Country() {
   live moves = progress.followed_links.filter_map(link => {
@@ -22,6 +24,7 @@ pub view Country() {
         }
       </svg>
       for site in sites.all key site.label() { <Landmark site={site}/> }
+      <Pin site={giant.standing_at}><Figure/></Pin>
       if @moves.last() is some(move) {
         // Things are only ever tucked away at home.
         site = sites.of(move.to) else Site.home
@@ -58,7 +61,11 @@ view Pin(site: Site, children: view()) {
 
 view Landmark(site: Site) {
   <Pin site={site}>
-    <button class="plain landmark" class.unknown={not site.is_known(reading.lore)}>
+    <button
+      class="plain landmark"
+      class.unknown={not site.is_known(reading.lore)}
+      on.click={giant.send_to(site)}
+    >
       <Doodle sketch={landmarks.sketch(site)}/>
       {site.label()}
     </button>

@@ -1,0 +1,64 @@
+// The giant himself, who waits for his kettle and goes where the reader points.
+import ./diary/calendar { moment_count, whole_diary }
+import ./diary/dice { Seed }
+import ./hunt/search
+import ./hunt/sites { Site }
+import ./progress
+import ./prose/remarks
+import ./reading
+
+const walking_time = 1400ms
+
+pub var standing_at = Site.home
+pub var is_celebrating = false
+
+// What he has to say about his latest walk.
+var news: Text? = none
+
+pub live remark = @news else standing_remark()
+
+fn standing_remark() -> Text {
+  if progress.is_kettle_found { return remarks.thanks }
+  remarks.advice(
+    search.quarry(progress.steps, progress.bookmarks),
+    not progress.bookmarks.is_empty(),
+  )
+}
+
+pub action send_to(site: Site) {
+  restart if running
+
+  @standing_at = site
+  @news = "Fee, fi, fo…"
+  await sleep(walking_time)
+  match search.look(reading.book.lore(moment_count), progress.steps, progress.bookmarks, site) {
+    :kettle => {
+      progress.note_kettle_found()
+      @news = none
+      @is_celebrating = true
+    }
+    :only(things) => @news = remarks.disappointment(site, things)
+  }
+}
+
+pub fn stop_celebrating() { @is_celebrating = false }
+
+pub fn fetch_next_diary() {
+  reading.take_down(Seed.of(reading.book.seed + 1) else 1, whole_diary)
+}
+
+task heed_new_bookmark {
+  restart on progress.bookmarks
+
+  @news = none
+}
+
+task begin_each_diary_afresh {
+  restart on reading.book.seed
+
+  send_to.stop()
+  @standing_at = :home
+  @news = none
+  @is_celebrating = false
+  progress.follow(:kettle)
+}

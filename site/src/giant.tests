@@ -1,0 +1,67 @@
+import test_tabs { BrowserTab, css, role, wait }
+import ./helpers { bookmark, crumbs, go, open_diary }
+
+with test_tabs
+
+const kettle_hidden = "5.6.6.10.28"
+const boot_hidden = "7.8.8.7.18"
+const bathtub_last_seen = "9.9.7.1.26"
+
+fn speech(tab: BrowserTab) -> Text { tab.texts(css(".speech")).join("") }
+
+test "the giant guides the reader from the kettle to the boot to the bathtub, and has his tea" {
+  set_time_limit(120s)
+  tab = open_diary()
+  expect speech(tab).starts_with("I’ve mislaid my kettle.")
+  bookmark(tab, kettle_hidden)
+  expect speech(tab).starts_with("Inside my boot!")
+  bookmark(tab, boot_hidden)
+  expect speech(tab).starts_with("Inside my bathtub!")
+  bookmark(tab, bathtub_last_seen)
+  expect speech(tab).contains("Point to the place on the map")
+  go(tab, "Troll’s Bridge")
+  expect tab.texts(css(".ending li")) == [
+    "In year 456 the kettle went into the boot.",
+    "In year 678 the boot went into the bathtub.",
+    "In year 887 the bathtub went to the Bridge Troll.",
+  ]
+  tab.click("Keep reading")
+  expect not tab.is_visible(role(:dialog))
+  tab.reload()
+  expect speech(tab).starts_with("Tea at last!")
+}
+
+test "he reports what he sees on a fruitless walk, until there's a new bookmark" {
+  tab = open_diary("/?at={kettle_hidden}")
+  go(tab, "Crow Wood")
+  expect speech(tab) == "No kettle in Crow Wood, nor anything else of mine."
+  go(tab, "Home")
+  expect speech(tab) == "I saw no kettle at home. Only my spoon and my trunk."
+  go(tab, "Troll’s Bridge")
+  expect speech(tab) == "I saw no kettle at the Bridge Troll’s. Only my bathtub."
+  tab.click("Bookmark")
+  expect speech(tab).starts_with("Inside my boot!")
+}
+
+test "he can be sent somewhere else on the way" {
+  tab = open_diary()
+  for day in [kettle_hidden, boot_hidden] { bookmark(tab, day) }
+  tab.click("Troll’s Bridge")
+  go(tab, "Salt Caves")
+  expect speech(tab) == "I saw no kettle in the Salt Caves. Only my nightcap."
+  expect not tab.is_visible(role(:dialog))
+}
+
+test "another diary starts afresh, and a walk that was begun in one doesn't end in the other" {
+  set_time_limit(120s)
+  tab = open_diary()
+  for day in [kettle_hidden, boot_hidden] { bookmark(tab, day) }
+  go(tab, "Troll’s Bridge")
+  go(tab, "Search another diary")
+  expect tab.address() == "/?diary=2&at=" and crumbs(tab) == "All 900 years"
+  expect speech(tab).starts_with("I’ve mislaid") and tab.is_visible("The trail of the kettle")
+  tab.click("Troll’s Bridge")
+  tab.back()
+  wait(4s)
+  expect not tab.is_visible(role(:dialog)) and tab.count(css(".ribbon")) == 2
+}

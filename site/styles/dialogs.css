@@ -1,0 +1,42 @@
+.leaf {
+  background: var(--paper);
+  color: var(--ink);
+
+  h2 { color: var(--red-ink); font-size: 26px }
+  footer { display: flex; flex-wrap: wrap; justify-content: center; gap: 10px }
+}
+
+.ending {
+  font-size: 17px;
+  text-align: center;
+
+  ol { width: fit-content; margin-inline: auto; padding: 0; list-style: none; text-align: left }
+  li { display: flex; align-items: center; gap: 10px }
+  p { font-style: italic }
+}
+
+.boiling {
+  position: relative;
+  width: 140px;
+  margin: 14px auto 0;
+
+  .doodle { width: 140px; height: 140px; stroke-width: 1 }
+}
+
+.steam {
+  position: absolute;
+  top: -24px;
+  left: -20px;
+  width: 50px;
+  fill: none;
+  stroke: #8aa5a3;
+  stroke-linecap: round;
+  stroke-width: 2.5;
+
+  @media (prefers-reduced-motion: no-preference) {
+    stroke-dasharray: 36 20;
+    animation: steam 1.6s linear infinite;
+  }
+}
+
+@keyframes steam { to { stroke-dashoffset: -56 } }
