@@ -1,9 +1,11 @@
 @import "stet/look";
+@import "./styles/desk.css";
 @import "./styles/book.css";
 @import "./styles/bookmarks.css";
 @import "./styles/dialogs.css";
 @import "./styles/giant.css";
 @import "./styles/map.css";
+@import "./styles/small-screens.css";
 
 @palette { color: #8a3b1e; gray: warm }
 
@@ -31,45 +33,3 @@
 .ink-boot { --own-ink: #44701c }
 .ink-trunk { --own-ink: #875d08 }
 .ink-bathtub { --own-ink: #0b7076 }
-
-body {
-  margin: 0;
-  background: var(--night);
-}
-
-.desk {
-  display: grid;
-  grid-template: minmax(0, 1fr) / clamp(330px, 27vw, 440px) minmax(0, 1150px);
-  justify-content: center;
-  gap: 24px;
-  box-sizing: border-box;
-  height: 100dvh;
-  padding: 16px 40px 16px 20px;
-  background: radial-gradient(ellipse at 12% 0%, #35504f, var(--night) 65%);
-}
-
-.side {
-  display: flex;
-  flex-direction: column;
-  gap: 12px;
-  margin: -16px -12px;
-  padding: 14px 12px 10px;
-  overflow-y: auto;
-  scrollbar-color: var(--faint-ink) transparent;
-}
-
-.doodle {
-  flex: none;
-  width: 22px;
-  height: 22px;
-  fill: none;
-  stroke: var(--own-ink, currentColor);
-  stroke-width: 1.9;
-  stroke-linecap: round;
-  stroke-linejoin: round;
-
-  .body {
-    fill: var(--own-ink, currentColor);
-    fill-opacity: 0.2;
-  }
-}

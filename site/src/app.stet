@@ -15,12 +15,30 @@ const config = site.Config { base: "./" }
 view Page() {
   var listener = shortcuts.Listener()
 
+  // This only matters on a small screen, which hasn't room for both the notes and the book.
+  var is_showing_notes = false
+
   <div
     class="desk light"
+    class.showing-notes={@is_showing_notes}
     on.keydown={if @listener.press(event, keys.heard) is some(it) { keys.run(it) }}
   >
-    <aside class="side"><Greeting/><Country/><Trails/></aside>
+    <aside class="side">
+      <Greeting/>
+      <div class="notes">
+        <Country/>
+        <Trails on.turn_page={@is_showing_notes = false}/>
+      </div>
+    </aside>
     <Book/>
+    <div class="segmented" role="group" aria-label="Show">
+      <button aria-pressed={not @is_showing_notes} on.click={@is_showing_notes = false}>
+        "Diary"
+      </button>
+      <button aria-pressed={@is_showing_notes} on.click={@is_showing_notes = true}>
+        "Map and bookmarks"
+      </button>
+    </div>
     if giant.is_celebrating { <Ending/> }
     <tooltips.Tooltips/>
   </div>

@@ -77,3 +77,29 @@ test "the store after a year is the store before it, with that year's gains and 
     expect total(after, store) == total(before, store) + change
   }
 }
+
+test "a phone shows the book or the notes, and following a lead goes back to the book" {
+  tab = open_diary()
+  tab.resize(each(320, 390), 760)
+  expect tab.is_visible("First century") and not tab.is_visible("Crow Wood")
+  expect not tab.overflows_horizontally(css("html, .line, .foot"))
+  tab.click("Map and bookmarks")
+  expect tab.is_visible("Crow Wood") and not tab.is_visible("First century")
+  go(tab, css(".trail .gap button"))
+  expect tab.is_visible("Years 1–10") and not tab.is_visible("Crow Wood")
+}
+
+test "each entry fits its line, whatever the size of the window" {
+  set_time_limit(120s)
+  tab = open_diary(each("/", "/?at=5.6.6.10.28"))
+  for (width, height) in [(320, 700), (800, 600), (1200, 650), (1920, 1080)] {
+    tab.resize(width, height)
+    wait(1s)
+    lines = tab.bounding_boxes(css(".line"))
+    for part in [".margin", ".sentence"] {
+      for i, box in tab.bounding_boxes(css(part)) {
+        expect lines[i].y <= box.y and box.y + box.height <= lines[i].y + lines[i].height
+      }
+    }
+  }
+}

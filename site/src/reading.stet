@@ -20,7 +20,7 @@ var paper = (800.0, 660.0)
 pub live is_narrow = @paper.0 < 780.0
 
 pub live line_pixels = if @is_narrow {
-  112.0
+  if @paper.0 < 560.0 { 116.0 } else { 94.0 }
 } else {
   (@paper.1 / (9.0 * closed_height)).clamp(60.0, 92.0)
 }

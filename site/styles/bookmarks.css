@@ -1,6 +1,6 @@
 .trails {
   display: grid;
-  flex: 1 0 190px;
+  flex: 1 0 170px;
   grid-template-rows: auto minmax(0, 1fr);
   min-height: 0;
   overflow: hidden;

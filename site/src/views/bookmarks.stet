@@ -10,7 +10,7 @@ import ../prose/grammar { at }
 import ../reading
 import ./drawings { PossessionDoodle }
 
-pub view Trails() {
+pub view Trails(on.turn_page) {
   <section class="trails ink-{progress.followed.name}" aria-label="Bookmarks">
     <tabs.Tabs
       id="trails"
@@ -27,16 +27,23 @@ pub view Trails() {
     <tabs.Panel id="trails">
       <h2>"The trail of the {progress.followed.name}"</h2>
       <ol class="trail">
-        for i, link in progress.followed_links key i { <TrailLink link={link}/> }
+        for i, link in progress.followed_links key i { <TrailLink link={link} on.choose={look_up(link); on.turn_page()}/> }
       </ol>
     </tabs.Panel>
   </section>
 }
 
-view TrailLink(link: Link) {
+fn look_up(link: Link) {
+  match link {
+    :found(step) => reading.turn_to(span_of(step))
+    :gap(_, lead) => reading.open(lead)
+  }
+}
+
+view TrailLink(link: Link, on.choose) {
   match link {
     :found(step) => <li class="found">
-      <button class="plain" on.click={reading.turn_to(span_of(step))}>
+      <button class="plain" on.click={on.choose()}>
         <span>{caption(step, progress.followed)}</span>
         <small>{dates.short(Span.around(step.moment, :year))}</small>
       </button>
@@ -47,7 +54,7 @@ view TrailLink(link: Link) {
       }
     </li>
     :gap(step_count, lead) => <li class="gap">
-      <button class="plain" on.click={reading.open(lead)}>
+      <button class="plain" on.click={on.choose()}>
         <span>"{step_count.with_noun("step", "steps")} to find"</span>
         <small>"Try {dates.in_words(lead)}"</small>
       </button>

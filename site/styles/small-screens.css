@@ -1,0 +1,69 @@
+/* On narrow paper, the date goes above its sentence and the figures go below it. */
+.narrow-paper {
+  --date-width: 14px;
+
+  .line {
+    grid-template-columns: minmax(0, 1fr);
+    align-content: center;
+    gap: 2px;
+    padding: 0 8px 0 14px;
+  }
+
+  .margin { display: flex; align-items: center; justify-content: space-between; padding: 0 }
+  .doodles { max-width: none }
+  .doodle { height: 19px }
+  .bookmark { margin: 0 }
+  .sentence { padding: 0; font-size: clamp(14px, 4.2cqw, 17px); line-height: 1.15 }
+  .figures { display: flex; gap: 7px; font-size: 12px; line-height: 12px }
+
+  .tally {
+    grid-template-columns: auto auto;
+    align-items: center;
+    column-gap: 2px;
+    padding: 0;
+
+    .doodle { grid-row: span 2; width: 17px; color: var(--faint-ink) }
+    .sr-only + :last-child { grid-row: span 2 }
+    &.blank { display: none }
+  }
+
+  @container (width < 340px) {
+    .figures { gap: 2px; font-size: 10px }
+  }
+}
+
+.desk > .segmented { display: none }
+
+/* A small screen shows either the book or the notes, with the giant above them both. */
+@media (width < 760px) {
+  .desk {
+    grid-template: auto minmax(0, 1fr) auto / minmax(0, 1fr);
+    gap: 0;
+    padding: 8px 16px 8px 8px;
+  }
+
+  .side { display: contents }
+  .book, .notes { grid-area: 2 / 1 }
+  .notes { min-height: 0; overflow-y: auto }
+  .desk:not(.showing-notes) .notes { display: none }
+  .showing-notes .book { visibility: hidden }
+  .desk > .segmented { display: flex; justify-self: center; margin-top: 10px }
+
+  .greeting {
+    grid-template-columns: minmax(0, 1fr) 74px;
+    margin: 0;
+
+    h1 { grid-column: 1; font-size: 21px }
+    .face { grid-area: 1 / 2 / 3 }
+  }
+
+  .speech { padding: 5px 10px; font-size: 14px; line-height: 1.15 }
+  .book { box-shadow: 2px 1px 0 #cdb98c, 1px 0 0 4px #5d2b1a }
+  .running-head { height: 46px; padding-left: 14px }
+  .crumbs { font-size: 14px; line-height: 1.35 }
+  .foot { padding: 0 6px; font-size: min(3.5vw, 14px) }
+  .depths { flex: 1; justify-content: space-between }
+  .depths .icon { display: none }
+  .depth { padding: 6px 1.4vw }
+  .ribbon, .ribbon:is(.followed, :hover, :focus-visible) { width: 15px }
+}
