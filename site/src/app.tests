@@ -103,3 +103,19 @@ test "each entry fits its line, whatever the size of the window" {
     }
   }
 }
+
+test "the first steps show until there's a bookmark, and are always in the help" {
+  tab = open_diary("/?at=2.8.2.1.4")
+  expect tab.is_visible(css(".first-steps"))
+  tab.click("Bookmark")
+  expect not tab.is_visible(css(".first-steps"))
+  tab.click("How to play")
+  expect tab.is_visible(css(".first-steps")) and tab.has_text(css(".help"), "2,268,000 moments")
+  tab.press("escape")
+  expect not tab.is_visible(css(".help"))
+}
+
+test "nothing that a person does at random breaks the page" {
+  set_time_limit(240s)
+  open_diary("/?at=5.6.6.10.28").run_random_steps(60)
+}

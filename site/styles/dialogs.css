@@ -40,3 +40,26 @@
 }
 
 @keyframes steam { to { stroke-dashoffset: -56 } }
+
+.help {
+  width: 34rem;
+  line-height: 1.35;
+
+  dl.shortcuts { display: block; columns: 2; column-gap: 32px; font-size: 14px }
+  dl.shortcuts > * { break-inside: avoid }
+}
+
+.first-steps {
+  padding-left: 20px;
+  line-height: 1.3;
+
+  li + li { margin-top: 6px }
+
+  .trails & {
+    margin: 12px 0 0;
+    padding-top: 12px;
+    border-top: 1px solid var(--rule);
+    color: var(--faint-ink);
+    font-size: 15px;
+  }
+}

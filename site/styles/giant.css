@@ -5,8 +5,16 @@
   gap: 4px 10px;
   margin-bottom: -12px;
 
-  h1 {
+  .title {
+    display: flex;
     grid-column: 1 / -1;
+    align-items: center;
+    justify-content: space-between;
+
+    button { padding: 4px; color: var(--gold); font-size: 20px; line-height: 1 }
+  }
+
+  h1 {
     margin: 0;
     color: var(--gold);
     font-size: 31px;

@@ -53,7 +53,8 @@
     grid-template-columns: minmax(0, 1fr) 74px;
     margin: 0;
 
-    h1 { grid-column: 1; font-size: 21px }
+    .title { grid-column: 1 }
+    h1 { font-size: 21px }
     .face { grid-area: 1 / 2 / 3 }
   }
 

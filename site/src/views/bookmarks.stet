@@ -9,6 +9,7 @@ import ../prose/dates
 import ../prose/grammar { at }
 import ../reading
 import ./drawings { PossessionDoodle }
+import ./help { FirstSteps }
 
 pub view Trails(on.turn_page) {
   <section class="trails ink-{progress.followed.name}" aria-label="Bookmarks">
@@ -29,6 +30,7 @@ pub view Trails(on.turn_page) {
       <ol class="trail">
         for i, link in progress.followed_links key i { <TrailLink link={link} on.choose={look_up(link); on.turn_page()}/> }
       </ol>
+      if progress.bookmarks.is_empty() { <FirstSteps/> }
     </tabs.Panel>
   </section>
 }

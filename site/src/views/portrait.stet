@@ -1,17 +1,32 @@
 // The page's title, and the giant, who peers over the top of the map.
+import icons { Icon }
 import ../giant
 import ../progress
 import ../reading
+import ./help { Help }
 
 pub view Greeting() {
+  var is_helping = false
+
   <header class="greeting">
-    <h1>
-      "The Giant’s Diary"
-      if reading.book.seed != 1 { <small>" No. {reading.book.seed}"</small> }
-    </h1>
+    <div class="title">
+      <h1>
+        "The Giant’s Diary"
+        if reading.book.seed != 1 { <small>" No. {reading.book.seed}"</small> }
+      </h1>
+      <button
+        class="plain"
+        aria-label="How to play"
+        data-tip="How to play"
+        on.click={@is_helping = true}
+      >
+        <Icon name={icons.info}/>
+      </button>
+    </div>
     <p class="speech" role="status">{giant.remark}</p>
     <Face is_happy={progress.is_kettle_found}/>
   </header>
+  if @is_helping { <Help on.close={@is_helping = false}/> }
 }
 
 view Face(is_happy: Bool) {
