@@ -2,7 +2,7 @@
 import ./diary/calendar { Level, Span }
 import ./diary/diary { Diary }
 import ./diary/dice { Seed }
-import ./zoom/camera { Camera, closed_height }
+import ./zoom/camera { Camera, closed_height, zoom_to_read }
 import ./zoom/flight { Flight }
 
 pub var book = Diary(1)
@@ -76,11 +76,13 @@ pub fn turn_to(span: Span) {
   fly_to(Camera.opening(span.parent() else span).showing(span, @window_height))
 }
 
+// A pinch can stop between two levels. The slack is for rounding.
+pub live can_zoom_out = @eye.zoom > zoom_to_read(:century) * 1.001
+pub live can_zoom_in = @eye.zoom < zoom_to_read(:moment) / 1.001
+
 pub fn zoom_out() { turn_to(@aim.open_span()) }
 
-pub fn zoom_in() {
-  if @aim.level().finer() is some(finer) { read_at(finer) }
-}
+pub fn zoom_in() { read_at(@aim.level().finer() else :moment) }
 
 // Zooms in or out at the first sentence under the heading.
 pub fn read_at(wanted: Level) {

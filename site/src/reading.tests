@@ -52,6 +52,32 @@ test "a pinch zooms, and one that's interrupted leaves taps working" {
   expect crumbs(tab) == "All 900 years > Fifth century > Years 411–420"
 }
 
+test "a pinch that stops between two levels can be undone, or finished by tapping the small print" {
+  tab = open_diary()
+  tab.finger_down(paper_target, 300.0, 300.0)
+  tab.finger_down(paper_target, 300.0, 380.0, finger: 2)
+  tab.finger_move(paper_target, 300.0, 450.0, finger: 2)
+  tab.finger_up()
+  tab.finger_up(finger: 2)
+  wait(4s)
+  expect tab.attribute("Centuries", "aria-pressed") == "true"
+    and tab.count(css(".level-decade")) > 0
+  if each(true, false) {
+    go(tab, "Zoom out")
+    expect tab.count(css(".level-decade")) == 0
+  } else {
+    go(tab, in_entry("5.2", ".sentence"))
+    expect crumbs(tab) == "All 900 years > Fifth century"
+  }
+}
+
+test "with reduced motion, a sentence opens at once" {
+  tab = open_diary()
+  tab.set_reduced_motion(true)
+  tab.click("Ninth century")
+  expect crumbs(tab) == "All 900 years > Ninth century"
+}
+
 test "the wheel takes over from a flight" {
   tab = open_diary()
   tab.click("Moments")

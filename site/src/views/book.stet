@@ -43,7 +43,7 @@ view Depths() {
     <button
       class="ghost icon"
       aria-label="Zoom out"
-      disabled={reading.level == :century}
+      disabled={not reading.can_zoom_out}
       on.click={reading.zoom_out()}
     >
       <Icon name={icons.zoom_out}/>
@@ -60,7 +60,7 @@ view Depths() {
     <button
       class="ghost icon"
       aria-label="Zoom in"
-      disabled={reading.level == :moment}
+      disabled={not reading.can_zoom_in}
       on.click={reading.zoom_in()}
     >
       <Icon name={icons.zoom_in}/>
