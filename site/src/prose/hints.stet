@@ -36,7 +36,9 @@ fn several_turns(possessions: [Possession]) -> Text {
     [first, second] => "my {first.name} and my {second.name} {restless}"
     else => {
       named = if possessions.has(:kettle) { Possession.kettle } else { possessions[0] }
-      "my {named.name} and {number(possessions.size - 1)} other things {restless}"
+      (thing, others) = ("my {named.name}", "{number(possessions.size - 1)} other things")
+      "[{thing} and {others} {restless}|{thing} led {others} a merry chase|"
+        + "there was no keeping track of {thing}, or of {others}]"
     }
   }
 }

@@ -42,6 +42,10 @@ test "a summary hints at a possession if one moved, and at none that didn't" {
     )
     expect hinted.is_empty() == passage.moved.is_empty()
     expect hinted.all(it => passage.moved.has(it))
+    if passage.moved.size > 2 {
+      expect passage.text.contains(" {grammar.number(passage.moved.size - 1)} other things")
+    }
+
     expect hinted.has(:kettle) == passage.moved.has(:kettle)
   }
 }

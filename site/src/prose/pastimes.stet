@@ -1,7 +1,8 @@
 // Words for the moments in which nothing is gained or lost.
-import ../diary/cast { Craft, Neighbor, Place, Possession }
+import ../diary/cast { Craft, Possession }
 import ../diary/dice { Dice }
 import ../diary/event { Pastime }
+import ./gossip
 import ./grammar { at, say }
 
 pub fn pastime(edit dice: Dice, doing: Pastime) -> Text {
@@ -10,10 +11,11 @@ pub fn pastime(edit dice: Dice, doing: Pastime) -> Text {
     :practice(craft) => practices(craft)
     :visit(neighbor) => [
       "[Called on|Looked in on|Loomed over|Sat a while with] {neighbor.title}. "
-        + "{neighbor.they} {habit(neighbor)}.",
+        + "{neighbor.they} {dice.pick(gossip.habits(neighbor))}.",
     ]
     :ramble(place) => [
-      "[Sat|Stretched my legs|Stood about|Had a think] {at(place)}. {sight(place)}.",
+      "[Sat|Stretched my legs|Stood about|Had a think] {at(place)}. "
+        + "{dice.pick(gossip.sights(place))}.",
     ]
     :want_tea => [
       "Thought about tea. [Drank a pond instead|Chewed a hedge instead|Sighed, and felled a copse].",
@@ -72,22 +74,4 @@ fn practices(craft: Craft) -> List<Text> {
     ]
     :swimming => ["Went swimming. [High tide came early|Was mistaken for an island, and claimed]."]
   }
-}
-
-table habit(neighbor: Neighbor) -> Str {
-  :ogg      => "[still says he is taller|has had an idea, and is lying down|was eating his fence]"
-  :witch    => "[read my palm, on foot|introduced a toad as her husband|says my warts show promise]"
-  :ferryman => "[still will not take me across|says the river was wetter once|asked me not to paddle]"
-  :troll    => "[charged me for stepping over|talked of goats|has a new riddle, with the old answer]"
-  :abbess   => "[had me dust the belfry|prayed for my lower half|asked me to whisper more quietly]"
-  :dragon   => "[was counting, and had to start again|singed my eyebrows fondly|has gone off knights]"
-}
-
-table sight(place: Place) -> Str {
-  :wood   => "[The oaks tickle|Something has nested in my ear|The crows discussed me]"
-  :mere   => "[Something looked up, and I looked down|It is ankle deep, and said to be bottomless|Frogs]"
-  :crag   => "[Got a cloud in my eye|An eagle flew into my knee|I could see my house, as I always can]"
-  :caves  => "[The echo had nothing new to say|Licked the wall|The bats and I kept to our own sides]"
-  :stones => "[Straightened one|They look like Grandfather’s teeth|A druid asked me to move]"
-  :sands  => "[The tide went round me|Put a whale back|My footprint has been made a harbor]"
 }

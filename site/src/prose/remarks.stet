@@ -10,7 +10,7 @@ pub fn advice(quarry: Possession?, has_bookmarks: Bool) -> Text {
   match quarry {
     none => "So that’s where it went! Point to the place on the map, and I’ll go and look."
     some(:kettle) if has_bookmarks =>
-      "Ah, I remember that. But where did my kettle go last of all? Try further on."
+      "Ah, I remember that. But where did my kettle go last of all? Look for its last doodle."
     some(:kettle) => "I’ve mislaid my kettle. It’ll be in my diary somewhere. Pick a sentence, and read between the lines."
     some(container) => "Inside my {container.name}! Of course. Now, what became of that in the end?"
   }

@@ -28,7 +28,15 @@ pub view Trails(on.turn_page) {
     <tabs.Panel id="trails">
       <h2>"The trail of the {progress.followed.name}"</h2>
       <ol class="trail">
-        for i, link in progress.followed_links key i { <TrailLink link={link} on.choose={look_up(link); on.turn_page()}/> }
+        for i, link in progress.followed_links key i {
+          <TrailLink
+            link={link}
+            on.choose={
+              look_up(link)
+              on.turn_page()
+            }
+          />
+        }
       </ol>
       if progress.bookmarks.is_empty() { <FirstSteps/> }
     </tabs.Panel>

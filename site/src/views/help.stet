@@ -15,7 +15,9 @@ pub view FirstSteps() {
 pub view Help(on.close) {
   <dialog.Dialog class="leaf help" aria-label="How to play" on.close={on.close()}>
     <h2>"Reading between the lines"</h2>
-    <p>"The diary has {moment_count.with_commas()} moments, and each is written as you reach it."</p>
+    <p>
+      "The diary has {moment_count.with_commas()} moments, and each is written as you reach it."
+    </p>
     <FirstSteps/>
     <p>
       "Click a sentence to open or close it, and scroll or drag to read on. To zoom freely, pinch, "
