@@ -100,8 +100,20 @@ pub data TurningPoint { moment: MomentNumber, turn: Turn }
 
 // The turns that come during a span, in order.
 pub fn Diary.turning_points(self, span: Span) -> List<TurningPoint> {
+  claim every point: TurningPoint {
+    result.has(point)
+      == (span.start() <= point.moment < span.end() and @turn_at(point.moment) == point.turn)
+  }
+
   var points = List<TurningPoint>()
   for year in year_of(span.start())..=year_of(span.end() - 1) {
+    invariant every point: TurningPoint {
+      points.has(point)
+        == (span.start() <= point.moment < span.end()
+          and year_of(point.moment) < year
+          and @turn_at(point.moment) == point.turn)
+    }
+
     turn = @plot.chapters[year].turn else continue
     moment = @turning_moment(year)
     if span.start() <= moment < span.end() { points.push(TurningPoint { moment, turn }) }

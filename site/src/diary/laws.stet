@@ -1,6 +1,6 @@
 // The rules that every diary keeps. Nothing here runs, and `stet prove` proves it all.
-import ./calendar { Span, Time }
-import ./diary { Diary, MomentNumber }
+import ./calendar { Span }
+import ./diary { Diary, MomentNumber, TurningPoint }
 import ./ledger { Good }
 
 // The finer entries add up to their summary, with the same goods gained and lost.
@@ -52,4 +52,24 @@ pub proof fn trails_are_unbroken(diary: Diary, moment: MomentNumber) {
   }
 
   nothing_changes_unwritten(diary, moment)
+}
+
+// A stranger never gets one of his things, and none is lost where he has never been.
+pub proof fn trails_stay_in_his_world(diary: Diary, moment: MomentNumber) {
+  spec before = diary.lore(moment)
+  claim if diary.event(moment) is :turn(:move(move)) {
+    match move.to {
+      :home => true
+      :held_by(neighbor) => before.neighbors.has(neighbor)
+      :lost(place) => before.places.has(place)
+      :inside(container) => before.whereabouts(container) == :home and container != move.possession
+    }
+  }
+}
+
+// Hints and trails are made from turning points, which are all the turns that moments tell of.
+pub proof fn turning_points_are_the_turns(diary: Diary, span: Span, point: TurningPoint) {
+  claim diary.turning_points(span).has(point)
+    == (span.start() <= point.moment < span.end()
+      and diary.event(point.moment) == :turn(point.turn))
 }

@@ -75,6 +75,19 @@ pub fn Lore.after(self, turn: Turn) -> Lore {
     }
   }
 
+  // He comes to know just what the turn brings, and forgets nothing.
+  claim every it: Neighbor {
+    result.neighbors.has(it) == (@neighbors.has(it) or turn == :meet(it))
+  }
+
+  claim every it: Place {
+    result.places.has(it) == (@places.has(it) or turn == :discover(it))
+  }
+
+  claim every it: Craft {
+    result.crafts.has(it) == (@crafts.has(it) or (turn is :learn(craft, _) and craft == it))
+  }
+
   var lore = self
   match turn {
     :meet(neighbor) => lore.neighbors.push(neighbor)
