@@ -125,7 +125,7 @@
 
 .doodles {
   display: flex;
-  max-width: 116px;
+  max-width: 110px;
 
   .doodle { flex: 0 1 20px; min-width: 0 }
 }
@@ -142,7 +142,7 @@
 .sentence {
   margin: 0;
   padding-right: 14px;
-  font-size: clamp(15px, 1.95cqw, 20px);
+  font-size: clamp(15px, min(1.95cqw, 0.275 * var(--line)), 20px);
   line-height: 1.2;
 
   em { color: var(--own-ink); font-weight: bold }
@@ -155,6 +155,9 @@
   padding-right: 3px;
   text-align: right;
 }
+
+/* Smaller numbers have room to be larger. */
+:is(.level-year, .level-month, .level-day, .level-moment) .tally { font-size: 1.17em }
 
 .gained { color: var(--green-ink) }
 .lost { color: var(--red-ink) }

@@ -3,6 +3,7 @@
   color: var(--ink);
 
   h2 { color: var(--red-ink); font-size: 26px }
+  footer button:not(.primary) { background: var(--old-paper) }
   footer { display: flex; flex-wrap: wrap; justify-content: center; gap: 10px }
 }
 

@@ -47,7 +47,7 @@
   .notes { min-height: 0; overflow-y: auto }
   .desk:not(.showing-notes) .notes { display: none }
   .showing-notes .book { visibility: hidden }
-  .desk > .segmented { display: flex; justify-self: center; margin-top: 10px }
+  .desk > .segmented { display: flex; justify-self: center; margin-top: 10px; background: var(--old-paper) }
 
   .greeting {
     grid-template-columns: minmax(0, 1fr) 74px;

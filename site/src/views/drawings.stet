@@ -33,8 +33,8 @@ fn of_possession(possession: Possession) -> Sketch {
       details: "M19 16H29M24 10Q21 8 24 6Q27 4 24 2",
     }
     :fiddle => Sketch {
-      body: "M13 11Q17 8 21 11Q24 15 21 19Q16 19 17 24Q12 33 5 27Q-1 20 8 15Q13 16 13 11Z",
-      details: "M8 24L27 5Q30 5 29 2M9 20L12 23M23 5L27 9",
+      body: "M14 10Q22 10 20 16Q16 18.5 20 21Q26 30 14 30Q2 30 8 21Q12 18.5 8 16Q6 10 14 10Z",
+      details: "M14 25V2M12 4H16M11 25H17M29 4L26 30",
     }
     :nightcap => Sketch {
       body: "M3 28V23H4Q6 4 17 4Q26 5 27 17Q23 12 20 12Q20 18 22 23H23V28Z",
