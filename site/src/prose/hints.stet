@@ -22,25 +22,38 @@ pub fn hint(edit dice: Dice, span: Span, points: [TurningPoint]) -> Text? {
   pattern = match points {
     [] => return none
     [point] => "{roughly_when(span, point.moment)} {one_turn(span, point.turn)}"
-    else => several_turns(moved(points))
+    else => several_turns(span, moved(points))
   }
 
   say(edit dice, [pattern])
 }
 
-fn several_turns(possessions: [Possession]) -> Text {
-  restless = "[would not stay put|went traveling|changed places]"
+fn several_turns(span: Span, possessions: [Possession]) -> Text {
   match possessions {
     [] => "my world [grew|widened] more than once"
     [only] => "my {only.name} [would not stay put|went traveling]"
-    [first, second] => "my {first.name} and my {second.name} {restless}"
-    else => {
-      named = if possessions.has(:kettle) { Possession.kettle } else { possessions[0] }
-      (thing, others) = ("my {named.name}", "{number(possessions.size - 1)} other things")
-      "[{thing} and {others} {restless}|{thing} led {others} a merry chase|"
-        + "there was no keeping track of {thing}, or of {others}]"
-    }
+    [first, second] =>
+      "my {first.name} and my {second.name} [would not stay put|went traveling|changed places]"
+    else => many_things(span, possessions)
   }
+}
+
+// Most centuries need one of these, so they're taken in turn, and the first page repeats none.
+fn many_things(span: Span, possessions: [Possession]) -> Text {
+  named = if possessions.has(:kettle) { Possession.kettle } else { possessions[0] }
+  (thing, others) = ("my {named.name}", "{number(possessions.size - 1)} other things")
+  clauses = [
+    "{thing} and {others} took to wandering",
+    "there was no keeping track of {thing}, or of {others}",
+    "{others} went traveling, as did {thing}",
+    "{thing} led {others} a merry chase",
+    "something became of {thing}, and of {others}",
+    "{thing} and {others} would not stay put",
+    "{thing} had adventures, as did {others}",
+    "{others} moved, to say nothing of {thing}",
+    "{thing} and {others} got about more than I did",
+  ]
+  clauses[span.index % clauses.size]
 }
 
 fn one_turn(span: Span, turn: Turn) -> Text {

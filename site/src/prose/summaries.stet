@@ -16,7 +16,7 @@ pub fn sum_up(edit dice: Dice, diary: Diary, span: Span, tallies: [Tally]) -> Te
   say(edit dice, [
     "A {time}, in which I {goods}, and {news}.",
     "[A|Another|What a|Rather a] {time}: I {goods}, and {news}.",
-    "I {goods} over this {time}, and {news}.",
+    "This {time} I {goods}, and {news}.",
   ])
 }
 
