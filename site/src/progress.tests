@@ -70,3 +70,10 @@ test "notes that can't be read don't stop the hunt" {
   bookmark(tab, "2.8.2.1.4")
   expect tab.count(css(".ribbon")) == 1
 }
+
+test "a ribbon is as far down the book as its moment is through the diary" {
+  tab = open_diary()
+  bookmark(tab, "7.8.8.7.18")
+  (edge, ribbon) = (tab.bounding_box(css(".book")), tab.bounding_box(css(".ribbon")))
+  expect ((ribbon.y - edge.y) / edge.height).is_near(678.0 / 900.0, 0.05)
+}

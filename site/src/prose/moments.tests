@@ -46,6 +46,10 @@ test "a possession's move says what it was and where it went" (seed: Seed) {
     :move(move) = point.turn else continue
     text = told(diary, point.moment)
     expect text.contains("my {move.possession.name}")
+    if move.from is :held_by(giver) and move.to is :held_by(taker) {
+      expect text.contains(giver.title) and text.contains("to {taker.title}")
+    }
+
     match move.to {
       :home => expect text.contains("home") or text.contains("back")
       :held_by(neighbor) => expect text.contains(neighbor.title)

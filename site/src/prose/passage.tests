@@ -91,3 +91,29 @@ test "no passage names a neighbor or a place that he has yet to know" {
     expect Place.all.all(it => lore.places.has(it) or not text.contains(it.title.lower_ascii()))
   }
 }
+
+test "a hint points to the right season of its year" {
+  diary = Diary(each(1..=4))
+  for point in diary.turning_points(whole_diary) {
+    expected = match Span.around(point.moment, :month).position() + 1 {
+      1..=3 => "in spring"
+      4..=6 => "in summer"
+      7..=9 => "in autumn"
+      else => "in winter"
+    }
+
+    expect write(diary, Span.around(point.moment, :year)).text.contains(expected)
+  }
+}
+
+test "whoever and wherever a day's summary names is in one of its moments" {
+  diary = Diary(5)
+  names =
+    Neighbor.all.map(it => it.title.lower_ascii()) + Place.all.map(it => it.title.lower_ascii())
+  for index in 250_000..250_200 {
+    day = Span { level: :day, index }
+    summary = write(diary, day).text.lower_ascii()
+    details = day.parts().map(part => write(diary, part).text).join(" ").lower_ascii()
+    expect names.all(name => details.contains(name) or not summary.contains(name))
+  }
+}
