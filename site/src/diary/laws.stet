@@ -50,8 +50,6 @@ pub proof fn trails_are_unbroken(diary: Diary, moment: MomentNumber) {
     diary.lore(moment).whereabouts(move.possession) == move.from
       and diary.lore(moment + 1).whereabouts(move.possession) == move.to
   }
-
-  nothing_changes_unwritten(diary, moment)
 }
 
 // A stranger never gets one of his things, and none is lost where he has never been.
