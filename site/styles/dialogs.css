@@ -36,7 +36,7 @@
 
   @media (prefers-reduced-motion: no-preference) {
     stroke-dasharray: 36 20;
-    animation: steam 1.6s linear infinite;
+    animation: steam 1.6s linear 10;
   }
 }
 
