@@ -1,5 +1,5 @@
 import test_tabs { BrowserTab, css, role, wait }
-import ./helpers { bookmark, crumbs, go, open_diary }
+import ./helpers { bookmark, crumbs, go, in_entry, open_diary }
 
 with test_tabs
 
@@ -64,4 +64,20 @@ test "another diary starts afresh, and a walk that was begun in one doesn't end 
   tab.back()
   wait(4s)
   expect not tab.is_visible(role(:dialog)) and tab.count(css(".ribbon")) == 2
+}
+
+// These numbers and this address are as a reader of the first release would have kept them.
+test "old bookmarks and an old link still lead to the second diary's kettle" {
+  tab = open_diary()
+  saved = `[[2,{"bookmarks":[1026371,1436477,2041297],"is_kettle_found":false}]]`
+  tab.store(:local, "notes", saved)
+  tab.visit("/?diary=2&at=5.1.8.4.15")
+  expect tab.has_text(in_entry("5.1.8.4.15.4", ".sentence"), "Tucked my kettle inside my boot")
+  expect tab.attribute("Bookmark", "aria-pressed") == "true" and tab.count(css(".ribbon")) == 3
+  go(tab, "Crow Wood")
+  expect tab.texts(css(".ending li")) == [
+    "In year 408 the kettle went into the boot.",
+    "In year 571 the boot went into the bathtub.",
+    "In year 811 the bathtub was left in Crow Wood.",
+  ]
 }

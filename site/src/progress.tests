@@ -66,7 +66,7 @@ test "two tabs keep each other's bookmarks, and another diary has none of them" 
 
 test "notes that can't be read don't stop the hunt" {
   tab = open_diary()
-  tab.store(:local, "notes", `{"1": {"bookmarks": [-5]}}`)
+  tab.store(:local, "notes", each(`{"1": {"bookmarks": [-5]}}`, `[[1, {"bookmarks": [-5]}]]`))
   bookmark(tab, "2.8.2.1.4")
   expect tab.count(css(".ribbon")) == 1
 }
