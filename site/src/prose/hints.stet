@@ -22,36 +22,41 @@ pub fn hint(edit dice: Dice, span: Span, points: [TurningPoint]) -> Text? {
   pattern = match points {
     [] => return none
     [point] => "{roughly_when(span, point.moment)} {one_turn(span, point.turn)}"
-    else => several_turns(span, moved(points))
+    else => several_turns(span, points)
   }
 
   say(edit dice, [pattern])
 }
 
-fn several_turns(span: Span, possessions: [Possession]) -> Text {
+fn several_turns(span: Span, points: [TurningPoint]) -> Text {
+  possessions = moved(points)
+
+  // A thing that was only tucked away never left home, so it mustn't be said to have traveled.
+  journeys = points.filter(point => point.turn is :move(move) and move.to is not :inside(_))
+  all_traveled = moved(journeys).size == possessions.size
+  verbs = "would not stay put|{if all_traveled { "went traveling" } else { "got moved" }}"
   match possessions {
     [] => "my world [grew|widened] more than once"
-    [only] => "my {only.name} [would not stay put|went traveling]"
-    [first, second] =>
-      "my {first.name} and my {second.name} [would not stay put|went traveling|changed places]"
-    else => many_things(span, possessions)
+    [only] => "my {only.name} [{verbs}]"
+    [first, second] => "my {first.name} and my {second.name} [{verbs}|each made a move]"
+    else => many_things(span, possessions, all_traveled)
   }
 }
 
 // Most centuries need one of these, so they're taken in turn, and the first page repeats none.
-fn many_things(span: Span, possessions: [Possession]) -> Text {
+fn many_things(span: Span, possessions: [Possession], all_traveled: Bool) -> Text {
   named = if possessions.has(:kettle) { Possession.kettle } else { possessions[0] }
   (thing, others) = ("my {named.name}", "{number(possessions.size - 1)} other things")
   clauses = [
-    "{thing} and {others} took to wandering",
+    "{thing} and {others} {if all_traveled { "took to wandering" } else { "got moved" }}",
     "there was no keeping track of {thing}, or of {others}",
-    "{others} went traveling, as did {thing}",
+    "{others} {if all_traveled { "went traveling" } else { "got moved" }}, as did {thing}",
     "{thing} led {others} a merry chase",
     "something became of {thing}, and of {others}",
     "{thing} and {others} would not stay put",
     "{thing} had adventures, as did {others}",
     "{others} moved, to say nothing of {thing}",
-    "{thing} and {others} got about more than I did",
+    "{thing} and {others} {if all_traveled { "got about more than I did" } else { "moved" }}",
   ]
   clauses[span.index % clauses.size]
 }

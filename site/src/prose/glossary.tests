@@ -1,0 +1,98 @@
+// What the giant's phrases mean. Each function lists all that he could truthfully say of some
+// facts, and the tests expect him to say one of those. So a new phrase fails until it's given a
+// meaning here. Nothing here may call the grammar, or one slip would change both.
+import ../diary/calendar { Span }
+import ../diary/cast { Possession }
+import ../diary/diary { TurningPoint }
+import ../diary/lore { Turn }
+
+fn spelled(count: Int) -> Text {
+  words = "no one two three four five six seven eight nine ten eleven twelve".words().list()
+  if count <= 12 { words[count] } else { count.with_commas() }
+}
+
+fn true_time(span: Span, moment: Int) -> Str {
+  elapsed = moment - span.start()
+  if span.level == :year {
+    return match Span.around(moment, :month).position() + 1 {
+      1..=3 => "in spring"
+      4..=6 => "in summer"
+      7..=9 => "in autumn"
+      else => "in winter"
+    }
+  }
+
+  if 3 * elapsed < span.level.length { return "early on" }
+  if 3 * elapsed < 2 * span.level.length { "about halfway" } else { "near the end" }
+}
+
+fn true_changes(span: Span, turn: Turn) -> List<Text> {
+  match turn {
+    :meet(_) => ["I met somebody new", "there was a new face"]
+    :discover(_) => ["I found somewhere new", "the map got bigger"]
+    :learn(_, _) => ["I learned something", "I was educated"]
+    :move(move) => {
+      verbs: List<Text> = match move.to {
+        :home => ["turned up", "came back"]
+        :held_by(_) => ["changed hands", "found a new owner"]
+        :lost(_) => ["went astray", "was mislaid"]
+        :inside(_) => ["was tidied away", "was put somewhere clever"]
+      }
+
+      thing = move.possession
+      verbs.map(verb => {
+        if span.level is :month | :day { "{thing.riddle} {verb}" } else { "my {thing.name} {verb}" }
+      })
+    }
+  }
+}
+
+pub fn true_hints(span: Span, points: [TurningPoint]) -> List<Text> {
+  if points is [point] {
+    return true_changes(span, point.turn).map(it => "{true_time(span, point.moment)} {it}")
+  }
+
+  moves = points.filter_map(point => if point.turn is :move(move) { move } else { none })
+  things = Possession.all.filter(thing => moves.any(move => move.possession == thing))
+  if things.is_empty() {
+    return ["my world grew more than once", "my world widened more than once"]
+  }
+
+  // None of these may suggest a swap, since the things' moves have nothing to do with each other.
+  var verbs: List<Text> = ["would not stay put", "got moved", "each made a move", "moved"]
+  if things.all(
+    thing => moves.any(move => move.possession == thing and move.to is not :inside(_))
+  ) {
+    verbs += ["went traveling", "took to wandering", "got about more than I did"]
+  }
+
+  match things {
+    [only] => verbs.map(verb => "my {only.name} {verb}")
+    [one, other] => verbs.flat_map(verb => [
+      "my {one.name} and my {other.name} {verb}",
+      "my {other.name} and my {one.name} {verb}",
+    ])
+    else => {
+      // The reader is after the kettle, so it's never one of the other things.
+      named = things.filter(thing => thing == :kettle or not things.has(:kettle))
+      others = "{spelled(things.size - 1)} other things"
+      named.flat_map(thing => true_of_many("my {thing.name}", others, verbs))
+    }
+  }
+}
+
+fn true_of_many(thing: Str, others: Str, verbs: [Text]) -> List<Text> {
+  var hints: List<Text> = [
+    "there was no keeping track of {thing}, or of {others}",
+    "{thing} led {others} a merry chase",
+    "something became of {thing}, and of {others}",
+    "{thing} had adventures, as did {others}",
+  ]
+  for verb in verbs {
+    hints.push("{thing} and {others} {verb}")
+    hints.push("{others} {verb}, as did {thing}")
+    hints.push("{others} {verb}, to say nothing of {thing}")
+  }
+
+  hints
+}
