@@ -2,8 +2,10 @@
 // facts, and the tests expect him to say one of those. So a new phrase fails until it's given a
 // meaning here. Nothing here may call the grammar, or one slip would change both.
 import ../diary/calendar { Span }
-import ../diary/cast { Possession }
-import ../diary/diary { TurningPoint }
+import ../diary/cast { Place, Possession }
+import ../diary/diary { Tally, TurningPoint }
+import ../diary/event { Event }
+import ../diary/ledger { Good }
 import ../diary/lore { Turn }
 
 fn spelled(count: Int) -> Text {
@@ -96,3 +98,47 @@ fn true_of_many(thing: Str, others: Str, verbs: [Text]) -> List<Text> {
 
   hints
 }
+
+pub fn counted(count: Int, good: Good) -> Text {
+  "{spelled(count)} {if count == 1 { good.singular } else { good.plural }}"
+}
+
+pub fn true_dealings(good: Good, tally: Tally) -> List<Text> {
+  (gained, lost) = (counted(tally.gained, good), counted(tally.lost, good))
+  difference = counted((tally.gained - tally.lost).abs(), good)
+  var truths = List<Text>()
+  if tally.gained > 0 { truths += ["came by {gained}", "brought home {gained}"] }
+  if tally.lost > 0 { truths += ["got through {lost}", "parted with {lost}"] }
+  if tally.gained > tally.lost { truths.push("ended {difference} the richer") }
+  if tally.gained < tally.lost { truths.push("ended {difference} the poorer") }
+  truths
+}
+
+pub fn there(place: Place) -> Text { "{place.preposition} {place.title}" }
+
+pub fn true_recollections(event: Event) -> List<Text> {
+  match event {
+    :errand(_, place) => ["had some luck {there(place)}", "did well for myself {there(place)}"]
+    :trade(_, _, partner) =>
+      ["did business", "struck a bargain", "matched wits"].map(it => "{it} with {partner.title}")
+    :mishap(_, place) => [
+      "there was an incident {there(place)}",
+      "I will not discuss what happened {there(place)}",
+    ]
+    :pastime(:visit(host)) => ["saw something of {host.title}", "saw quite enough of {host.title}"]
+    :pastime(:ramble(place)) => ["took the air {there(place)}", "had a thought {there(place)}"]
+    :pastime(:practice(craft)) => [
+      "kept up my {craft.name}",
+      "had complaints about my {craft.name}",
+    ]
+    :pastime(:want_tea) => ["longed for a cup of tea", "could have done with a cup of tea"]
+    :pastime(:use(_)) => ["pottered about", "found time to myself"]
+    :turn(_) => []
+  }
+}
+
+pub const true_of_no_turns: List<Text> = [
+  "all my things stayed put",
+  "nothing worth keeping was mislaid",
+  "little else happened",
+]

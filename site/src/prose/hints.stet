@@ -8,6 +8,10 @@ import ./grammar { number, say }
 
 // The possessions that these turns move, each once, in the order that they first do.
 pub fn moved(points: [TurningPoint]) -> List<Possession> {
+  claim every it: Possession {
+    result.has(it) == any point in points { point.turn is :move(move) and move.possession == it }
+  }
+
   var possessions = List<Possession>()
   for point in points {
     :move(move) = point.turn else continue
@@ -19,6 +23,8 @@ pub fn moved(points: [TurningPoint]) -> List<Possession> {
 
 // Returns a clause, or none if the span has no turns.
 pub fn hint(edit dice: Dice, span: Span, points: [TurningPoint]) -> Text? {
+  claim (result is none) == points.is_empty()
+
   pattern = match points {
     [] => return none
     [point] => "{roughly_when(span, point.moment)} {one_turn(span, point.turn)}"

@@ -18,6 +18,7 @@ pub type Passage {
 // A passage reads the same however it's reached, because this is all that it's made from.
 pub fn write(diary: Diary, span: Span) -> Passage {
   claim every good: Good { result.tallies.get(Int(good)) == diary.tally(span, good) }
+  claim result.moved == hints.moved(diary.turning_points(span))
 
   var dice = Dice(diary.seed, :wording, Int(span.level), span.index)
   tallies = Good.all.map(good => diary.tally(span, good))

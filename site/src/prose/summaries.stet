@@ -9,6 +9,10 @@ import ./hints
 
 // `tallies` has the span's tally of each good.
 pub fn sum_up(edit dice: Dice, diary: Diary, span: Span, tallies: [Tally]) -> Text {
+  claim before hints.hint(_, hinted, points) {
+    hinted == span and points == diary.turning_points(span)
+  }
+
   time = "{mood(span)} {if span.level == :whole { "life" } else { span.level.name }}"
   goods = dealings(edit dice, tallies)
   news =
@@ -60,6 +64,13 @@ fn dealings(edit dice: Dice, tallies: [Tally]) -> Text {
 
 // What there is to say of a span that has no turns.
 fn small_talk(edit dice: Dice, diary: Diary, span: Span) -> Text {
+  proved require diary.turning_points(span).is_empty()
+
+  // He only recalls what happened in one of the span's own moments.
+  claim before recollection(event) {
+    any moment in span.start()..span.end() { diary.event(moment) == event }
+  }
+
   if span.level != :day and dice.one_in(4) {
     return "[all my things stayed put|nothing worth keeping was mislaid|little else happened]"
   }
