@@ -4,9 +4,9 @@
 import ../diary/calendar { Span }
 import ../diary/cast { Place, Possession }
 import ../diary/diary { Tally, TurningPoint }
-import ../diary/event { Event }
+import ../diary/event { Event, Lot }
 import ../diary/ledger { Good }
-import ../diary/lore { Turn }
+import ../diary/lore { Move, Turn }
 
 fn spelled(count: Int) -> Text {
   words = "no one two three four five six seven eight nine ten eleven twelve".words().list()
@@ -142,3 +142,73 @@ pub const true_of_no_turns: List<Text> = [
   "nothing worth keeping was mislaid",
   "little else happened",
 ]
+
+// A moment is told at more length, so these give just the words that say who did what. A * stands
+// for any others.
+pub fn true_gists(event: Event) -> List<Text> {
+  match event {
+    :errand(got, _) => gists_of_gain(got)
+    :mishap(lost, _) => gists_of_loss(lost)
+    :trade(given, taken, partner) => {
+      (gave, got) = (counted(given.amount, given.good), counted(taken.amount, taken.good))
+      [
+        " {gave} with {partner.title} for {got}.",
+        "{partner.title} * me out of {gave}, and left {got}.",
+        "with {partner.title}: my {gave} for {got}.",
+        "Gave {partner.title} {gave} and * {got}.",
+      ]
+    }
+    :pastime(:use(possession)) => ["my {possession.name}", "the {possession.name}"]
+    :pastime(:visit(host)) => ["{host.title}. {host.they} "]
+    :pastime(:ramble(place)) => [there(place)]
+    :pastime(:practice(craft)) => [craft.name]
+    :pastime(:want_tea) => ["Thought about tea", "Wanted tea"]
+    :turn(:meet(neighbor)) => ["a stranger, who turns out to be {neighbor.title}"]
+    :turn(:discover(place)) => ["discovered {place.title}"]
+    :turn(:learn(craft, teacher)) => ["{teacher.title} has taught me to {craft.verb}"]
+    :turn(:move(move)) => gists_of_move(move)
+  }
+}
+
+fn gists_of_gain(lot: Lot) -> List<Text> {
+  gists = [
+    "Picked #", "Gathered #", " # in my beard", "followed home * by #", "cornered #", "dug out #",
+    "Caught #", "left # for me", "Pulled #", "up came #", "found #", "Found #", "He *, leaving #",
+    "was paid #", "Pried loose #", "Pocketed #", "took # prisoner", " to * for #",
+  ]
+  gists.map(gist => gist.replace("#", counted(lot.amount, lot.good)))
+}
+
+fn gists_of_loss(lot: Lot) -> List<Text> {
+  gists = [
+    "blew # into the next", "Woke # short", "Put # down on a cloud", "Sat on #", " # *. All gone",
+    "Was robbed of #", "Lost #", "Threw #", "inhaled #", "Had a sip * It came to #", "spilled #",
+    "Gargled * with #", "Cured my hiccups * with #", "Still waiting for #", "Left #",
+    "Mistook # for dumplings", "Put # somewhere safe * Too safe",
+  ]
+  gists.map(gist => gist.replace("#", counted(lot.amount, lot.good)))
+}
+
+fn gists_of_move(move: Move) -> List<Text> {
+  thing = "my {move.possession.name}"
+  match (move.from, move.to) {
+    (:home, :inside(container)) => ["Tucked {thing} inside my {container.name}"]
+    (:home, :held_by(taker)) => [
+      "Lent {thing} to {taker.title}",
+      "Bet {taker.title} *. {taker.they} has {thing} now",
+    ]
+    (:home, :lost(place)) => [
+      "Put {thing} down {there(place)} * came home without it",
+      "Threw {thing} * It came down somewhere {there(place)}",
+    ]
+    (:held_by(giver), :home) => [
+      "{giver.title} brought {thing} home",
+      "{giver.title} gave {thing} back",
+    ]
+    (:held_by(giver), :held_by(taker)) => ["{giver.title} has * {thing} to {taker.title}"]
+    (:held_by(giver), :lost(place)) => ["{giver.title} confesses to leaving {thing} {there(place)}"]
+    (:lost(place), :home) => ["{there(place)}. It was {thing}! Carried it home"]
+    (:lost(place), :held_by(taker)) => ["{taker.title} found {thing} {there(place)}"]
+    else => []
+  }
+}

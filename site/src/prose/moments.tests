@@ -2,7 +2,10 @@ import ../diary/calendar { whole_diary }
 import ../diary/cast { Craft, Neighbor, Place, Possession }
 import ../diary/diary { Diary }
 import ../diary/dice { Seed }
+import ../diary/event { Lot }
 import ../diary/ledger { Good }
+import ../diary/lore { Lore, Move, Whereabouts }
+import ./glossary { true_gists }
 import ./grammar { quantity }
 
 fn told(diary: Diary, moment: Int) -> Text {
@@ -57,4 +60,101 @@ test "a possession's move says what it was and where it went" (seed: Seed) {
       :inside(container) => expect text.contains("inside my {container.name}")
     }
   }
+}
+
+fn has_gist(text: Str, gist: Str) -> Bool {
+  var rest = text[..]
+  for words in gist.split('*') {
+    (_, some(after)) = rest.cut_text(words) else return false
+    rest = after
+  }
+
+  true
+}
+
+fn names_of(whereabouts: Whereabouts) -> List<Text> {
+  match whereabouts {
+    :home => []
+    :held_by(neighbor) => [neighbor.title]
+    :lost(place) => [place.title]
+    :inside(container) => [container.name]
+  }
+}
+
+// This is how both "dance" and "dancing" begin.
+fn stem(craft: Craft) -> Text { craft.verb.strip_suffix("e") else craft.verb }
+
+const all_names: List<Text> = Neighbor.all.map(it => "{it.title}")
+  + Place.all.map(it => "{it.title}")
+  + Possession.all.map(it => "{it.name}")
+  + Craft.all.map(stem)
+
+fn names_in(event: Event) -> List<Text> {
+  match event {
+    :errand(_, place) | :mishap(_, place) | :pastime(:ramble(place)) | :turn(:discover(place)) => [
+      place.title,
+    ]
+    :trade(_, _, neighbor) | :pastime(:visit(neighbor)) | :turn(:meet(neighbor)) => [neighbor.title]
+    :pastime(:use(possession)) => [possession.name]
+    :pastime(:practice(craft)) => [stem(craft)]
+    :pastime(:want_tea) => []
+    :turn(:learn(craft, teacher)) => [stem(craft), teacher.title]
+    :turn(:move(move)) => names_of(move.from) + names_of(move.to) + ["{move.possession.name}"]
+  }
+}
+
+// With this many rolls, each pattern for the event comes up.
+fn expect_true_words(edit dice: Dice, event: Event) {
+  gists = true_gists(event)
+  for _ in 0..30 {
+    text = tell(edit dice, event)
+    expect all_names.filter(name => text.contains(name)).sorted() == names_in(event).sorted()
+    expect gists.any(gist => has_gist(text, gist))
+  }
+}
+
+test "each move that could happen says where the thing was and where it went, and nowhere else" {
+  thing = each(Possession.all)
+  var dice = Dice(1, :wording, 0, Int(thing))
+  var lore = Lore(:ogg, :wood)
+  for neighbor in Neighbor.all[1..] { lore = lore.after(:meet(neighbor)) }
+  for place in Place.all[1..] { lore = lore.after(:discover(place)) }
+
+  everywhere = [Whereabouts.home]
+    + Neighbor.all.map(it => Whereabouts.held_by(it))
+    + Place.all.map(it => Whereabouts.lost(it))
+    + Possession.all.map(it => Whereabouts.inside(it))
+  var count = 0
+  for from in everywhere {
+    before = lore.after(:move(Move { possession: thing, from: :home, to: from }))
+    for to in everywhere {
+      event = Event.turn(:move(Move { possession: thing, from, to }))
+      if not event.suits(before) { continue }
+      expect_true_words(edit dice, event)
+      count += 1
+    }
+  }
+
+  // It can go between any two of the thirteen sites, unless both are wild, or into what it fits.
+  expect count == 13 * 12 - 6 * 5 + Possession.all.count(it => it.room >= thing.bulk)
+}
+
+test "each meeting, discovery, lesson and pastime is told as what it was, and names no others" {
+  var dice = Dice(1, :wording, 0, 0)
+  events = Neighbor.all.flat_map(it => [Event.turn(:meet(it)), :pastime(:visit(it))])
+    + Place.all.flat_map(it => [Event.turn(:discover(it)), :pastime(:ramble(it))])
+    + Craft.all.flat_map(craft => Neighbor.all.map(it => Event.turn(:learn(craft, it))))
+    + Craft.all.map(it => Event.pastime(:practice(it)))
+    + Possession.all.map(it => Event.pastime(:use(it)))
+    + [Event.pastime(:want_tea)]
+  for event in events { expect_true_words(edit dice, event) }
+}
+
+test "an errand is told as a gain and a mishap as a loss, with the right place or partner" {
+  lot = Lot { good: each(Good.all), amount: each(1, 12, 13) }
+  other = Lot { good: if lot.good == :ale { :sheep } else { :ale }, amount: 3 }
+  var dice = Dice(1, :wording, 0, lot.amount)
+  events = Place.all.flat_map(it => [Event.errand(lot, it), :mishap(lot, it)])
+    + Neighbor.all.map(it => Event.trade(lot, other, it))
+  for event in events { expect_true_words(edit dice, event) }
 }

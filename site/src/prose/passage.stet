@@ -20,6 +20,12 @@ pub fn write(diary: Diary, span: Span) -> Passage {
   claim every good: Good { result.tallies.get(Int(good)) == diary.tally(span, good) }
   claim result.moved == hints.moved(diary.turning_points(span))
 
+  // Its words are made from its own event, or from its own figures.
+  claim before moments.tell(_, event) { event == diary.event(span.start()) }
+  claim before summaries.sum_up(_, source, summed, figures) {
+    source == diary and summed == span and figures == Good.all.map(good => diary.tally(span, good))
+  }
+
   var dice = Dice(diary.seed, :wording, Int(span.level), span.index)
   tallies = Good.all.map(good => diary.tally(span, good))
   text = if span.level == :moment {

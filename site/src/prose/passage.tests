@@ -117,3 +117,9 @@ test "whoever and wherever a day's summary names is in one of its moments" {
     expect names.all(name => details.contains(name) or not summary.contains(name))
   }
 }
+
+test "the Troll finds the bathtub where it lay" {
+  day = Span.from_reference("9.9.7.1.26") else panic("no such passage")
+  texts = day.parts().map(moment => write(Diary(1), moment).text)
+  expect texts.any(text => text.starts_with("The Bridge Troll found my bathtub in Crow Wood,"))
+}
