@@ -34,6 +34,9 @@ pub fn Diary.account(self, good: Good, time: Time) -> Account {
 
 // What he knew at this time, and where his possessions were.
 pub fn Diary.lore(self, time: Time) -> Lore {
+  claim never panics
+  claim terminates
+
   year = year_of(min(time, moment_count - 1))
   chapter = @plot.chapters[year]
   if time <= @turning_moment(year) { chapter.opening } else { chapter.closing() }
@@ -54,6 +57,9 @@ fn Diary.turn_at(self, moment: MomentNumber) -> Turn? {
 }
 
 pub fn Diary.event(self, moment: MomentNumber) -> Event {
+  claim never panics except ["deep recursion"]
+  claim terminates
+
   // He only uses what he has at hand, and only deals with the people and places that he knows.
   claim result.suits(@lore(moment))
 
@@ -103,6 +109,10 @@ pub fn Diary.turning_points(self, span: Span) -> List<TurningPoint> {
   claim every point: TurningPoint {
     result.has(point)
       == (span.start() <= point.moment < span.end() and @turn_at(point.moment) == point.turn)
+  }
+
+  claim every later in 0..result.size {
+    every earlier in 0..later { result[earlier].moment < result[later].moment }
   }
 
   var points = List<TurningPoint>()

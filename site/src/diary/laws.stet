@@ -1,5 +1,6 @@
 // The rules that every diary keeps. Nothing here runs, and `stet prove` proves it all.
-import ./calendar { Span }
+import ./calendar { Span, Time }
+import ./cast { Possession }
 import ./diary { Diary, MomentNumber, TurningPoint }
 import ./ledger { Good }
 
@@ -49,6 +50,22 @@ pub proof fn trails_are_unbroken(diary: Diary, moment: MomentNumber) {
   claim if diary.event(moment) is :turn(:move(move)) {
     diary.lore(moment).whereabouts(move.possession) == move.from
       and diary.lore(moment + 1).whereabouts(move.possession) == move.to
+  }
+}
+
+// He starts with all his things, and each stays where it is for as long as no event moves it.
+pub proof fn things_stay_put(diary: Diary, thing: Possession, start: Time, end: Time) {
+  require start <= end
+  require every moment in start..end {
+    not (diary.event(moment) is :turn(:move(move)) and move.possession == thing)
+  }
+
+  claim diary.lore(0).whereabouts(thing) == :home
+  claim diary.lore(end).whereabouts(thing) == diary.lore(start).whereabouts(thing)
+
+  if start < end {
+    things_stay_put(diary, thing, start, end - 1)
+    nothing_changes_unwritten(diary, end - 1)
   }
 }
 

@@ -6,6 +6,11 @@ pub type Whereabouts = home | held_by(Neighbor) | lost(Place) | inside(Possessio
 // One step of a possession's trail.
 pub data Move { possession: Possession, from: Whereabouts, to: Whereabouts }
 
+// A thing is always smaller than what it fits in, so no thing can end up inside itself.
+pub fn fits(possession: Possession, whereabouts: Whereabouts) -> Bool {
+  if whereabouts is :inside(container) { possession.bulk <= container.room } else { true }
+}
+
 pub type Turn =
   | meet(Neighbor)
   | discover(Place)
@@ -20,6 +25,11 @@ pub type Lore {
 }
   // He always has somebody to trade with, and somewhere to go.
   claim not @neighbors.is_empty() and not @places.is_empty()
+  // He knows nothing twice.
+  claim @neighbors.size == Neighbor.all.count(it => @neighbors.has(it))
+  claim @places.size == Place.all.count(it => @places.has(it))
+  claim @crafts.size == Craft.all.count(it => @crafts.has(it))
+  claim every it: Possession { fits(it, @possessions[Int(it)]) }
 
 // On the first morning he has all his things, one friend and one place to walk to.
 pub fn Lore.new(friend: Neighbor, haunt: Place) -> Lore {
@@ -35,6 +45,8 @@ pub fn Lore.has_at_hand(self, possession: Possession) -> Bool { @whereabouts(pos
 // Where to go for a possession, which is wherever the outermost thing round it is.
 pub fn Lore.resting_place(self, possession: Possession) -> Whereabouts {
   claim result is not :inside(_)
+  claim terminates
+  decreases 3 - possession.bulk
 
   match @whereabouts(possession) {
     :inside(container) => @resting_place(container)
@@ -67,6 +79,8 @@ fn Lore.allows_move(self, move: Move) -> Bool {
 }
 
 pub fn Lore.after(self, turn: Turn) -> Lore {
+  require @allows(turn)
+
   // A possession stays where it is, unless this very turn moves it.
   claim every possession: Possession {
     result.whereabouts(possession) == match turn {

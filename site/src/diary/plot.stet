@@ -16,6 +16,7 @@ pub fn Chapter.closing(self) -> Lore {
 
 pub type Plot { pub readonly chapters: List<Chapter> }
   claim @chapters.size == year_count
+  claim every possession: Possession { @chapters[0].opening.has_at_hand(possession) }
   // Each year begins as the one before it ended.
   claim every year in 1..year_count { @chapters[year].opening == @chapters[year - 1].closing() }
 

@@ -8,8 +8,19 @@ pub const all: List<Site> = [Site.home]
   + Neighbor.all.map(neighbor => Site.house(neighbor))
   + Place.all.map(place => Site.wild(place))
 
+// Where a thing is, if it's in plain sight at this site.
+pub spec fn Site.whereabouts(self) -> Whereabouts {
+  match self {
+    :home => :home
+    :house(neighbor) => :held_by(neighbor)
+    :wild(place) => :lost(place)
+  }
+}
+
 // A thing that's inside another has no site of its own.
 pub fn of(whereabouts: Whereabouts) -> Site? {
+  claim every site: Site { (result == site) == (whereabouts == site.whereabouts()) }
+
   match whereabouts {
     :home => Site.home
     :held_by(neighbor) => Site.house(neighbor)

@@ -1,13 +1,27 @@
 // A possession's trail, as far as the reader has bookmarked it.
 import ../diary/calendar { Span, whole_diary }
 import ../diary/cast { Possession }
-import ../diary/diary { Diary, MomentNumber }
-import ../diary/lore { Move }
+import ../diary/diary { Diary, MomentNumber, TurningPoint }
+import ../diary/lore { Move, fits }
 
-pub data Step { key moment: MomentNumber, move: Move }
+pub data Step { key moment: MomentNumber, move: Move } where fits(move.possession, move.to)
 
 // Every move of every possession, in order.
 pub fn all_steps(diary: Diary) -> List<Step> {
+  claim every step: Step {
+    result.has(step) == (diary.event(step.moment) == :turn(:move(step.move)))
+  }
+
+  claim every later in 0..result.size {
+    every earlier in 0..later { result[earlier].moment < result[later].moment }
+  }
+
+  prove every step: Step {
+    diary.turning_points(whole_diary)
+        .has(TurningPoint { moment: step.moment, turn: :move(step.move) })
+      == (diary.event(step.moment) == :turn(:move(step.move)))
+  }
+
   diary.turning_points(whole_diary).filter_map(point => {
     if point.turn is :move(move) { Step { moment: point.moment, move } } else { none }
   })

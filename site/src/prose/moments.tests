@@ -4,7 +4,7 @@ import ../diary/diary { Diary }
 import ../diary/dice { Seed }
 import ../diary/event { Lot }
 import ../diary/ledger { Good }
-import ../diary/lore { Lore, Move, Whereabouts }
+import ../diary/lore { Lore, Move, Turn, Whereabouts }
 import ./glossary { true_gists }
 import ./grammar { quantity }
 
@@ -126,7 +126,8 @@ test "each move that could happen says where the thing was and where it went, an
     + Possession.all.map(it => Whereabouts.inside(it))
   var count = 0
   for from in everywhere {
-    before = lore.after(:move(Move { possession: thing, from: :home, to: from }))
+    going_there = Turn.move(Move { possession: thing, from: :home, to: from })
+    before = if lore.allows(going_there) { lore.after(going_there) } else { lore }
     for to in everywhere {
       event = Event.turn(:move(Move { possession: thing, from, to }))
       if not event.suits(before) { continue }
