@@ -2,9 +2,11 @@
 // runs, and `stet prove` proves it all.
 import ../diary/calendar { moment_count }
 import ../diary/cast { Possession }
-import ../diary/diary { Diary }
+import ../diary/diary { Diary, MomentNumber }
 import ../diary/laws
-import ./search { is_last_move, never_moves }
+import ../diary/lore { Lore, Move }
+import ./search { is_last_move, look, never_moves, quarry, solution }
+import ./sites { Site }
 import ./trail { Step, all_steps }
 
 // Each thing is today where the last step of its trail left it.
@@ -37,4 +39,81 @@ pub proof fn unmoved_things_are_home(diary: Diary, thing: Possession) {
   }
 
   laws.things_stay_put(diary, thing, 0, moment_count)
+}
+
+// Whether the thing is `outer` itself, or is somewhere inside it.
+spec fn is_within(lore: Lore, thing: Possession, outer: Possession) -> Bool {
+  decreases 3 - thing.bulk
+
+  thing == outer or (lore.whereabouts(thing) is :inside(next) and is_within(lore, next, outer))
+}
+
+// To reach the kettle he has to open each container round it, and he only opens one if a bookmark
+// is at a moment that tells of what he tucked into it.
+pub proof fn he_opens_only_what_bookmarks_show(
+  diary: Diary,
+  bookmarks: [MomentNumber],
+  site: Site,
+  thing: Possession,
+  container: Possession,
+) {
+  spec today = diary.lore(moment_count)
+  spec hiding = Move { possession: thing, from: :home, to: :inside(container) }
+
+  require is_within(today, :kettle, thing) and today.whereabouts(thing) == :inside(container)
+  require look(today, all_steps(diary), bookmarks, site) == :kettle
+
+  claim any moment in bookmarks { diary.event(moment) == :turn(:move(hiding)) }
+
+  spec chain = solution(all_steps(diary))
+  if chain.is_empty() {
+    unmoved_things_are_home(diary, :kettle)
+  } else {
+    solution_has_each_layer(diary, 0, thing)
+    if chain.first_where(it => it.move.possession == thing) is some(step) {
+      trails_end_where_things_are(diary, step)
+      prove all_steps(diary).has(step) and bookmarks.has(step.moment)
+      prove diary.event(step.moment) == :turn(:move(hiding))
+    }
+  }
+}
+
+proof fn solution_has_each_layer(diary: Diary, depth: Size, thing: Possession) {
+  spec today = diary.lore(moment_count)
+  spec chain = solution(all_steps(diary))
+
+  require depth < chain.size and is_within(today, chain[depth].move.possession, thing)
+  require today.whereabouts(thing) != :home
+
+  claim any step in chain { step.move.possession == thing }
+
+  decreases chain.size - depth
+
+  trails_end_where_things_are(diary, chain[depth])
+  if chain[depth].move.possession != thing and chain[depth].move.to is :inside(container) {
+    if depth + 1 < chain.size {
+      solution_has_each_layer(diary, depth + 1, thing)
+    } else {
+      unmoved_things_are_home(diary, container)
+    }
+  }
+}
+
+// Once the reader has bookmarked the steps that he asks for, one spot on the map has the kettle.
+pub proof fn every_hunt_can_be_won(diary: Diary, bookmarks: [MomentNumber]) {
+  spec today = diary.lore(moment_count)
+  spec steps = all_steps(diary)
+
+  require every step in solution(steps) { bookmarks.has(step.moment) }
+
+  // Each of those is a move that the diary tells of, so it can be found and bookmarked.
+  claim every step in solution(steps) { diary.event(step.moment) == :turn(:move(step.move)) }
+  claim quarry(steps, bookmarks) is none
+  claim any site in sites.all { look(today, steps, bookmarks, site) == :kettle }
+
+  prove every step in solution(steps) { steps.has(step) }
+  if sites.of(today.resting_place(:kettle)) is some(site) {
+    prove sites.all.has(site)
+    prove look(today, steps, bookmarks, site) == :kettle
+  }
 }

@@ -85,6 +85,9 @@ pub fn look(today: Lore, steps: [Step], bookmarks: [MomentNumber], site: Site) -
     }
   }
 
+  claim never panics except ["deep recursion"]
+  claim terminates
+
   knows_what_to_open =
     solution(steps).all(step => step.move.to is not :inside(_) or bookmarks.has(step.moment))
   if knows_what_to_open and sites.of(today.resting_place(:kettle)) == site { return :kettle }

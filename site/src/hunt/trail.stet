@@ -16,6 +16,9 @@ pub fn all_steps(diary: Diary) -> List<Step> {
     every earlier in 0..later { result[earlier].moment < result[later].moment }
   }
 
+  claim never panics
+  claim terminates
+
   prove every step: Step {
     diary.turning_points(whole_diary)
         .has(TurningPoint { moment: step.moment, turn: :move(step.move) })
