@@ -9,7 +9,12 @@ import ./routine { Routine }
 
 pub type Diary { pub readonly seed: Seed, plot: Plot }
 
-pub fn Diary.new(seed: Seed) -> Diary { Diary { seed, plot: Plot(seed) } }
+pub fn Diary.new(seed: Seed) -> Diary {
+  claim never panics
+  claim terminates
+
+  Diary { seed, plot: Plot(seed) }
+}
 
 // A moment is numbered by the time at which it starts.
 pub type MomentNumber = Int where 0 <= it < moment_count

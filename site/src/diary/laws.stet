@@ -1,8 +1,9 @@
 // The rules that every diary keeps. Nothing here runs, and `stet prove` proves it all.
-import ./calendar { Span, Time }
+import ./calendar { Span, Time, moment_count }
 import ./cast { Possession }
 import ./diary { Diary, MomentNumber, TurningPoint }
 import ./ledger { Good }
+import ./plot
 
 // The finer entries add up to their summary, with the same goods gained and lost.
 pub proof fn parts_add_up(diary: Diary, span: Span, good: Good) {
@@ -80,6 +81,11 @@ pub proof fn trails_stay_in_his_world(diary: Diary, moment: MomentNumber) {
       :inside(container) => before.whereabouts(container) == :home and container != move.possession
     }
   }
+}
+
+// The kettle always ends up two containers deep, and away from home.
+pub proof fn the_kettle_is_well_hidden(diary: Diary) {
+  claim plot.is_well_hidden(diary.lore(moment_count))
 }
 
 // Hints and trails are made from turning points, which are all the turns that moments tell of.
