@@ -38,6 +38,22 @@ pub proof fn he_only_loses_what_he_has(diary: Diary, moment: MomentNumber, good:
   claim diary.event(moment).lost(good) <= diary.account(good, moment).in_store()
 }
 
+// An event's own claim leans on the functions that chose it, so this says the same without them.
+pub proof fn he_only_uses_what_he_has_and_knows(diary: Diary, moment: MomentNumber) {
+  spec lore = diary.lore(moment)
+  claim match diary.event(moment) {
+    :errand(_, place) | :mishap(_, place) | :pastime(:ramble(place)) => lore.places.has(place)
+    :trade(_, _, neighbor) | :pastime(:visit(neighbor)) => lore.neighbors.has(neighbor)
+    :pastime(:use(possession)) => lore.whereabouts(possession) == :home
+    :pastime(:practice(craft)) => lore.crafts.has(craft)
+    :pastime(:want_tea) => lore.whereabouts(:kettle) != :home
+    :turn(:meet(neighbor)) => not lore.neighbors.has(neighbor)
+    :turn(:discover(place)) => not lore.places.has(place)
+    :turn(:learn(craft, teacher)) => lore.neighbors.has(teacher) and not lore.crafts.has(craft)
+    :turn(:move(move)) => move.to != move.from and (move.to is not :inside(_) or move.from == :home)
+  }
+}
+
 // Nothing is learned and no possession moves, except by an event that the diary tells of.
 pub proof fn nothing_changes_unwritten(diary: Diary, moment: MomentNumber) {
   claim diary.lore(moment + 1) == match diary.event(moment) {

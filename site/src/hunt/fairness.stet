@@ -117,3 +117,32 @@ pub proof fn every_hunt_can_be_won(diary: Diary, bookmarks: [MomentNumber]) {
     prove look(today, steps, bookmarks, site) == :kettle
   }
 }
+
+// It takes three steps, and the kettle is only ever found where the last of them says.
+pub proof fn the_third_step_gives_the_spot(diary: Diary, bookmarks: [MomentNumber], site: Site) {
+  spec steps = all_steps(diary)
+  spec chain = solution(steps)
+  claim chain.size == 3
+  claim if look(diary.lore(moment_count), steps, bookmarks, site) == :kettle {
+    chain.last()?.move.to == site.whereabouts()
+  }
+
+  laws.the_kettle_is_well_hidden(diary)
+  prove every step in chain {
+    diary.lore(moment_count).whereabouts(step.move.possession) == step.move.to
+  } by {
+    trails_end_where_things_are(diary, step)
+  }
+
+  prove every thing: Possession {
+    if never_moves(steps, thing) { diary.lore(moment_count).whereabouts(thing) == :home }
+  } by {
+    unmoved_things_are_home(diary, thing)
+  }
+
+  prove chain.size > 0 and chain[0].move.to is :inside(_)
+  prove chain.size > 1 and chain[1].move.to is :inside(_)
+  prove chain.size > 2 and chain[2].move.to is not :inside(_)
+  prove chain.get(3) is none
+  prove diary.lore(moment_count).resting_place(:kettle) == chain[2].move.to
+}

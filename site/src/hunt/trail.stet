@@ -51,6 +51,14 @@ pub fn links(steps: [Step], bookmarks: [MomentNumber]) -> List<Link> {
   claim result.flat_map(shown_in) == steps.filter(step => bookmarks.has(step.moment))
   claim result.sum(steps_in) == steps.size
 
+  // A lead never misleads: the first step that its gap stands for is in it.
+  claim every i, link in result {
+    if link is :gap(_, lead) {
+      steps.get(result[..i].sum(steps_in)) is some(step)
+        and lead.start() <= step.moment < lead.end()
+    }
+  }
+
   var chain = List<Link>()
   for step in steps {
     if bookmarks.has(step.moment) {
