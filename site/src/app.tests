@@ -1,4 +1,4 @@
-import test_tabs { BrowserTab, css, wait }
+import test_tabs { BoundingBox, BrowserTab, css, wait }
 import ./diary/ledger { Good }
 import ./helpers { crumbs, go, in_entry, open_diary }
 
@@ -100,6 +100,41 @@ test "each entry fits its line, whatever the size of the window" {
       for i, box in tab.bounding_boxes(css(part)) {
         expect lines[i].y <= box.y and box.y + box.height <= lines[i].y + lines[i].height
       }
+    }
+  }
+}
+
+// The slack is for rounding.
+fn is_inside(inner: BoundingBox, outer: BoundingBox) -> Bool {
+  outer.x - 0.5 <= inner.x
+    and outer.y - 0.5 <= inner.y
+    and inner.x + inner.width <= outer.x + outer.width + 0.5
+    and inner.y + inner.height <= outer.y + outer.height + 0.5
+}
+
+// These are phones and tablets either way up, and both sides of each change of layout.
+const windows = [
+  (320, 568), (390, 844), (568, 320), (667, 375), (759, 479), (759, 480), (760, 480), (768, 1024),
+  (812, 375), (844, 390), (932, 430), (934, 700), (1024, 768), (1193, 700), (1194, 700),
+  (1920, 1080),
+]
+
+test "the book's controls stay on the book, whatever the size of the window" {
+  set_time_limit(120s)
+  tab = open_diary("/?at=7.8.8.11.22")
+  for (width, height) in windows {
+    tab.resize(width, height)
+    wait(1s)
+    whole_window = BoundingBox { x: 0.0, y: 0.0, width: F64(width), height: F64(height) }
+    cover = tab.bounding_box(css(".book"))
+    expect is_inside(cover, whole_window) and not tab.overflows_horizontally(css("html"))
+    if width >= 760 { expect is_inside(tab.bounding_box("Zoom in"), cover) }
+    for strip in [".running-head", ".foot"] {
+      room = tab.bounding_box(css(strip))
+      boxes = tab.bounding_boxes(css("{strip} :is(button, i, .figures)"))
+      expect is_inside(room, cover) and boxes.size >= 6
+      expect boxes.all(box => is_inside(box, room))
+      expect not tab.overflows_horizontally(css("{strip} button"))
     }
   }
 }

@@ -2,6 +2,7 @@
   --date-width: 142px;
   --figure-width: 47px;
   position: relative;
+  container: book / inline-size;
   display: grid;
   grid-template: auto minmax(0, 1fr) auto / minmax(0, 1fr);
   border-radius: 3px 8px 8px 3px;

@@ -32,6 +32,15 @@
   }
 }
 
+/* The notes can leave the book narrow in a wide window, so this goes by the book's own width. */
+@container book (width < 520px) {
+  .crumbs button + button::before { margin: 0 4px }
+  .foot { padding: 0 6px; font-size: min(3.5cqw, 14px) }
+  .depths { flex: 1 }
+  .depths .icon { flex: none; width: 28px; min-width: 0; padding-inline: 0 }
+  .depth { flex: auto; justify-content: center; padding-inline: 2px; text-align: center }
+}
+
 .desk > .segmented { display: none }
 
 /* A small screen shows either the book or the notes, with the giant above them both. */
@@ -61,7 +70,7 @@
   .speech { padding: 5px 10px; font-size: 14px; line-height: 1.15 }
   .book { box-shadow: 2px 1px 0 #cdb98c, 1px 0 0 4px #5d2b1a }
   .running-head { height: 46px; padding-left: 14px }
-  .crumbs { font-size: 14px; line-height: 1.35 }
+  .crumbs { font-size: min(4.4cqw, 14px); line-height: 1.35 }
   .foot { padding: 0 6px; font-size: min(3.5vw, 14px) }
   .depths { flex: 1; justify-content: space-between }
   .depths .icon { display: none }
