@@ -1,6 +1,9 @@
 import test_tabs { BoundingBox, BrowserTab, css, wait }
+import ./diary/calendar { Span }
+import ./diary/diary { Diary }
 import ./diary/ledger { Good }
 import ./helpers { crumbs, go, in_entry, open_diary }
+import ./prose/passage
 
 with test_tabs
 
@@ -48,6 +51,33 @@ test "at every level, the figures on the page add up to those of their summary" 
     // This shows that the figures were found at all.
     expect total(tab, "[data-at='{reference}'] .lost") < 0
     reference += ".3"
+  }
+}
+
+// The proofs and the tests of wording stop at `passage.write`, and this goes on from there.
+test "the page shows each passage as it's written, and only a move can be bookmarked" {
+  set_time_limit(120s)
+  diary = Diary(999_999)
+  tab = open_diary()
+  tab.resize(1280, 3600)
+  for reference in ["5", "5.3.8", "5.3.8.11.7", "9.10.1.12.30"] {
+    tab.visit("/?diary=999999&at={reference}")
+    summary = Span.from_reference(reference) else panic("no such passage")
+    for span in [summary] + summary.parts() {
+      written = passage.write(diary, span)
+      var figures = ""
+      for i, good in Good.all {
+        (gained, lost) = (written.tallies[i].gained, written.tallies[i].lost)
+        if gained + lost > 0 { figures += good.plural }
+        if gained > 0 { figures += "+{gained.with_commas()}" }
+        if lost > 0 { figures += "−{lost.with_commas()}" }
+      }
+
+      is_move = span.level == :moment and diary.event(span.index) is :turn(:move(_))
+      expect tab.texts(in_entry(span.reference(), ".sentence")) == [written.text]
+      expect tab.texts(in_entry(span.reference(), ".tally > span")).join("") == figures
+      expect tab.is_visible(in_entry(span.reference(), ".bookmark")) == is_move
+    }
   }
 }
 
@@ -137,6 +167,42 @@ test "the book's controls stay on the book, whatever the size of the window" {
       expect not tab.overflows_horizontally(css("{strip} button"))
     }
   }
+}
+
+test "a whole sentence shows under its summary, even on a small phone on its side" {
+  set_time_limit(120s)
+  tab = open_diary("/?at=7.8.8.11.22")
+  for (width, height) in windows {
+    tab.resize(width, height)
+    wait(1s)
+    first_part = tab.bounding_box(in_entry("7.8.8.11.22.1", ".line"))
+    expect is_inside(first_part, tab.bounding_box(css("#paper")))
+  }
+}
+
+test "the hunt can be won on a phone on its side" {
+  set_time_limit(120s)
+  tab = open_diary()
+  (width, height) = each((568, 320), (844, 390))
+  tab.resize(width, height)
+  for day in ["5.6.6.10.28", "7.8.8.7.18"] {
+    tab.visit("/?at={day}")
+    paper = tab.bounding_box(css("#paper"))
+    for _ in 0..20 {
+      if tab.is_visible(css(".bookmark")) and is_inside(tab.bounding_box("Bookmark"), paper) {
+        break
+      }
+
+      tab.scroll_by(css("#paper"), 0.0, 50.0)
+    }
+
+    tab.click("Bookmark")
+  }
+
+  if width < 760 { tab.click("Map and bookmarks") }
+  go(tab, "Troll’s Bridge")
+  expect tab.count(css(".ending li")) == 3
+  tab.click("Keep reading")
 }
 
 test "the first steps show until there's a bookmark, and are always in the help" {

@@ -38,7 +38,7 @@
   .foot { padding: 0 6px; font-size: min(3.5cqw, 14px) }
   .depths { flex: 1 }
   .depths .icon { flex: none; width: 28px; min-width: 0; padding-inline: 0 }
-  .depth { flex: auto; justify-content: center; padding-inline: 2px; text-align: center }
+  .depth { flex: auto; padding-inline: 2px; text-align: center }
 }
 
 .desk > .segmented { display: none }
@@ -76,4 +76,31 @@
   .depths .icon { display: none }
   .depth { padding: 6px 1.4vw }
   .ribbon, .ribbon:is(.followed, :hover, :focus-visible) { width: 15px }
+}
+
+/* A small phone on its side has no height to spare, so the giant goes beside the book. */
+@media (480px <= width < 760px) and (height < 480px) {
+  .desk {
+    grid-template: minmax(0, 1fr) auto / 160px minmax(0, 1fr);
+    column-gap: 14px;
+    padding-block: 5px;
+  }
+
+  .book, .notes { grid-area: 1 / 2 / 3 }
+  .running-head, .foot { height: 38px }
+  .crumbs { line-height: 1.2 }
+  .depth { flex: auto; padding: 3px 2px; text-align: center }
+  .desk > .segmented { grid-area: 2 / 1; flex-direction: column; justify-self: stretch }
+
+  .greeting {
+    grid-template-columns: minmax(0, 1fr);
+    align-content: start;
+    overflow: hidden auto;
+
+    h1 { font-size: 17px }
+    .face { grid-area: auto; justify-self: center; width: 64px }
+  }
+
+  .speech { margin: 0 }
+  .speech::after { display: none }
 }

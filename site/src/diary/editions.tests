@@ -2,7 +2,8 @@
 // These tests hold the diaries as they were first published. If one fails, undo the change, and
 // don't paste in the new answer.
 import crc
-import ./calendar { Span, whole_diary }
+import ../prose/passage
+import ./calendar { Level, Span, whole_diary }
 import ./diary { Diary }
 import ./event { Event, Lot }
 import ./ledger { Good }
@@ -27,7 +28,7 @@ fn spell_turn(turn: Turn) -> Text {
   }
 }
 
-pub fn spell_turns(diary: Diary) -> List<Text> {
+fn spell_turns(diary: Diary) -> List<Text> {
   diary.turning_points(whole_diary)
     .map(point => "{Span.around(point.moment, :moment).reference()} {spell_turn(point.turn)}")
 }
@@ -49,7 +50,7 @@ fn spell_event(event: Event) -> Text {
 }
 
 // A checksum of what `spell` gives for each of these diaries.
-pub fn fingerprint(seeds: [Int], spell: fn(Diary) -> List<Text>) -> u32 {
+fn fingerprint(seeds: [Int], spell: fn(Diary) -> List<Text>) -> u32 {
   var sum: u32 = 0
   for seed in seeds { sum = crc.crc32(sum, spell(Diary(seed)).join("\n")) }
   sum
@@ -84,4 +85,16 @@ test "the everyday events and the totals of goods are as published" {
 
   expect events == 2_770_507_742
   expect totals == 3_553_671_953
+}
+
+// Rewording strands no bookmark, so this number alone may be changed, if that's what you meant.
+test "the passages on the way to each turn, and others between, read as they did" {
+  words = fingerprint(some_diaries, diary => {
+    moments = diary.turning_points(whole_diary).map(point => Int(point.moment))
+      + List.filled_by(100, i => some_moments[10 * i])
+    spans = moments.flat_map(moment => Level.all.map(level => Span.around(moment, level)))
+    spans.map(span => passage.write(diary, span).text)
+  })
+
+  expect words == 3_182_360_025
 }
