@@ -31,7 +31,13 @@ pub fn solution(steps: [Step]) -> List<Step> {
   var chain = List<Step>()
   var thing = Possession.kettle
   while steps.last_where(step => step.move.possession == thing) is some(last) {
-    invariant if chain.last() is some(end) { end.move.to == :inside(thing) }
+    // The chain so far leads from the kettle out to this thing.
+    invariant if chain.last() is some(end) {
+      chain[0].move.possession == :kettle and end.move.to == :inside(thing)
+    } else {
+      thing == :kettle
+    }
+
     invariant chain.size < thing.bulk
     decreases 3 - thing.bulk
 
