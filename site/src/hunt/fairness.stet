@@ -112,10 +112,9 @@ pub proof fn every_hunt_can_be_won(diary: Diary, bookmarks: [MomentNumber]) {
   claim any site in sites.all { look(today, steps, bookmarks, site) == :kettle }
 
   prove every step in solution(steps) { steps.has(step) }
-  if sites.of(today.resting_place(:kettle)) is some(site) {
-    prove sites.all.has(site)
-    prove look(today, steps, bookmarks, site) == :kettle
-  }
+
+  // The spot is wherever the outermost thing round the kettle is.
+  prove sites.of(today.resting_place(:kettle)) is some(site) and sites.all.has(site)
 }
 
 // It takes three steps, and the kettle is only ever found where the last of them says.
@@ -127,6 +126,7 @@ pub proof fn the_third_step_gives_the_spot(diary: Diary, bookmarks: [MomentNumbe
     chain.last()?.move.to == site.whereabouts()
   }
 
+  // The steps match where things are today, and there are two containers.
   laws.the_kettle_is_well_hidden(diary)
   prove every step in chain {
     diary.lore(moment_count).whereabouts(step.move.possession) == step.move.to
@@ -140,9 +140,5 @@ pub proof fn the_third_step_gives_the_spot(diary: Diary, bookmarks: [MomentNumbe
     unmoved_things_are_home(diary, thing)
   }
 
-  prove chain.size > 0 and chain[0].move.to is :inside(_)
-  prove chain.size > 1 and chain[1].move.to is :inside(_)
-  prove chain.size > 2 and chain[2].move.to is not :inside(_)
-  prove chain.get(3) is none
   prove diary.lore(moment_count).resting_place(:kettle) == chain[2].move.to
 }

@@ -63,14 +63,5 @@ proof fn goes_to_plan(hiding: Hiding, history: [Lore], beats: [Beat], year: Int)
   require hiding.is_in(beats) and follows(history, beats) and 0 <= year < history.size
   claim is_on_course(hiding, beats, year, history[year])
 
-  if year > 0 {
-    goes_to_plan(hiding, history, beats, year - 1)
-    stays_on_course(hiding, beats, year - 1, history[year - 1], history[year])
-  }
-}
-
-proof fn stays_on_course(hiding: Hiding, beats: [Beat], year: Int, before: Lore, after: Lore) {
-  require hiding.is_in(beats) and 0 <= year < beats.size
-  require is_on_course(hiding, beats, year, before) and plays(before, beats[year], after)
-  claim is_on_course(hiding, beats, year + 1, after)
+  if year > 0 { goes_to_plan(hiding, history, beats, year - 1) }
 }

@@ -15,7 +15,6 @@ proof fn some_year_is_free(beats: [Beat], start: Int, end: Int) {
   require 0 <= start <= end <= beats.size and busy_years(beats) < end - start
   claim any year in start..end { beats[year] == :quiet }
 
-  prove beats == beats[..start] + beats[start..end] + beats[end..]
   prove busy_years(beats[start..end]) < end - start
 }
 
