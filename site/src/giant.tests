@@ -81,3 +81,33 @@ test "old bookmarks and an old link still lead to the second diary's kettle" {
     "In year 811 the bathtub was left in Crow Wood.",
   ]
 }
+
+test "he stops short of the kettle while either hiding has no bookmark" {
+  set_time_limit(120s)
+  (kept, taken_out) = each((kettle_hidden, boot_hidden), (boot_hidden, kettle_hidden))
+  tab = open_diary()
+  for day in [kept, bathtub_last_seen, taken_out] { bookmark(tab, day) }
+  tab.click("Bookmark")
+  expect tab.count(css(".ribbon")) == 2
+  go(tab, "Troll’s Bridge")
+  expect speech(tab) == "I saw no kettle at the Bridge Troll’s. Only my bathtub."
+  expect not tab.is_visible(role(:dialog))
+  tab.click("Bookmark")
+  go(tab, "Troll’s Bridge")
+  expect tab.is_visible(role(:dialog))
+}
+
+test "a hunt in the second diary is saved for that diary alone" {
+  set_time_limit(120s)
+  tab = open_diary()
+  for day in ["5.1.8.4.15", "6.8.1.1.12"] {
+    tab.visit("/?diary=2&at={day}")
+    tab.click("Bookmark")
+  }
+
+  go(tab, "Crow Wood")
+  tab.reload()
+  expect speech(tab).starts_with("Tea at last!") and tab.count(css(".ribbon")) == 2
+  tab.visit("/")
+  expect speech(tab).starts_with("I’ve mislaid") and tab.count(css(".ribbon")) == 0
+}
