@@ -19,28 +19,39 @@ The address names the open passage, so it can be shared, and bookmarks are kept 
 
 ## The rules that it keeps
 
-The proofs cover every diary and every moment, for calls that return. That nothing panics is only tested. Most of the claims are in [laws.stet](site/src/diary/laws.stet).
+The proofs cover every diary and every moment. Most of the claims are in [laws.stet](site/src/diary/laws.stet) and [fairness.stet](site/src/hunt/fairness.stet). They stop where the facts are put into words, so all that the reader reads or sees is only tested.
+
+Making a diary, working out an event, listing the moves and looking for the kettle are proved to end without a panic, short of running out of stack or memory. That nothing else panics, such as the grammar or the page, is only tested, and the claims about a passage suppose that it gets written.
 
 **The finer entries add up to their summary.**
 - Proved: for each of the five goods, the gains of a passage's parts add up to its gains, and their losses to its losses. A moment's figures are just what its event gains and loses.
-- Proved: the turns of events that hints and trails are made from are exactly those that the moments tell of.
-- Only tested: that the words agree with those figures and turns, and that the page draws them.
+- Only tested: that the words agree with those figures, and that the page draws them.
+
+**Each summary hints at what changed within it.**
+- Proved: a summary's hint is made from exactly the turns of events that its moments tell of, and its list of what moved has just the possessions that did. Only a summary with no turns recalls something instead, and that's the event of one of its own moments.
+- Only tested: that a hint tells of the right things, kind of change and time, and that an event is recalled as what it was. [glossary.tests](site/src/prose/glossary.tests) says what each phrase means, so a new phrase has to be added there too.
 
 **Events are chosen only from what the giant owns and knows at that moment.**
 - Proved: he never loses or trades more of a good than he has. He only uses a possession that's at hand, and only deals with neighbors, places and crafts that he knows, apart from the event in which he comes to know one.
 - Proved: he learns nothing, and no possession moves, except by an event in the diary. A possession only moves on from where it really is, and never to a stranger or an unknown place.
-- Only tested: that the words don't name anything else.
+- Only tested: that a moment's words name just the neighbors, places, crafts and possessions of its event, each in its role. Every move that could happen is tried.
 
 **A passage reads word for word the same, however you reach it.**
 - A passage is a pure function of the diary and a stretch of time. Proved: zooming down to a passage gives the same one as jumping to any moment in it.
-- Only tested: that the page shows the same words after a zoom, a link, a scroll and a reload.
+- Only tested: that an address leads back to its passage, and that the page shows the same words after a zoom, a link, a scroll and a reload.
 
 **The hunt is fair.**
-- Proved: given a possession's steps, its trail shows just the bookmarked ones, in order, and counts the rest. Picking out those steps and their leads is only tested.
-- Proved: the giant finds the kettle only where it is, and does find it there once the last moves of it and its containers are bookmarked. Picking out those last moves is only tested.
-- Only tested: that the kettle always ends up two containers deep and away from home.
+- Proved: the steps to be found are all the moves that the diary tells of, in order, and each thing is where its last one left it.
+- Proved: given a possession's steps, its trail shows just the bookmarked ones, in order, and counts the rest. A gap's lead has its first missing step in it. Picking out one possession's steps, and how close a lead is, are only tested.
+- Proved: the kettle always ends up two containers deep and away from home. The giant asks after it and each container in turn, until their three last moves are bookmarked.
+- Proved: every hunt can be won. Once both hidings are bookmarked, he finds the kettle at the spot on the map where the outer container last went, and nowhere else.
+- Proved: he never gets to the kettle unless, for each container round it, a bookmark is at the moment that tells what was tucked into it. Until then he sees just what's lying in the open.
+- Only tested: what he says, that a move can be bookmarked, and that the page gives him the reader's own bookmarks.
 
-Zooming, gestures, the map, the layout and saving are only tested. Zooming with Ctrl and the wheel has no test, because the test browser can't send that, though it shares its code with the pinch, which has.
+**A diary never changes.** Bookmarks and links are saved as numbers, so a change to the dice, the script or the plot would strand those that readers have.
+- Only tested: [editions.tests](site/src/diary/editions.tests) has checksums of every turn in 2,000 diaries, and of a sample of the events, figures and words in ten.
+
+Zooming, gestures, the map, the layout and saving are only tested. The layout is tried in windows from 320 to 1920 pixels wide, including phones on their sides, but only with the fonts of the machine that runs the tests. Zooming with Ctrl and the wheel has no test, because the test browser can't send that, though it shares its code with the pinch, which has.
 
 ## How it works
 
@@ -55,10 +66,9 @@ Nothing is simulated from the first day onward, so the last moment costs no more
 | the top | The page's state: `reading`, `address`, `progress` and `giant`. |
 | views/ | The markup and the drawings. Their styles are in site/styles. |
 
-A bookmark is saved as a moment's number, so a change to the dice, the script or the plot would strand the bookmarks that readers have.
-
 ## Choices
 
 - The brief has years open into days. Decades and months come between here, so that no sentence opens into more than thirty.
+- A hint is vague, but true. It never says that two things changed places, or that one which was only tucked away went traveling.
 - A possession can pass between two neighbors while it's away. The giant hears of it, and knows them both.
 - The page uses Stet's look, icons, dialog, tabs, tooltips, shortcuts and extra/gestures. It leaves extra/zoomable, which magnifies one picture, where here the sentences keep their size and new ones grow between them. It leaves extra/tree_view, whose branches are either open or closed, for the same reason, and extra/data_table, since the ledger's figures belong to those moving lines. It leaves extra/panes, since there's nothing to resize, and toasts, since the giant gives the news.
