@@ -1,4 +1,4 @@
-import test_tabs { BrowserTab, css, role }
+import test_tabs { BrowserTab, css, role, wait }
 import ./helpers { bookmark, crumbs, go, in_entry, open_diary }
 
 with test_tabs
@@ -76,4 +76,15 @@ test "a ribbon is as far down the book as its moment is through the diary" {
   bookmark(tab, "7.8.8.7.18")
   (edge, ribbon) = (tab.bounding_box(css(".book")), tab.bounding_box(css(".ribbon")))
   expect ((ribbon.y - edge.y) / edge.height).is_near(678.0 / 900.0, 0.05)
+}
+
+test "a short drag that starts on a bookmark doesn't take it out" {
+  tab = open_diary()
+  bookmark(tab, "5.6.6.10.28")
+  wait(1s)
+  tab.finger_down("Bookmark", 40.0, 20.0)
+  tab.finger_move("Bookmark", 40.0, 7.0)
+  wait(200ms)
+  tab.finger_up()
+  expect tab.count(css(".ribbon")) == 1
 }
