@@ -39,6 +39,41 @@ test "a drag moves the paper, and opens nothing" {
   expect crumbs(tab) == "All 900 years > Second century"
 }
 
+// Leaves the paper sliding up.
+fn flick(tab: BrowserTab) {
+  tab.finger_down(paper_target, 300.0, 500.0)
+  for y in [480.0, 460.0] {
+    wait(16ms)
+    tab.finger_move(paper_target, 300.0, y)
+  }
+
+  tab.finger_up()
+}
+
+test "a touch that nudges the paper or stops it presses nothing, wherever it lands" {
+  set_time_limit(120s)
+  (address, entry, part) = each(
+    ("/?at=5.6.6.10", "5.6.6.10.5", ".date"),
+    ("/?at=5.6.6.10", "5.6.6.10.5", ".sentence"),
+    ("/?at=5.6.6.10.28", "5.6.6.10.28", ".sentence"),
+    ("/?at=5.6.6.10.28", "5.6.6.10.28.4", ".bookmark"),
+  )
+  (tab, target) = (open_diary(address), in_entry(entry, part))
+  before = (crumbs(tab), tab.count(css(".ribbon")))
+  is_stopping = each(true, false)
+  if is_stopping { flick(tab) }
+  tab.finger_down(target, 20.0, 15.0)
+  if not is_stopping { tab.finger_move(target, 20.0, 2.0) }
+  wait(200ms)
+  tab.finger_up()
+  wait(4s)
+  expect (crumbs(tab), tab.count(css(".ribbon"))) == before
+
+  tab.tap(target)
+  wait(4s)
+  expect (crumbs(tab), tab.count(css(".ribbon"))) != before
+}
+
 test "a pinch zooms, and one that's interrupted leaves taps working" {
   tab = open_diary()
   tab.finger_down(paper_target, 300.0, 300.0)
