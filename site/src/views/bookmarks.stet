@@ -10,6 +10,7 @@ import ../prose/grammar { at }
 import ../reading
 import ./drawings { PossessionDoodle }
 import ./help { FirstSteps }
+import ./paper
 
 pub view Trails(on.turn_page) {
   <section class="trails ink-{progress.followed.name}" aria-label="Bookmarks">
@@ -91,7 +92,7 @@ pub view BookmarkButton(step: Step) {
   <button
     class="plain bookmark ink-{step.move.possession.name}"
     aria-pressed={@is_marked}
-    on.click={progress.set_bookmark(step, not @is_marked)}
+    on.click={if paper.is_meant(event) { progress.set_bookmark(step, not @is_marked) }}
   >
     <Icon name={if @is_marked { icons.bookmark_check } else { icons.bookmark }}/>
     "Bookmark"

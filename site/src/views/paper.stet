@@ -5,10 +5,18 @@ import ../reading
 import ../zoom/lines { Line }
 import ./entry { Entry }
 
+var has_dragged = false
+
+// Whether a click on the paper was meant for what it landed on. The browser also sends one after a
+// short drag, and the second half of a double click lands on whatever the first has brought there.
+pub fn is_meant(click: PointerEvent) -> Bool {
+  is_by_key = click.click_count == 0
+  is_by_key or not (@has_dragged or click.click_count == 2)
+}
+
 pub view Paper() {
   var pointers = gestures.Pointers.new()
   var flick = gestures.Flick.new()
-  var has_dragged = false
 
   task follow_size {
     await page.watch_rect("#paper", box => {
@@ -19,7 +27,7 @@ pub view Paper() {
   fn press(event: PointerEvent) {
     if event.button != 0 { return }
 
-    // A touch that stops the paper from sliding shouldn't also open a sentence.
+    // A touch that stops the paper from sliding shouldn't also press anything.
     @has_dragged = reading.coast.running
     reading.coast.stop()
     @flick = gestures.Flick.new()
@@ -45,10 +53,7 @@ pub view Paper() {
     reading.follow_hand(motion.y, motion.dy, motion.scale)
   }
 
-  fn choose(line: Line, click: PointerEvent) {
-    // The second half of a double click would land on whatever the first has brought under it.
-    is_by_key = click.click_count == 0
-    if not is_by_key and (@has_dragged or click.click_count == 2) { return }
+  fn choose(line: Line) {
     if line.is_open or not line.is_legible() {
       reading.turn_to(line.span)
     } else if line.span.level != :moment {
@@ -69,7 +74,7 @@ pub view Paper() {
     on.wheel.prevent={turn_wheel(event)}
   >
     for line in lines.in_window(reading.eye, reading.window_height) {
-      <Entry line={line} on.choose={choose(line, value)}/>
+      <Entry line={line} on.choose={if is_meant(value) { choose(line) }}/>
     }
   </ol>
 }
