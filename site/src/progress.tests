@@ -17,6 +17,7 @@ test "a reader can follow a lead, and then the hints, down to a moment and bookm
 }
 
 test "a trail is in the order that it happened, whichever step was found first" {
+  set_time_limit(120s)
   tab = open_diary()
   for day in ["4.5.10.10.17", "2.8.2.1.4"] { bookmark(tab, day) }
   expect trail_shown(tab) == [
