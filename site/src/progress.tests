@@ -89,3 +89,14 @@ test "a short drag that starts on a bookmark doesn't take it out" {
   tab.finger_up()
   expect tab.count(css(".ribbon")) == 1
 }
+
+// A test can't kill its browser, so this looks at where things are kept.
+test "all of a hunt is saved in the one area that outlasts a crash" {
+  set_time_limit(120s)
+  tab = open_diary()
+  for day in ["5.6.6.10.28", "7.8.8.7.18"] { bookmark(tab, day) }
+  go(tab, "Troll’s Bridge")
+  expect tab.stored_keys(:local) == [] and tab.stored_keys(:session) == []
+  expect tab.stored(:unsent, "notes")
+    == `[[1,{"bookmarks":[1148682,1707419],"is_kettle_found":true}]]`
+}
