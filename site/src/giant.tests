@@ -68,6 +68,7 @@ test "another diary starts afresh, and a walk that was begun in one doesn't end 
 
 // These numbers and this address are as a reader of the first release would have kept them.
 test "old bookmarks and an old link still lead to the second diary's kettle" {
+  set_time_limit(120s)
   tab = open_diary()
   saved = `[[2,{"bookmarks":[1026371,1436477,2041297],"is_kettle_found":false}]]`
   tab.store(:local, "notes", saved)
@@ -80,6 +81,8 @@ test "old bookmarks and an old link still lead to the second diary's kettle" {
     "In year 571 the boot went into the bathtub.",
     "In year 811 the bathtub was left in Crow Wood.",
   ]
+  tab.reload()
+  expect tab.count(css(".ribbon")) == 3
 }
 
 test "he stops short of the kettle while either hiding has no bookmark" {

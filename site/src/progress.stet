@@ -9,8 +9,14 @@ import ./reading
 data Notes { bookmarks: List<MomentNumber> = [], is_kettle_found: Bool = false }
 Notes is Json
 
-live saved = storage.slot("notes", Map<Int, Notes>())
-live notes = @saved.value.get(reading.book.seed) else Notes {}
+// This is the one area that outlasts a crash.
+live saved = storage.slot("notes", Map<Int, Notes>(), area: :unsent)
+
+// Earlier releases saved here. A diary's notes are carried over when they next change.
+live saved_earlier = storage.slot("notes", Map<Int, Notes>())
+live earlier_notes = @saved_earlier.value.get(reading.book.seed) else Notes {}
+
+live notes = @saved.value.get(reading.book.seed) else @earlier_notes
 
 pub live bookmarks = @notes.bookmarks
 pub live is_kettle_found = @notes.is_kettle_found
@@ -23,14 +29,14 @@ pub live followed_links = trail.links(@steps.filter(step => step.concerns(@follo
 pub fn follow(possession: Possession) { @followed = possession }
 
 pub fn note_kettle_found() {
-  seed = reading.book.seed
-  @saved.change(all => all.get_or_insert(seed, Notes {}).is_kettle_found = true)
+  (seed, earlier) = (reading.book.seed, @earlier_notes)
+  @saved.change(all => all.get_or_insert(seed, earlier).is_kettle_found = true)
 }
 
 pub fn set_bookmark(step: Step, is_wanted: Bool) {
-  seed = reading.book.seed
+  (seed, earlier) = (reading.book.seed, @earlier_notes)
   @saved.change(all => {
-    edit marked = all.get_or_insert(seed, Notes {}).bookmarks
+    edit marked = all.get_or_insert(seed, earlier).bookmarks
     marked.retain(moment => moment != step.moment)
     if is_wanted { marked.push(step.moment) }
   })

@@ -1,4 +1,4 @@
-import test_tabs { BrowserTab, css, role, wait }
+import test_tabs { BrowserTab, TabStorageArea, css, role, wait }
 import ./helpers { bookmark, crumbs, go, in_entry, open_diary }
 
 with test_tabs
@@ -67,7 +67,11 @@ test "two tabs keep each other's bookmarks, and another diary has none of them" 
 
 test "notes that can't be read don't stop the hunt" {
   tab = open_diary()
-  tab.store(:local, "notes", each(`{"1": {"bookmarks": [-5]}}`, `[[1, {"bookmarks": [-5]}]]`))
+  tab.store(
+    each(TabStorageArea.local, :unsent),
+    "notes",
+    each(`{"1": {"bookmarks": [-5]}}`, `[[1, {"bookmarks": [-5]}]]`),
+  )
   bookmark(tab, "2.8.2.1.4")
   expect tab.count(css(".ribbon")) == 1
 }
@@ -99,4 +103,19 @@ test "all of a hunt is saved in the one area that outlasts a crash" {
   expect tab.stored_keys(:local) == [] and tab.stored_keys(:session) == []
   expect tab.stored(:unsent, "notes")
     == `[[1,{"bookmarks":[1148682,1707419],"is_kettle_found":true}]]`
+}
+
+test "an earlier release's notes are kept through a change, and a bookmark that's taken out stays out" {
+  set_time_limit(120s)
+  tab = open_diary()
+  earlier = `[[1,{"bookmarks":[1148682],"is_kettle_found":true}],[2,{"bookmarks":[1026371]}]]`
+  tab.store(:local, "notes", earlier)
+  for (day, count) in [("2.8.2.1.4", 2), ("5.6.6.10.28", 1), ("2.8.2.1.4", 0)] {
+    bookmark(tab, day)
+    tab.reload()
+    expect tab.count(css(".ribbon")) == count and tab.has_text(css(".speech"), "Tea at last!")
+  }
+
+  tab.visit("/?diary=2")
+  expect tab.count(css(".ribbon")) == 1
 }
