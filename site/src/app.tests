@@ -180,6 +180,13 @@ test "a whole sentence shows under its summary, even on a small phone on its sid
   }
 }
 
+test "a moment can be read in half of a phone's screen" {
+  tab = open_diary("/?at=5.6.6.10.28")
+  tab.resize(360, 320)
+  wait(1s)
+  expect tab.is_visible(in_entry("5.6.6.10.28.1", ".sentence"))
+}
+
 test "the hunt can be won on a phone on its side" {
   set_time_limit(120s)
   tab = open_diary()
