@@ -169,10 +169,10 @@ test "the book's controls stay on the book, whatever the size of the window" {
   }
 }
 
-test "a whole sentence shows under its summary, even on a small phone on its side" {
+test "a whole sentence shows under its summary, however short the window is" {
   set_time_limit(120s)
   tab = open_diary("/?at=7.8.8.11.22")
-  for (width, height) in windows {
+  for (width, height) in windows.flat_map(it => [it, (it.0, 100)]) {
     tab.resize(width, height)
     wait(1s)
     first_part = tab.bounding_box(in_entry("7.8.8.11.22.1", ".line"))
