@@ -4,7 +4,7 @@
   position: relative;
   container: book / inline-size;
   display: grid;
-  grid-template: auto minmax(0, 1fr) auto / minmax(0, 1fr);
+  grid-template: auto 1fr auto / minmax(0, 1fr);
   border-radius: 3px 8px 8px 3px;
   background: var(--paper);
   color: var(--ink);
@@ -69,6 +69,8 @@
 #paper {
   position: relative;
   container-type: inline-size;
+  /* A summary covers the first line. If the window hasn't room for another, the page scrolls. */
+  min-height: calc(2 * var(--line));
   margin: 0;
   padding: 0;
   overflow: clip;

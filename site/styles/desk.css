@@ -5,16 +5,18 @@ body {
 
 .desk {
   display: grid;
-  grid-template: minmax(0, 1fr) / clamp(330px, 27vw, 440px) minmax(0, 1150px);
+  grid-template: 1fr / clamp(330px, 27vw, 440px) minmax(0, 1150px);
   justify-content: center;
   gap: 24px;
   box-sizing: border-box;
-  height: 100dvh;
+  min-height: 100dvh;
   padding: 16px 40px 16px 20px;
   background: radial-gradient(ellipse at 12% 0%, #35504f, var(--night) 65%);
 }
 
 .side {
+  /* Only the book may make the desk higher than the window. */
+  contain: size;
   display: flex;
   flex-direction: column;
   gap: 12px;

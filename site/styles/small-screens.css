@@ -46,14 +46,14 @@
 /* A small screen shows either the book or the notes, with the giant above them both. */
 @media (width < 760px) {
   .desk {
-    grid-template: auto minmax(0, 1fr) auto / minmax(0, 1fr);
+    grid-template: auto 1fr auto / minmax(0, 1fr);
     gap: 0;
     padding: 8px 16px 8px 8px;
   }
 
   .side { display: contents }
   .book, .notes { grid-area: 2 / 1 }
-  .notes { min-height: 0; overflow-y: auto }
+  .notes { contain: size; overflow-y: auto }
   .desk:not(.showing-notes) .notes { display: none }
   .showing-notes .book { visibility: hidden }
   .desk > .segmented { display: flex; justify-self: center; margin-top: 10px; background: var(--old-paper) }
@@ -81,7 +81,7 @@
 /* A small phone on its side has no height to spare, so the giant goes beside the book. */
 @media (480px <= width < 760px) and (height < 480px) {
   .desk {
-    grid-template: minmax(0, 1fr) auto / 160px minmax(0, 1fr);
+    grid-template: 1fr auto / 160px minmax(0, 1fr);
     column-gap: 14px;
     padding-block: 5px;
   }
@@ -95,6 +95,7 @@
   .greeting {
     grid-template-columns: minmax(0, 1fr);
     align-content: start;
+    contain: size;
     overflow: hidden auto;
 
     h1 { font-size: 17px }
