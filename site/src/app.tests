@@ -187,6 +187,13 @@ test "a moment can be read in half of a phone's screen" {
   expect tab.is_visible(in_entry("5.6.6.10.28.1", ".sentence"))
 }
 
+test "the page doesn't scroll off the desk on a phone on its side" {
+  tab = open_diary()
+  tab.resize(844, 390)
+  tab.scroll_by(css(".foot"), 0.0, 500.0)
+  expect tab.bounding_box(css(".desk")).y == 0.0
+}
+
 test "the hunt can be won on a phone on its side" {
   set_time_limit(120s)
   tab = open_diary()
