@@ -194,6 +194,20 @@ test "the page doesn't scroll off the desk on a phone on its side" {
   expect tab.bounding_box(css(".desk")).y == 0.0
 }
 
+test "the desk fills every window, however far the page is scrolled" {
+  set_time_limit(120s)
+  tab = open_diary()
+  tab.resize(390, 844)
+  tab.click(each("Diary", "Map and bookmarks"))
+  for (width, height) in windows.flat_map(it => [it, (it.0, 250)]) {
+    tab.resize(width, height)
+    wait(1s)
+    tab.scroll_by(css(if width < 760 { ".segmented" } else { ".foot" }), 0.0, 2000.0)
+    whole_window = BoundingBox { x: 0.0, y: 0.0, width: F64(width), height: F64(height) }
+    expect is_inside(whole_window, tab.bounding_box(css(".desk")))
+  }
+}
+
 test "the hunt can be won on a phone on its side" {
   set_time_limit(120s)
   tab = open_diary()
