@@ -1,4 +1,6 @@
 .trails {
+  /* This keeps the tabs' hidden labels from stretching the page. */
+  position: relative;
   display: grid;
   flex: 1 0 170px;
   grid-template-rows: auto minmax(0, 1fr);
