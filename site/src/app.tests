@@ -244,6 +244,13 @@ test "the first steps show until there's a bookmark, and are always in the help"
   expect not tab.is_visible(css(".help"))
 }
 
+test "the help opens at its beginning on a small phone" {
+  tab = open_diary()
+  tab.resize(320, 568)
+  go(tab, "How to play")
+  expect is_inside(tab.bounding_box(css(".help .first-steps")), tab.bounding_box(css(".help")))
+}
+
 test "nothing that a person does at random breaks the page" {
   set_time_limit(240s)
   open_diary("/?at=5.6.6.10.28").run_random_steps(60)
