@@ -2,7 +2,7 @@ import test_tabs { BoundingBox, BrowserTab, css, wait }
 import ./diary/calendar { Span }
 import ./diary/diary { Diary }
 import ./diary/ledger { Good }
-import ./helpers { crumbs, go, in_entry, open_diary }
+import ./helpers { bookmark, crumbs, go, in_entry, open_diary }
 import ./prose/passage
 
 with test_tabs
@@ -249,6 +249,21 @@ test "the help opens at its beginning on a small phone" {
   tab.resize(320, 568)
   go(tab, "How to play")
   expect is_inside(tab.bounding_box(css(".help .first-steps")), tab.bounding_box(css(".help")))
+}
+
+test "each dialog opens with its title in sight, even if it's higher than the window" {
+  set_time_limit(120s)
+  opener = each("How to play", "Troll’s Bridge")
+  tab = open_diary()
+  for day in ["5.6.6.10.28", "7.8.8.7.18"] { bookmark(tab, day) }
+  for (width, height) in [(320, 568), (360, 320), (568, 320), (844, 390)] {
+    tab.resize(width, height)
+    if width < 760 { tab.click("Map and bookmarks") }
+    go(tab, opener)
+    expect is_inside(tab.bounding_box(css("dialog h2")), tab.bounding_box(css("dialog")))
+    tab.press("escape")
+    expect not tab.is_visible(css("dialog"))
+  }
 }
 
 test "nothing that a person does at random breaks the page" {
