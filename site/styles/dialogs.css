@@ -2,7 +2,8 @@
   background: var(--paper);
   color: var(--ink);
 
-  h2 { color: var(--red-ink); font-size: 26px }
+  /* The title takes the focus so that a long dialog opens at its top, but it's no control. */
+  h2 { outline: none; color: var(--red-ink); font-size: 26px }
   footer button:not(.primary) { background: var(--old-paper) }
   footer { display: flex; flex-wrap: wrap; justify-content: center; gap: 10px }
 }

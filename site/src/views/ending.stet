@@ -20,7 +20,7 @@ pub view Ending() {
       </svg>
       <PossessionDoodle possession={:kettle}/>
     </div>
-    <h2>"Tea at last!"</h2>
+    <h2 tabindex="-1" autofocus>"Tea at last!"</h2>
     <ol>
       for step in search.solution(progress.steps) {
         <li><PossessionDoodle possession={step.move.possession}/>{remarks.recap(step)}</li>

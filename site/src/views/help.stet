@@ -14,7 +14,7 @@ pub view FirstSteps() {
 
 pub view Help(on.close) {
   <dialog.Dialog class="leaf help" aria-label="How to play" on.close={on.close()}>
-    <h2>"Reading between the lines"</h2>
+    <h2 tabindex="-1" autofocus>"Reading between the lines"</h2>
     <p>
       "The diary has {moment_count.with_commas()} moments, and each is written as you reach it."
     </p>
