@@ -233,6 +233,15 @@ test "the hunt can be won on a phone on its side" {
   tab.click("Keep reading")
 }
 
+test "Page Down over the map doesn't lose the reader's place in the book behind it" {
+  tab = open_diary("/?at=5.6.6.10.28")
+  tab.resize(640, 400)
+  tab.click("Map and bookmarks")
+  for _ in 0..10 { tab.press("pagedown") }
+  tab.click("Diary")
+  expect crumbs(tab).ends_with("The 28th")
+}
+
 test "the first steps show until there's a bookmark, and are always in the help" {
   tab = open_diary("/?at=2.8.2.1.4")
   expect tab.is_visible(css(".first-steps"))
