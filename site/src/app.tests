@@ -242,6 +242,24 @@ test "Page Down over the map doesn't lose the reader's place in the book behind 
   expect crumbs(tab).ends_with("The 28th")
 }
 
+test "each shortcut moves the book if it's in sight, and only then" {
+  set_time_limit(120s)
+  (width, shown) = each((759, "Diary"), (759, "Map and bookmarks"), (760, "Map and bookmarks"))
+  tab = open_diary("/?at=5.6.6")
+  tab.set_reduced_motion(true)
+  tab.resize(390, 700)
+  tab.click(shown)
+  tab.resize(width, 700)
+  first_line = css(".entry:first-child")
+  second_line = css(".entry:nth-child(2)")
+  for shortcut in keys.Shortcut.all {
+    before = (tab.attribute(first_line, "data-at"), tab.attribute(second_line, "style"))
+    tab.press(shortcut.keys.replace("plus", "+"))
+    after = (tab.attribute(first_line, "data-at"), tab.attribute(second_line, "style"))
+    expect (after != before) == tab.is_visible(css(".book"))
+  }
+}
+
 test "the first steps show until there's a bookmark, and are always in the help" {
   tab = open_diary("/?at=2.8.2.1.4")
   expect tab.is_visible(css(".first-steps"))
