@@ -18,11 +18,13 @@ view Page() {
   // This only matters on a small screen, which hasn't room for both the notes and the book.
   var is_showing_notes = false
 
-  <div
-    class="desk light"
-    class.showing-notes={@is_showing_notes}
-    on.keydown={if @listener.press(event, keys.heard) is some(it) { keys.run(it) }}
-  >
+  fn hear(key: KeyEvent) {
+    // While the notes cover the book, the keys are left to scroll them. See small-screens.css.
+    if @is_showing_notes and Window.matches_media("(width < 760px)") { return }
+    if @listener.press(key, keys.heard) is some(shortcut) { keys.run(shortcut) }
+  }
+
+  <div class="desk light" class.showing-notes={@is_showing_notes} on.keydown={hear(event)}>
     <aside class="side">
       <Greeting/>
       <div class="notes">
