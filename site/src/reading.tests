@@ -146,3 +146,19 @@ test "Tab reaches a day below the window, which is still in sight after zooming 
   for _ in 0..4 { tab.press("pagedown") }
   expect crumbs(tab).ends_with("Sprout")
 }
+
+test "Tab reaches a day's second moment in a short window" {
+  tab = open_diary("/?at=5.6.6.10.28")
+  tab.resize(568, 320)
+  tab.press_in(in_entry("5.6.6.10.28", ".date"), "tab")
+  tab.press("tab")
+  expect tab.texts(css(":focus")) == ["Breakfast"]
+}
+
+test "Tab doesn't stop at the next day's summary while that's out of sight" {
+  tab = open_diary("/?at=5.6.6.10.29")
+  tab.resize(844, 390)
+  tab.focus("Dawn")
+  for _ in 0..7 { tab.press("tab") }
+  expect tab.is_focused("Zoom out")
+}
