@@ -162,3 +162,26 @@ test "Tab doesn't stop at the next day's summary while that's out of sight" {
   for _ in 0..7 { tab.press("tab") }
   expect tab.is_focused("Zoom out")
 }
+
+test "Tab shows each part of the open passage in turn, stops on nothing unseen, and then leaves" {
+  set_time_limit(120s)
+  reference = each("", "5.10.10.12.30")
+  parts = Span.from_reference(reference)?.parts() else panic("no such passage")
+  tab = open_diary()
+  for (width, height) in [(360, 320), (390, 844), (568, 320), (844, 390), (1280, 800)] {
+    tab.resize(width, height)
+    tab.visit("/?at={reference}")
+    tab.press_in(css(".crumbs [aria-current]"), "tab")
+    var stops = List<Text>()
+    while tab.count(css(".entry :focus")) == 1 {
+      (sheet, focused) = (tab.bounding_box(paper_target), tab.bounding_box(css(":focus")))
+      expect sheet.y <= focused.y and focused.y + focused.height <= sheet.y + sheet.height
+      stops.push(tab.attribute(css(".entry:focus-within"), "data-at") else panic("no reference"))
+      expect stops.size < 30
+      tab.press("tab")
+    }
+
+    wanted = parts.map(part => part.reference())
+    expect stops.filter(stop => wanted.has(stop)) == wanted
+  }
+}
