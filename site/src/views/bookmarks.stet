@@ -86,13 +86,14 @@ pub fn caption(step: Step, possession: Possession) -> Text {
   }
 }
 
-pub view BookmarkButton(step: Step) {
+pub view BookmarkButton(step: Step, ...button) {
   live is_marked = progress.bookmarks.has(step.moment)
 
   <button
     class="plain bookmark ink-{step.move.possession.name}"
     aria-pressed={@is_marked}
     on.click={if paper.is_meant(event) { progress.set_bookmark(step, not @is_marked) }}
+    ...
   >
     <Icon name={if @is_marked { icons.bookmark_check } else { icons.bookmark }}/>
     "Bookmark"

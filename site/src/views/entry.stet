@@ -20,6 +20,8 @@ pub view Entry(line: Line, on.choose: PointerEvent) {
     none
   }
 
+  live tab_index = if line.is_tab_stop(reading.open_span, reading.window_height) { 0 } else { -1 }
+
   <li
     class="entry level-{@span.level.name}"
     class.open={line.is_open}
@@ -38,13 +40,13 @@ pub view Entry(line: Line, on.choose: PointerEvent) {
         <button
           class="plain date"
           aria-expanded={line.is_open}
-          tabindex={if line.is_legible() { 0 } else { -1 }}
+          tabindex={@tab_index}
         >
           {dates.short(@span)}
         </button>
         // Only these sentences have more to hint at than they have room for.
         if @span.level is :century | :decade { <Doodles moved={@written.moved}/> }
-        if @step is some(step) and line.is_legible() { <BookmarkButton step={step}/> }
+        if @step is some(step) and line.is_legible() { <BookmarkButton step={step} tabindex={@tab_index}/> }
       </div>
       <Sentence text={@written.text}/>
       if line.is_legible() { <Figures tallies={@written.tallies}/> }

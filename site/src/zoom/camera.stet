@@ -13,6 +13,9 @@ pub const closed_height = 1.14
 // A sentence that's smaller than this is seen, but not read.
 pub const legible_height = 0.6
 
+// This is room for a heading, a sentence and a peep at the next.
+pub const least_window_height = 2.5
+
 // `zoom` is the height of a century, and `top` is how much of the scroll is above the window.
 pub data Camera { zoom: F64 = closed_height, top: F64 = 0.0 }
 
@@ -101,7 +104,7 @@ pub fn Camera.scrolled_by(self, distance: F64) -> Camera { Camera { ..self, top:
 // to peep in below it.
 pub fn Camera.showing(self, span: Span, window_height: F64) -> Camera {
   y = @top_of(span)
-  @scrolled_by(y - y.clamp(1.0, max(window_height - 1.5, 1.0)))
+  @scrolled_by(y - y.clamp(1.0, max(window_height, least_window_height) - 1.5))
 }
 
 // Stops at the diary's ends, but lets the last span be opened at the top, like any other.

@@ -1,6 +1,6 @@
 // Which sentences are in the window. No others are ever written.
 import ../diary/calendar { Span, whole_diary }
-import ./camera { Camera, legible_height }
+import ./camera { Camera, least_window_height, legible_height }
 
 // Sentences that are smaller than this are drawn as a blur of fine print.
 const least_height = 0.1
@@ -17,10 +17,17 @@ pub data Line {
 
 pub fn Line.is_legible(self) -> Bool { @scale >= legible_height }
 
-// The lines are in reading order.
+// Tab goes through the open span's parts, which scroll into view for it. No other sentence is sure
+// to, so it has to be in view already. The slack is for rounding.
+pub fn Line.is_tab_stop(self, open_span: Span, window_height: F64) -> Bool {
+  is_in_view = -0.001 < @y and @y + @scale < window_height + 0.001
+  @is_legible() and (is_in_view or @span.parent() == open_span)
+}
+
+// The lines are in reading order. A short window gets one from below it, for Tab to go on to.
 pub fn in_window(camera: Camera, window_height: F64) -> List<Line> {
   var lines = List<Line>()
-  add_parts(edit lines, camera, whole_diary, window_height)
+  add_parts(edit lines, camera, whole_diary, max(window_height, least_window_height))
   lines
 }
 
