@@ -79,3 +79,15 @@ test "a kettle that was only tucked away isn't said to have gone traveling" {
     "my spoon and my kettle would not stay put",
   ]
 }
+
+test "a fiddle that was lent for a week isn't said to have a new owner" {
+  decade = Span { level: :decade, index: 6 }
+  expect wordings(decade, Diary(1).turning_points(decade))
+    == ["near the end my fiddle changed hands", "near the end my fiddle found a new keeper"]
+}
+
+test "a kettle that was only tucked away isn't said to have led a chase" {
+  century = Span { level: :century, index: 3 }
+  expect wordings(century, Diary(16).turning_points(century))
+    == ["my kettle would not stay put, nor would six other things"]
+}
