@@ -36,7 +36,8 @@ fn true_changes(span: Span, turn: Turn) -> List<Text> {
     :move(move) => {
       verbs: List<Text> = match move.to {
         :home => ["turned up", "came back"]
-        :held_by(_) => ["changed hands", "found a new owner"]
+        // Its moment may tell of a loan, so these can only say who has it, and not whose it is.
+        :held_by(_) => ["changed hands", "found a new keeper"]
         :lost(_) => ["went astray", "was mislaid"]
         :inside(_) => ["was tidied away", "was put somewhere clever"]
       }
@@ -62,10 +63,11 @@ pub fn true_hints(span: Span, points: [TurningPoint]) -> List<Text> {
 
   // None of these may suggest a swap, since the things' moves have nothing to do with each other.
   var verbs: List<Text> = ["would not stay put", "got moved", "each made a move", "moved"]
-  if things.all(
+  all_traveled = things.all(
     thing => moves.any(move => move.possession == thing and move.to is not :inside(_))
-  ) {
-    verbs += ["went traveling", "took to wandering", "got about more than I did"]
+  )
+  if all_traveled {
+    verbs += ["went traveling", "took to wandering", "got about more than I did", "had adventures"]
   }
 
   match things {
@@ -78,18 +80,18 @@ pub fn true_hints(span: Span, points: [TurningPoint]) -> List<Text> {
       // The reader is after the kettle, so it's never one of the other things.
       named = things.filter(thing => thing == :kettle or not things.has(:kettle))
       others = "{spelled(things.size - 1)} other things"
-      named.flat_map(thing => true_of_many("my {thing.name}", others, verbs))
+      named.flat_map(thing => true_of_many("my {thing.name}", others, verbs, all_traveled))
     }
   }
 }
 
-fn true_of_many(thing: Str, others: Str, verbs: [Text]) -> List<Text> {
+fn true_of_many(thing: Str, others: Str, verbs: [Text], all_traveled: Bool) -> List<Text> {
   var hints: List<Text> = [
     "there was no keeping track of {thing}, or of {others}",
-    "{thing} led {others} a merry chase",
     "something became of {thing}, and of {others}",
-    "{thing} had adventures, as did {others}",
+    "{thing} would not stay put, nor would {others}",
   ]
+  if all_traveled { hints.push("{thing} led {others} a merry chase") }
   for verb in verbs {
     hints.push("{thing} and {others} {verb}")
     hints.push("{others} {verb}, as did {thing}")
