@@ -96,5 +96,5 @@ test "the passages on the way to each turn, and others between, read as they did
     spans.map(span => passage.write(diary, span).text)
   })
 
-  expect words == 3_182_360_025
+  expect words == 304_764_588
 }

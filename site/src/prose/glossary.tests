@@ -63,9 +63,8 @@ pub fn true_hints(span: Span, points: [TurningPoint]) -> List<Text> {
 
   // None of these may suggest a swap, since the things' moves have nothing to do with each other.
   var verbs: List<Text> = ["would not stay put", "got moved", "each made a move", "moved"]
-  all_traveled = things.all(
-    thing => moves.any(move => move.possession == thing and move.to is not :inside(_))
-  )
+  all_traveled =
+    things.all(thing => moves.any(move => move.possession == thing and move.to is not :inside(_)))
   if all_traveled {
     verbs += ["went traveling", "took to wandering", "got about more than I did", "had adventures"]
   }
@@ -94,6 +93,7 @@ fn true_of_many(thing: Str, others: Str, verbs: [Text], all_traveled: Bool) -> L
   if all_traveled { hints.push("{thing} led {others} a merry chase") }
   for verb in verbs {
     hints.push("{thing} and {others} {verb}")
+    hints.push("{thing} {verb}, as did {others}")
     hints.push("{others} {verb}, as did {thing}")
     hints.push("{others} {verb}, to say nothing of {thing}")
   }

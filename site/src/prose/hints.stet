@@ -57,10 +57,14 @@ fn many_things(span: Span, possessions: [Possession], all_traveled: Bool) -> Tex
     "{thing} and {others} {if all_traveled { "took to wandering" } else { "got moved" }}",
     "there was no keeping track of {thing}, or of {others}",
     "{others} {if all_traveled { "went traveling" } else { "got moved" }}, as did {thing}",
-    "{thing} led {others} a merry chase",
+    if all_traveled {
+      "{thing} led {others} a merry chase"
+    } else {
+      "{thing} would not stay put, nor would {others}"
+    },
     "something became of {thing}, and of {others}",
     "{thing} and {others} would not stay put",
-    "{thing} had adventures, as did {others}",
+    "{thing} {if all_traveled { "had adventures" } else { "got moved" }}, as did {others}",
     "{others} moved, to say nothing of {thing}",
     "{thing} and {others} {if all_traveled { "got about more than I did" } else { "moved" }}",
   ]
@@ -83,7 +87,7 @@ fn one_turn(span: Span, turn: Turn) -> Text {
 fn vague_verb(move: Move) -> Str {
   match move.to {
     :home => "[turned up|came back]"
-    :held_by(_) => "[changed hands|found a new owner]"
+    :held_by(_) => "[changed hands|found a new keeper]"
     :lost(_) => "[went astray|was mislaid]"
     :inside(_) => "[was tidied away|was put somewhere clever]"
   }
