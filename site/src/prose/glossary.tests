@@ -28,6 +28,15 @@ fn true_time(span: Span, moment: Int) -> Str {
   if 3 * elapsed < 2 * span.level.length { "about halfway" } else { "near the end" }
 }
 
+pub fn true_weather(month: Span) -> List<Text> {
+  match month.position() + 1 {
+    1..=3 => ["dripping", "muddy", "green", "blustery", "sneezy", "hopeful", "showery"]
+    4..=6 => ["sweltering", "buzzing", "lazy", "dusty", "sunburnt", "thundery", "long"]
+    7..=9 => ["misty", "rustling", "smoky", "mellow", "soggy", "windy", "russet"]
+    else => ["bitter", "snowy", "dark", "slippery", "sniffling", "glittering", "short"]
+  }
+}
+
 fn true_changes(span: Span, turn: Turn) -> List<Text> {
   match turn {
     :meet(_) => ["I met somebody new", "there was a new face"]

@@ -1,6 +1,6 @@
 import ../diary/calendar { Level, whole_diary }
 import ../diary/dice { Seed }
-import ./glossary { true_dealings, true_hints, true_of_no_turns, true_recollections }
+import ./glossary { true_dealings, true_hints, true_of_no_turns, true_recollections, true_weather }
 import ./passage
 
 // Reads the span's summary as the reader gets it, and expects both of its clauses to be true.
@@ -55,5 +55,16 @@ test "an event is recalled as the kind of thing that it was" (event: Event) {
   var dice = Dice(1, :wording, 0, 0)
   for _ in 0..20 {
     expect true_recollections(event).has(say(edit dice, [recollection(event)]))
+  }
+}
+
+test "a month or a day has its own season's weather" {
+  diary = Diary(1)
+  for index in 0..1200 {
+    month = Span { level: :month, index }
+    for span in [month, month.parts()[index % 30]] {
+      (opening, _) = passage.write(diary, span).text.cut_text(" {span.level.name}")
+      expect true_weather(month).any(word => opening.ends_with(" {word}"))
+    }
   }
 }
