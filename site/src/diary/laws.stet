@@ -38,6 +38,13 @@ pub proof fn he_only_loses_what_he_has(diary: Diary, moment: MomentNumber, good:
   claim diary.event(moment).lost(good) <= diary.account(good, moment).in_store()
 }
 
+// What he has of a good changes by just what each event gains and loses.
+pub proof fn the_store_follows_the_events(diary: Diary, moment: MomentNumber, good: Good) {
+  spec event = diary.event(moment)
+  claim diary.account(good, moment + 1).in_store()
+    == diary.account(good, moment).in_store() + event.gained(good) - event.lost(good)
+}
+
 // An event's own claim leans on the functions that chose it, so this says the same without them.
 pub proof fn he_only_uses_what_he_has_and_knows(diary: Diary, moment: MomentNumber) {
   spec lore = diary.lore(moment)
