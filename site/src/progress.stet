@@ -24,7 +24,7 @@ pub live steps = trail.all_steps(reading.book)
 
 // The possession whose trail is on show.
 pub var followed = Possession.kettle
-pub live followed_links = trail.links(@steps.filter(step => step.concerns(@followed)), @bookmarks)
+pub live followed_links = trail.links(trail.steps_of(@followed, @steps), @bookmarks)
 
 pub fn follow(possession: Possession) { @followed = possession }
 

@@ -35,6 +35,20 @@ pub fn Step.concerns(self, possession: Possession) -> Bool {
   @move.possession == possession or @move.to == :inside(possession)
 }
 
+// The steps of one possession's trail.
+pub fn steps_of(possession: Possession, steps: [Step]) -> List<Step> {
+  // It has all of the thing's own moves, in order. The rest are of what was tucked into it.
+  claim result.filter(it => it.move.possession == possession)
+    == steps.filter(it => it.move.possession == possession)
+  claim every step: Step {
+    if step.move.possession != possession {
+      result.has(step) == (steps.has(step) and step.move.to == :inside(possession))
+    }
+  }
+
+  steps.filter(step => step.concerns(possession))
+}
+
 // A gap stands for steps that have yet to be found. The first of them is somewhere in `lead`.
 pub type Link = found(Step) | gap(step_count: Int, lead: Span)
 
@@ -51,11 +65,29 @@ pub fn links(steps: [Step], bookmarks: [MomentNumber]) -> List<Link> {
   claim result.flat_map(shown_in) == steps.filter(step => bookmarks.has(step.moment))
   claim result.sum(steps_in) == steps.size
 
-  // A lead never misleads: the first step that its gap stands for is in it.
+  // A step has as many before it as it really had, so a trail never seems to end early.
+  claim every i, link in result {
+    if link is :found(step) { steps.get(result[..i].sum(steps_in)) == step }
+  }
+
+  // A lead never misleads: the first step that its gap stands for is in it, and is still to find.
   claim every i, link in result {
     if link is :gap(_, lead) {
       steps.get(result[..i].sum(steps_in)) is some(step)
+        and not bookmarks.has(step.moment)
         and lead.start() <= step.moment < lead.end()
+    }
+  }
+
+  // The first lead is a century, and it takes a bookmark to get a year.
+  claim every i, link in result {
+    if link is :gap(step_count, lead) {
+      step_count > 0
+        and if i == 0 {
+          lead.level == :century
+        } else {
+          lead.level == :year and result[i - 1] is :found(_)
+        }
     }
   }
 

@@ -37,16 +37,14 @@ pub view Entry(line: Line, on.choose: PointerEvent) {
       style.opacity={0.35 + 0.65 * line.scale}
     >
       <div class="margin">
-        <button
-          class="plain date"
-          aria-expanded={line.is_open}
-          tabindex={@tab_index}
-        >
+        <button class="plain date" aria-expanded={line.is_open} tabindex={@tab_index}>
           {dates.short(@span)}
         </button>
         // Only these sentences have more to hint at than they have room for.
         if @span.level is :century | :decade { <Doodles moved={@written.moved}/> }
-        if @step is some(step) and line.is_legible() { <BookmarkButton step={step} tabindex={@tab_index}/> }
+        if @step is some(step) and line.is_legible() {
+          <BookmarkButton step={step} tabindex={@tab_index}/>
+        }
       </div>
       <Sentence text={@written.text}/>
       if line.is_legible() { <Figures tallies={@written.tallies}/> }
