@@ -9,13 +9,23 @@ It's a web page of HTML and SVG, written in Stet. Stet's pages are experimental,
     stet prove          # proves the claims
     stet release        # writes the site to site/dist
 
+## Questions for the owner
+
+The brief doesn't settle these, and the first two would change diaries that are already published.
+
+- Should he use a thing that has another tucked inside it? He does: he can pull on the nightcap with the kettle in it, and not notice.
+- Should he look for a kettle that he knows is away? He does: when he wants tea he may look under the bed, even just after lending it.
+- Does a thing move when its container does? It doesn't here: once the kettle is tucked away it gets no more doodles, or they'd give away the hunt.
+- Should the map know that the kettle has been found? It doesn't: send him home after his tea, and he sees no kettle there.
+- Should Back and a reload return to the very line? They go to the top of the open passage, and a link to a moment opens its day.
+
 ## How to play
 
 1. **Zoom in** on a sentence that hints at the kettle. Click a sentence to open or close it, and scroll or drag to read on. You can also pinch, hold Ctrl while you scroll, or press + and -.
 2. **Bookmark** the moment at which something moves. It joins that possession's trail, which is drawn on the map, and you get a lead to the next step.
 3. **Send the giant** to where the trail ends, by choosing it on the map. He only looks inside a thing if your bookmarks show that he tucked something into it.
 
-The address names the open passage, so it can be shared, and bookmarks are kept in your browser. `?diary=2`, up to 999999, is another diary with a hunt of its own.
+The address names the open passage, so it can be shared, and bookmarks are kept in your browser, even through a crash. `?diary=2`, up to 999999, is another diary with a hunt of its own.
 
 ## The rules that it keeps
 
@@ -24,12 +34,12 @@ The proofs cover every diary and every moment. Most of the claims are in [laws.s
 Making a diary, working out an event, listing the moves and looking for the kettle are proved to end without a panic, short of running out of stack or memory. That nothing else panics, such as the grammar or the page, is only tested, and the claims about a passage suppose that it gets written.
 
 **The finer entries add up to their summary.**
-- Proved: for each of the five goods, the gains of a passage's parts add up to its gains, and their losses to its losses. A moment's figures are just what its event gains and loses.
+- Proved: for each of the five goods, the gains of a passage's parts add up to its gains, and their losses to its losses. A moment's figures are just what its event gains and loses, and so is the change in what he has in store.
 - Only tested: that the words agree with those figures, and that the page draws them.
 
 **Each summary hints at what changed within it.**
-- Proved: a summary's hint is made from exactly the turns of events that its moments tell of, and its list of what moved has just the possessions that did. Only a summary with no turns recalls something instead, and that's the event of one of its own moments.
-- Only tested: that a hint tells of the right things, kind of change and time, and that an event is recalled as what it was. [glossary.tests](site/src/prose/glossary.tests) says what each phrase means, so a new phrase has to be added there too.
+- Proved: a summary's hint is made from exactly the turns of events that its moments tell of, and its list of what moved has just the possessions that those turns move, and not what's inside them. Only a summary with no turns recalls something instead, and that's the event of one of its own moments.
+- Only tested: that a hint tells of the right things, kind of change and time, that the weather suits the season, and that an event is recalled as what it was. [glossary.tests](site/src/prose/glossary.tests) says what each phrase means, so a new phrase has to be added there too.
 
 **Events are chosen only from what the giant owns and knows at that moment.**
 - Proved: he never loses or trades more of a good than he has. He only uses a possession that's at hand, and only deals with neighbors, places and crafts that he knows, apart from the event in which he comes to know one.
@@ -42,16 +52,16 @@ Making a diary, working out an event, listing the moves and looking for the kett
 
 **The hunt is fair.**
 - Proved: the steps to be found are all the moves that the diary tells of, in order, and each thing is where its last one left it.
-- Proved: given a possession's steps, its trail shows just the bookmarked ones, in order, and counts the rest. A gap's lead has its first missing step in it. Picking out one possession's steps, and how close a lead is, are only tested.
+- Proved: a possession's steps are its own moves and the tucking of things into it. Its trail shows just the bookmarked ones, each in its true place, and counts the rest. A gap's lead has its first missing step in it, and is a century at the start of a trail, or a year after a bookmark.
 - Proved: the kettle always ends up two containers deep and away from home. The giant asks after it and each container in turn, until their three last moves are bookmarked.
 - Proved: every hunt can be won. Once both hidings are bookmarked, he finds the kettle at the spot on the map where the outer container last went, and nowhere else.
 - Proved: he never gets to the kettle unless, for each container round it, a bookmark is at the moment that tells what was tucked into it. Until then he sees just what's lying in the open.
-- Only tested: what he says, that a move can be bookmarked, and that the page gives him the reader's own bookmarks.
+- Only tested: what he says, that a move can be bookmarked, and that the page gives him and the trails the reader's own bookmarks.
 
 **A diary never changes.** Bookmarks and links are saved as numbers, so a change to the dice, the script or the plot would strand those that readers have.
 - Only tested: [editions.tests](site/src/diary/editions.tests) has checksums of every turn in 2,000 diaries, and of a sample of the events, figures and words in ten.
 
-Zooming, gestures, the map, the layout and saving are only tested. The layout is tried in windows from 320 to 1920 pixels wide, including phones on their sides, but only with the fonts of the machine that runs the tests. Zooming with Ctrl and the wheel has no test, because the test browser can't send that, though it shares its code with the pinch, which has.
+Zooming, gestures, the map, the layout and saving are only tested. The layout is tried in windows from 320 to 1920 pixels wide, including phones on their sides, but only with the fonts of the machine that runs the tests. Two things have only been tried by hand, because the test browser can't do them: zooming with Ctrl and the wheel, which shares its code with the pinch, and killing the browser just after a bookmark.
 
 ## How it works
 
@@ -69,6 +79,7 @@ Nothing is simulated from the first day onward, so the last moment costs no more
 ## Choices
 
 - The brief has years open into days. Decades and months come between here, so that no sentence opens into more than thirty.
-- A hint is vague, but true. It never says that two things changed places, or that one which was only tucked away went traveling.
+- A hint is vague, but true. It never says that two things changed places, that a loan made a new owner, or that one which was only tucked away went traveling.
+- The paper always has room for a summary and one sentence. In a window that's too short for that, the page scrolls.
 - A possession can pass between two neighbors while it's away. The giant hears of it, and knows them both.
 - The page uses Stet's look, icons, dialog, tabs, tooltips, shortcuts and extra/gestures. It leaves extra/zoomable, which magnifies one picture, where here the sentences keep their size and new ones grow between them. It leaves extra/tree_view, whose branches are either open or closed, for the same reason, and extra/data_table, since the ledger's figures belong to those moving lines. It leaves extra/panes, since there's nothing to resize, and toasts, since the giant gives the news.

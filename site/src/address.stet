@@ -4,7 +4,7 @@ import ./diary/calendar { Span, whole_diary }
 import ./diary/dice { Seed }
 import ./reading
 
-// An address that makes no sense gives the first diary, closed.
+// A diary's number that makes no sense gives the first, and such a passage gives a closed book.
 live seed: Seed = Seed.of(router.query("diary")?.to_int() else 1) else 1
 live span = Span.from_reference(router.query("at") else "") else whole_diary
 
