@@ -11,11 +11,8 @@ It's a web page of HTML and SVG, written in Stet. Stet's pages are experimental,
 
 ## Questions for the owner
 
-The brief doesn't settle these, and the first two would change diaries that are already published.
+The brief doesn't settle these.
 
-- Should he use a thing that has another tucked inside it? He does: he can pull on the nightcap with the kettle in it, and not notice.
-- Should he look for a kettle that he knows is away? He does: when he wants tea he may look under the bed, even just after lending it.
-- Does a thing move when its container does? It doesn't here: once the kettle is tucked away it gets no more doodles, or they'd give away the hunt.
 - Should the map know that the kettle has been found? It doesn't: send him home after his tea, and he sees no kettle there.
 - Should Back and a reload return to the very line? They go to the top of the open passage, and a link to a moment opens its day.
 
@@ -82,4 +79,6 @@ Nothing is simulated from the first day onward, so the last moment costs no more
 - A hint is vague, but true. It never says that two things changed places, that a loan made a new owner, or that one which was only tucked away went traveling.
 - The paper always has room for a summary and one sentence. In a window that's too short for that, the page scrolls.
 - A possession can pass between two neighbors while it's away. The giant hears of it, and knows them both.
+- He's forgetful, so he may wear the nightcap with the kettle in it, and may look under the bed for a kettle that he has lent.
+- A thing doesn't count as moving when its container does. Once the kettle is tucked away it gets no more doodles, which would give away the hunt.
 - The page uses Stet's look, icons, dialog, tabs, tooltips, shortcuts and extra/gestures. It leaves extra/zoomable, which magnifies one picture, where here the sentences keep their size and new ones grow between them. It leaves extra/tree_view, whose branches are either open or closed, for the same reason, and extra/data_table, since the ledger's figures belong to those moving lines. It leaves extra/panes, since there's nothing to resize, and toasts, since the giant gives the news.
