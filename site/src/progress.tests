@@ -119,3 +119,20 @@ test "an earlier release's notes are kept through a change, and a bookmark that'
   tab.visit("/?diary=2")
   expect tab.count(css(".ribbon")) == 1
 }
+
+// How many ribbons a diary has after a fresh load, and whether it's solved.
+fn progress_in(tab: BrowserTab, seed: Int) -> (Int, Bool) {
+  tab.visit("/?diary={seed}")
+  (tab.count(css(".ribbon")), tab.has_text(css(".speech"), "Tea at last!"))
+}
+
+test "a bad bookmark and a bad entry cost nothing else, even after the next change" {
+  set_time_limit(120s)
+  tab = open_diary()
+  first = `[1,{"bookmarks":[1148682,1707419],"is_kettle_found":true}]`
+  others = `[2,{"bookmarks":[1026371,-5]}],[3,"fum"]`
+  tab.store(each(TabStorageArea.unsent, :local), "notes", "[{first},{others}]")
+  expect [1, 2, 3].map(seed => progress_in(tab, seed)) == [(2, true), (1, false), (0, false)]
+  bookmark(tab, "2.8.2.1.4")
+  expect [1, 2, 3].map(seed => progress_in(tab, seed)) == [(3, true), (1, false), (0, false)]
+}
