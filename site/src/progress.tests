@@ -120,10 +120,14 @@ test "an earlier release's notes are kept through a change, and a bookmark that'
   expect tab.count(css(".ribbon")) == 1
 }
 
-// How many ribbons a diary has after a fresh load, and whether it's solved.
+// How many ribbons the open diary has, and whether it's solved.
+fn progress_shown(tab: BrowserTab) -> (Int, Bool) {
+  (tab.count(css(".ribbon")), tab.has_text(css(".speech"), "Tea at last!"))
+}
+
 fn progress_in(tab: BrowserTab, seed: Int) -> (Int, Bool) {
   tab.visit("/?diary={seed}")
-  (tab.count(css(".ribbon")), tab.has_text(css(".speech"), "Tea at last!"))
+  progress_shown(tab)
 }
 
 test "a bad bookmark and a bad entry cost nothing else, even after the next change" {
@@ -135,4 +139,40 @@ test "a bad bookmark and a bad entry cost nothing else, even after the next chan
   expect [1, 2, 3].map(seed => progress_in(tab, seed)) == [(2, true), (1, false), (0, false)]
   bookmark(tab, "2.8.2.1.4")
   expect [1, 2, 3].map(seed => progress_in(tab, seed)) == [(3, true), (1, false), (0, false)]
+}
+
+const second_solved = `[2,{"bookmarks":[1026371,1436477],"is_kettle_found":true}]`
+
+// Each of these says as much as `second_solved`, and has a `#` wherever something is to go wrong.
+const damaged_entries: List<Text> = [
+  `#,` + second_solved + `,#`,
+  `[#,#],[#,{"bookmarks":[1148682]}],[3,#],` + second_solved,
+  second_solved + `,[2,#],[2,{"bookmarks":#,"is_kettle_found":#}]`,
+  second_solved + `,[3,{"bookmarks":#,"bookmarks":#}]`,
+  `[2,{"bookmarks":[#,1026371,#,1436477,#],"is_kettle_found":true,"fum":#},#]`,
+  `[2,{"bookmarks":#,"is_kettle_found":true}],`
+    + `[2,{"bookmarks":[1026371,1436477],"is_kettle_found":#}]`,
+]
+
+test "whatever can't be read, wherever it's saved, all the rest of the notes are kept" {
+  set_time_limit(240s)
+  area = each(TabStorageArea.unsent, :local)
+  deep = "[".repeat(300) + "]".repeat(300)
+  (one, two) = (open_diary("/?at=2.8.2.1.4"), open_diary("/?diary=2"))
+  for junk in ["-5", "2268000", "1.5", "1e999", "NaN", "null", `"\ud800"`, "[]", `{}`, deep] {
+    for damaged in damaged_entries {
+      one.store(:unsent, "notes", none)
+      one.store(area, "notes", `[[1,{"bookmarks":[1707419]}],` + damaged.replace("#", junk) + "]")
+      expect (progress_shown(one), progress_shown(two)) == ((1, false), (2, true))
+      one.click("Bookmark")
+      expect (progress_shown(one), progress_shown(two)) == ((2, false), (2, true))
+    }
+  }
+}
+
+test "an entry that can't be read doesn't hide what an earlier release saved for its diary" {
+  tab = open_diary()
+  tab.store(:local, "notes", "[{second_solved}]")
+  tab.store(:unsent, "notes", each(`[[2,"fum"]]`, `[[2]]`, "fum"))
+  expect progress_in(tab, 2) == (2, true)
 }
