@@ -58,6 +58,9 @@ Making a diary, working out an event, listing the moves and looking for the kett
 **A diary never changes.** Bookmarks and links are saved as numbers, so a change to the dice, the script or the plot would strand those that readers have.
 - Only tested: [editions.tests](site/src/diary/editions.tests) has checksums of every turn in 2,000 diaries, and of a sample of the events, figures and words in ten.
 
+**What's saved for one diary never costs another its progress.** An entry, a field or a bookmark that can't be read is passed over, and all the rest is kept, in an earlier release's notes too.
+- Only tested: junk of ten kinds, at every level of the notes, before and after a change.
+
 Zooming, gestures, the map, the layout and saving are only tested. The layout is tried in windows from 320 to 1920 pixels wide, including phones on their sides, but only with the fonts of the machine that runs the tests. Two things have only been tried by hand, because the test browser can't do them: zooming with Ctrl and the wheel, which shares its code with the pinch, and killing the browser just after a bookmark.
 
 ## How it works
@@ -81,4 +84,5 @@ Nothing is simulated from the first day onward, so the last moment costs no more
 - A possession can pass between two neighbors while it's away. The giant hears of it, and knows them both.
 - He's forgetful, so he may wear the nightcap with the kettle in it, and may look under the bed for a kettle that he has lent.
 - A thing doesn't count as moving when its container does. Once the kettle is tucked away it gets no more doodles, which would give away the hunt.
+- Two saved entries for one diary are put together. Notes that aren't a JSON list at all have no entries to tell apart, so they're set aside whole.
 - The page uses Stet's look, icons, dialog, tabs, tooltips, shortcuts and extra/gestures. It leaves extra/zoomable, which magnifies one picture, where here the sentences keep their size and new ones grow between them. It leaves extra/tree_view, whose branches are either open or closed, for the same reason, and extra/data_table, since the ledger's figures belong to those moving lines. It leaves extra/panes, since there's nothing to resize, and toasts, since the giant gives the news.
