@@ -114,3 +114,31 @@ test "a hunt in the second diary is saved for that diary alone" {
   tab.visit("/")
   expect speech(tab).starts_with("I’ve mislaid") and tab.count(css(".ribbon")) == 0
 }
+
+// Wins the first diary's hunt, and closes the ending.
+fn find_kettle(tab: BrowserTab) {
+  for day in [kettle_hidden, boot_hidden] { bookmark(tab, day) }
+  go(tab, "Troll’s Bridge")
+  tab.click("Keep reading")
+}
+
+fn report_from(tab: BrowserTab, landmark: Str) -> Text {
+  go(tab, landmark)
+  speech(tab)
+}
+
+test "a kettle that's been found stays at home, whatever happens to the bookmarks" {
+  set_time_limit(120s)
+  tab = open_diary()
+  find_kettle(tab)
+  if each(false, true) {
+    for day in [kettle_hidden, boot_hidden] { bookmark(tab, day) }
+    tab.reload()
+    expect tab.count(css(".ribbon")) == 0
+  }
+
+  expect report_from(tab, "Home") == "I saw my kettle, my spoon and my trunk at home."
+  expect report_from(tab, "Crow Wood") == "I saw nothing of mine in Crow Wood."
+  expect report_from(tab, "Troll’s Bridge") == "I saw my bathtub at the Bridge Troll’s."
+  expect not tab.is_visible(role(:dialog))
+}
