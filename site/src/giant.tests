@@ -1,4 +1,8 @@
-import test_tabs { BrowserTab, css, role, wait }
+import json
+import test_tabs { BrowserTab, TabStorageArea, css, open_tab, role, wait }
+import ./diary/cast { Possession }
+import ./diary/diary { Diary }
+import ./hunt/trail
 import ./helpers { bookmark, crumbs, go, in_entry, open_diary }
 
 with test_tabs
@@ -141,4 +145,54 @@ test "a kettle that's been found stays at home, whatever happens to the bookmark
   expect report_from(tab, "Crow Wood") == "I saw nothing of mine in Crow Wood."
   expect report_from(tab, "Troll’s Bridge") == "I saw my bathtub at the Bridge Troll’s."
   expect not tab.is_visible(role(:dialog))
+}
+
+test "in a solved diary, he names just what's in the open at each spot, and the kettle at home" {
+  set_time_limit(120s)
+  (seed, is_bookmarked) = each((1, false), (2, true), (999_999, true))
+  book = Diary(seed)
+  today = book.lore(moment_count)
+  moments = trail.all_steps(book).filter(_ => is_bookmarked).map(step => step.moment)
+  tab = open_diary("/?diary={seed}")
+  solved = json.fill(`[[?,{"bookmarks":?,"is_kettle_found":true}]]`, seed, moments)
+  tab.store(:unsent, "notes", solved)
+  for site in sites.all {
+    said = report_from(tab, site.label())
+    there = Possession.all.filter(thing => {
+      if thing == :kettle { site == :home } else { sites.of(today.whereabouts(thing)) == site }
+    })
+
+    expect Possession.all.filter(thing => said.contains(thing.name)) == there
+    expect said.contains("nothing") == there.is_empty() and said.contains(remarks.at(site))
+    expect not said.lower_ascii().contains("no kettle") and not tab.is_visible(role(:dialog))
+  }
+}
+
+test "he stops saying that the kettle is missing when another tab finds it, of any release" {
+  set_time_limit(120s)
+  tab = open_diary()
+  bookmark(tab, kettle_hidden)
+  expect report_from(tab, "Home").contains("no kettle")
+  is_walking = each(false, true)
+  if is_walking { tab.click("Home") }
+  solved = `[[1,{"bookmarks":[1148682],"is_kettle_found":true}]]`
+  tab.store(each(TabStorageArea.unsent, :local), "notes", solved)
+  wait(4s)
+  expect speech(tab).starts_with(if is_walking { "I saw my kettle" } else { "Tea at last!" })
+}
+
+test "finding the kettle changes no passage, no trail and nothing that's at hand" {
+  set_time_limit(120s)
+  (solved, unsolved) = (open_diary(), open_tab("/", browser: "another"))
+  find_kettle(solved)
+  for day in [kettle_hidden, boot_hidden] { bookmark(unsolved, day) }
+  for reference in ["", "9.10.10.12.30", bathtub_last_seen] {
+    for tab in [solved, unsolved] { tab.visit("/?at={reference}") }
+    for part in [".entry", ".trail li"] {
+      expect solved.texts(css(part)) == unsolved.texts(css(part))
+    }
+
+    expect solved.count(css(".at-hand svg")) == 2
+    expect solved.count(css(".at-hand :is(.ink-spoon, .ink-trunk)")) == 2
+  }
 }
