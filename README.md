@@ -13,7 +13,6 @@ It's a web page of HTML and SVG, written in Stet. Stet's pages are experimental,
 
 The brief doesn't settle these.
 
-- Should the map know that the kettle has been found? It doesn't: send him home after his tea, and he sees no kettle there.
 - Should Back and a reload return to the very line? They go to the top of the open passage, and a link to a moment opens its day.
 
 ## How to play
@@ -54,6 +53,10 @@ Making a diary, working out an event, listing the moves and looking for the kett
 - Proved: every hunt can be won. Once both hidings are bookmarked, he finds the kettle at the spot on the map where the outer container last went, and nowhere else.
 - Proved: he never gets to the kettle unless, for each container round it, a bookmark is at the moment that tells what was tucked into it. Until then he sees just what's lying in the open.
 - Only tested: what he says, that a move can be bookmarked, and that the page gives him and the trails the reader's own bookmarks.
+
+**Once found, the kettle is at home for good.** The hunt is over then, and the finding comes after the diary's last page.
+- Proved: whatever the bookmarks are, no later walk misses the kettle or finds it again. He sees it at home and nowhere else, and sees his other things just where the diary left them in the open.
+- Only tested: what he says, that the page remembers the finding and tells him of it, and that it changes no passage, trail or "At hand" row.
 
 **A diary never changes.** Bookmarks and links are saved as numbers, so a change to the dice, the script or the plot would strand those that readers have.
 - Only tested: [editions.tests](site/src/diary/editions.tests) has checksums of every turn in 2,000 diaries, and of a sample of the events, figures and words in ten.

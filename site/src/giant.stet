@@ -31,13 +31,16 @@ pub action send_to(site: Site) {
   @standing_at = site
   @news = "Fee, fi, fo…"
   await sleep(walking_time)
-  match search.look(reading.book.lore(moment_count), progress.steps, progress.bookmarks, site) {
+  today = reading.book.lore(moment_count)
+  is_found = progress.is_kettle_found
+  match search.look(today, progress.steps, progress.bookmarks, site, is_found: is_found) {
     :kettle => {
       progress.note_kettle_found()
       @news = none
       @is_celebrating = true
     }
     :only(things) => @news = remarks.disappointment(site, things)
+    :sights(things) => @news = remarks.sights(site, things)
   }
 }
 
@@ -47,8 +50,8 @@ pub fn fetch_next_diary() {
   reading.take_down(Seed.of(reading.book.seed + 1) else 1, whole_diary)
 }
 
-task heed_new_bookmark {
-  restart on progress.bookmarks
+task heed_progress {
+  restart on progress.bookmarks, progress.is_kettle_found
 
   @news = none
 }

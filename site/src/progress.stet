@@ -44,7 +44,7 @@ live earlier_notes = @saved_earlier.value.get(reading.book.seed) else Notes {}
 live notes = @saved.value.get(reading.book.seed) else @earlier_notes
 
 pub live bookmarks = @notes.bookmarks
-pub live is_kettle_found = @notes.is_kettle_found
+pub live is_kettle_found = @notes.is_kettle_found or @earlier_notes.is_kettle_found
 pub live steps = trail.all_steps(reading.book)
 
 // The possession whose trail is on show.

@@ -66,12 +66,19 @@ pub fn quarry(steps: [Step], bookmarks: [MomentNumber]) -> Possession? {
   solution(steps).first_where(step => not bookmarks.has(step.moment))?.move.possession
 }
 
-// If he doesn't find the kettle, he sees whatever else of his is there.
-pub type Finding = kettle | only(List<Possession>)
+// If he doesn't find the kettle, he sees `only` whatever else of his is there. Once he has found
+// it he stops searching, and just sees the `sights`.
+pub type Finding = kettle | only(List<Possession>) | sights(List<Possession>)
 
 // The giant looks inside a thing only if a bookmark shows that he tucked something into it.
-pub fn look(today: Lore, steps: [Step], bookmarks: [MomentNumber], site: Site) -> Finding {
-  spec is_there = sites.of(today.resting_place(:kettle)) == site
+pub fn look(
+  today: Lore,
+  steps: [Step],
+  bookmarks: [MomentNumber],
+  site: Site,
+  is_found: Bool = false,
+) -> Finding {
+  spec is_there = not is_found and sites.of(today.resting_place(:kettle)) == site
   claim if result == :kettle { is_there }
 
   // A reader who has bookmarked the whole way there is never turned away.
@@ -91,11 +98,29 @@ pub fn look(today: Lore, steps: [Step], bookmarks: [MomentNumber], site: Site) -
     }
   }
 
+  // A kettle that's been found is never missed or found again, whatever the bookmarks are.
+  claim (result is :sights(_)) == is_found
+
+  // It's at home and nowhere else, and all his other things are where the diary left them.
+  claim if result is :sights(seen) {
+    seen.has(:kettle) == (site == :home)
+      and every thing: Possession {
+        thing == :kettle or seen.has(thing) == (today.whereabouts(thing) == site.whereabouts())
+      }
+  }
+
   claim never panics except ["deep recursion"]
   claim terminates
+
+  in_the_open = Possession.all.filter(thing => {
+    if is_found and thing == :kettle { return site == :home }
+    sites.of(today.whereabouts(thing)) == site
+  })
+
+  if is_found { return :sights(in_the_open) }
 
   knows_what_to_open =
     solution(steps).all(step => step.move.to is not :inside(_) or bookmarks.has(step.moment))
   if knows_what_to_open and sites.of(today.resting_place(:kettle)) == site { return :kettle }
-  :only(Possession.all.filter(thing => sites.of(today.whereabouts(thing)) == site))
+  :only(in_the_open)
 }

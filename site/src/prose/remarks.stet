@@ -20,9 +20,15 @@ pub const thanks = "Tea at last! Read on, if you like. I’ve mislaid plenty of 
 
 pub fn disappointment(site: Site, things: [Possession]) -> Text {
   if things.is_empty() { return "No kettle {at(site)}, nor anything else of mine." }
-  names = things.map(thing => "my {thing.name}")
-  "I saw no kettle {at(site)}. Only {grammar.series(names)}."
+  "I saw no kettle {at(site)}. Only {mine(things)}."
 }
+
+pub fn sights(site: Site, things: [Possession]) -> Text {
+  if things.is_empty() { return "I saw nothing of mine {at(site)}." }
+  "I saw {mine(things)} {at(site)}."
+}
+
+fn mine(things: [Possession]) -> Text { grammar.series(things.map(thing => "my {thing.name}")) }
 
 pub fn at(site: Site) -> Text {
   match site {
