@@ -21,6 +21,8 @@ The brief doesn't settle these.
 2. **Bookmark** the moment at which something moves. It joins that possession's trail, which is drawn on the map, and you get a lead to the next step.
 3. **Send the giant** to where the trail ends, by choosing it on the map. He only looks inside a thing if your bookmarks show that he tucked something into it.
 
+Once he has his kettle, a walk just tells you what of his is lying there, and a button under the map shows the ending again.
+
 The address names the open passage, so it can be shared, and bookmarks are kept in your browser, even through a crash. `?diary=2`, up to 999999, is another diary with a hunt of its own.
 
 ## The rules that it keeps

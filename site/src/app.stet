@@ -4,6 +4,7 @@ import widgets/tooltips
 import ./address
 import ./giant
 import ./keys
+import ./progress
 import ./views/book { Book }
 import ./views/bookmarks { Trails }
 import ./views/ending { Ending }
@@ -29,6 +30,9 @@ view Page() {
       <Greeting/>
       <div class="notes">
         <Country/>
+        if progress.is_kettle_found {
+          <button class="encore" on.click={giant.celebrate()}>"Show the ending again"</button>
+        }
         <Trails on.turn_page={@is_showing_notes = false}/>
       </div>
     </aside>

@@ -37,12 +37,14 @@ pub action send_to(site: Site) {
     :kettle => {
       progress.note_kettle_found()
       @news = none
-      @is_celebrating = true
+      celebrate()
     }
     :only(things) => @news = remarks.disappointment(site, things)
     :sights(things) => @news = remarks.sights(site, things)
   }
 }
+
+pub fn celebrate() { @is_celebrating = true }
 
 pub fn stop_celebrating() { @is_celebrating = false }
 

@@ -196,3 +196,22 @@ test "finding the kettle changes no passage, no trail and nothing that's at hand
     expect solved.count(css(".at-hand :is(.ink-spoon, .ink-trunk)")) == 2
   }
 }
+
+test "a solved diary has a button that shows the ending again, and no other diary does" {
+  set_time_limit(120s)
+  encore = "Show the ending again"
+  tab = open_diary()
+  expect not tab.is_visible(encore)
+  find_kettle(tab)
+  for day in [kettle_hidden, boot_hidden] { bookmark(tab, day) }
+  tab.reload()
+  tab.click(encore)
+  expect tab.texts(css(".ending li")) == [
+    "In year 456 the kettle went into the boot.",
+    "In year 678 the boot went into the bathtub.",
+    "In year 887 the bathtub went to the Bridge Troll.",
+  ]
+  go(tab, "Search another diary")
+  expect not tab.is_visible(encore)
+  expect report_from(tab, "Home") == "I saw no kettle at home. Only my spoon."
+}
