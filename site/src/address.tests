@@ -39,3 +39,15 @@ test "another diary has other words, and a garbled address gives the first" {
   expect open_diary("/?diary=2").texts(css(".sentence")) != first
   expect open_diary("/?diary=-4&at=12.fum").texts(css(".sentence")) == first
 }
+
+test "a quick Back undoes just the year that was opened by mistake" {
+  tab = open_diary()
+  for date in ["Second century", "Years 111–120"] { go(tab, date) }
+  tab.click("Year 113")
+  wait(200ms)
+  tab.back()
+  wait(4s)
+  expect crumbs(tab) == "All 900 years > Second century > Years 111–120"
+  tab.back()
+  expect crumbs(tab) == "All 900 years > Second century"
+}
