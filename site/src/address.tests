@@ -1,4 +1,4 @@
-import test_tabs { css, wait }
+import test_tabs { BrowserTab, css, wait }
 import ./helpers { crumbs, go, in_entry, open_diary }
 
 with test_tabs
@@ -50,4 +50,98 @@ test "a quick Back undoes just the year that was opened by mistake" {
   expect crumbs(tab) == "All 900 years > Second century > Years 111–120"
   tab.back()
   expect crumbs(tab) == "All 900 years > Second century"
+}
+
+fn title_and_crumbs(tab: BrowserTab) -> Text { "{tab.texts(css("h1"))[0]}: {crumbs(tab)}" }
+
+type Opener = click(Text) | key(Text)
+
+test "however a passage is opened, and however soon Back is pressed, it undoes just that one" {
+  set_time_limit(240s)
+  delay = each(0ms, 399ms, 4s)
+  tab = open_diary("/?at=2")
+  tab.store(:unsent, "notes", `[[1,{"bookmarks":[1148682],"is_kettle_found":true}]]`)
+  go(tab, "Years 111–120")
+  tab.press("pagedown")
+  before = title_and_crumbs(tab)
+  openers: List<Opener> = [
+    :key("pagedown"),
+    :key("+"),
+    :key("-"),
+    :click("Year 120"),
+    :click(in_entry("2.2", ".sentence")),
+    :click("All 900 years"),
+    :click("Days"),
+    :click("Zoom in"),
+    :click("Zoom out"),
+    :click(css(".ribbon")),
+    :click(css(".trail .gap button")),
+    :click("Search another diary"),
+  ]
+  for opener in openers {
+    if not tab.is_visible("Year 120") { tab.press("pagedown") }
+    if opener == :click("Search another diary") { tab.click("Show the ending again") }
+    match opener {
+      :click(target) => tab.click(target)
+      :key(name) => tab.press(name)
+    }
+
+    wait(delay)
+    tab.back()
+    wait(4s)
+    expect title_and_crumbs(tab) == before
+    tab.forward()
+    expect title_and_crumbs(tab) != before
+    tab.back()
+  }
+}
+
+test "passages that are opened in quick succession are undone one at a time" {
+  tab = open_diary("/?at=2")
+  for _ in 0..3 { tab.press("+") }
+  for open in ["Year 101", "Years 101–110", "Second century"] {
+    tab.back()
+    expect crumbs(tab).ends_with(open)
+  }
+}
+
+test "scrolling adds a step for the passage where it stops, and none within it or on the way" {
+  set_time_limit(120s)
+  is_by_key = each(false, true)
+  tab = open_diary("/?at=5.6.6.10")
+  go(tab, "The 2nd")
+  for _ in 0..5 {
+    if is_by_key { tab.press("pagedown") } else { tab.scroll_by(css("#paper"), 0.0, 540.0) }
+    wait(100ms)
+  }
+
+  for key in ["down", "down", "up"] {
+    wait(1s)
+    tab.press(key)
+  }
+
+  expect crumbs(tab).ends_with("The 6th")
+  for open in ["The 2nd", "Frost"] {
+    tab.back()
+    expect crumbs(tab).ends_with(open)
+  }
+}
+
+test "scrolling out of a passage and straight back adds no step" {
+  tab = open_diary("/?at=5.6.6.10")
+  go(tab, "The 2nd")
+  for distance in [-100.0, 100.0] { tab.scroll_by(css("#paper"), 0.0, distance) }
+  wait(1s)
+  tab.back()
+  expect crumbs(tab).ends_with("Frost")
+}
+
+test "Back doesn't go to a passage that the wheel kept from opening" {
+  tab = open_diary("/?at=2")
+  go(tab, "Years 111–120")
+  tab.click("Year 113")
+  tab.scroll_by(css("#paper"), 0.0, 10.0)
+  wait(4s)
+  tab.back()
+  expect not crumbs(tab).contains("Year 113")
 }
