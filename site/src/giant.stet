@@ -1,5 +1,5 @@
 // The giant himself, who waits for his kettle and goes where the reader points.
-import ./diary/calendar { moment_count, whole_diary }
+import ./diary/calendar { moment_count }
 import ./diary/dice { Seed }
 import ./hunt/search
 import ./hunt/sites { Site }
@@ -48,9 +48,7 @@ pub fn celebrate() { @is_celebrating = true }
 
 pub fn stop_celebrating() { @is_celebrating = false }
 
-pub fn fetch_next_diary() {
-  reading.take_down(Seed.of(reading.book.seed + 1) else 1, whole_diary)
-}
+pub fn fetch_next_diary() { reading.change_diary(Seed.of(reading.book.seed + 1) else 1) }
 
 task heed_progress {
   restart on progress.bookmarks, progress.is_kettle_found

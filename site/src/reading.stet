@@ -1,5 +1,6 @@
 // What the reader has in front of them.
-import ./diary/calendar { Level, Span }
+import ./address
+import ./diary/calendar { Level, Span, whole_diary }
 import ./diary/diary { Diary }
 import ./diary/dice { Seed }
 import ./zoom/camera { Camera, closed_height, zoom_to_read }
@@ -41,6 +42,12 @@ pub fn take_down(seed: Seed, span: Span) {
   look_through(Camera.opening(span))
 }
 
+pub fn change_diary(seed: Seed) {
+  address.note_stop()
+  take_down(seed, whole_diary)
+  address.note_stop()
+}
+
 pub fn resize(width: F64, height: F64) {
   @paper = (width, height)
   look_through(@eye)
@@ -69,11 +76,18 @@ action fly_to(destination: Camera) {
   look_through(destination)
 }
 
-pub fn open(span: Span) { fly_to(Camera.opening(span)) }
+// Both ends go in the history at once, so that Back undoes just this, however soon it's pressed.
+fn go_to(next: Camera) {
+  address.note_stop()
+  fly_to(next)
+  address.note_stop()
+}
+
+pub fn open(span: Span) { go_to(Camera.opening(span)) }
 
 // Goes to where the span's sentence is closed, among its neighbors.
 pub fn turn_to(span: Span) {
-  fly_to(Camera.opening(span.parent() else span).showing(span, @window_height))
+  go_to(Camera.opening(span.parent() else span).showing(span, @window_height))
 }
 
 // A pinch can stop between two levels. The slack is for rounding.
@@ -96,10 +110,14 @@ pub fn bring_into_view(span: Span) {
   }
 }
 
-pub fn scroll_by_lines(count: F64) { follow_hand(0.0, -count * @line_pixels, 1.0) }
+pub fn scroll_by_lines(count: F64) {
+  follow_hand(0.0, -count * @line_pixels, 1.0)
+  address.note_key()
+}
 
 // Follows a hand that has moved down by `dy` pixels to `y`, and has spread by `scale`.
 pub fn follow_hand(y: F64, dy: F64, scale: F64) {
+  if fly_to.running { address.note_passing() }
   hold_still()
   moved = @eye.scrolled_by(-dy / @line_pixels)
 
