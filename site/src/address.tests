@@ -145,3 +145,27 @@ test "Back doesn't go to a passage that the wheel kept from opening" {
   tab.back()
   expect not crumbs(tab).contains("Year 113")
 }
+
+// The date of the first sentence whose middle is clear of the summary.
+fn first_under(tab: BrowserTab, reference: Str) -> Text {
+  summary = tab.bounding_box(in_entry(reference, ".line"))
+  parts = "[data-at^='{reference}.']"
+  first = tab.bounding_boxes(css("{parts} .line"))
+    .find_where(line => line.y + line.height / 2.0 > summary.y + summary.height)
+  tab.texts(css("{parts} .date"))[first else panic("nothing is under the summary")]
+}
+
+test "Back and a reload return to the day that was first under the summary" {
+  frost = "5.6.6.10"
+  tab = open_diary("/?at={frost}")
+  tab.resize(1366, 768)
+  while first_under(tab, frost) != "The 20th" { tab.scroll_by(css("#paper"), 0.0, 54.0) }
+  go(tab, "The 27th")
+  tab.back()
+  expect crumbs(tab).ends_with("Frost") and first_under(tab, frost) == "The 20th"
+  tab.reload()
+  expect crumbs(tab).ends_with("Frost") and first_under(tab, frost) == "The 20th"
+  wait(1s)
+  tab.forward()
+  expect crumbs(tab).ends_with("The 27th")
+}
