@@ -1,5 +1,5 @@
 import test_tabs { BrowserTab, css, wait }
-import ./helpers { crumbs, go, in_entry, open_diary }
+import ./helpers { crumbs, flick, go, in_entry, open_diary, paper_target }
 
 with test_tabs
 
@@ -17,7 +17,7 @@ test "a day reads word for word the same by zooming, by a link, by scrolling and
   expect open_diary(zoomed.address()).texts(moments) == words
 
   scrolled = open_diary("/?at=5.6.6.2.4")
-  scrolled.scroll_by(css("#paper"), 0.0, -580.0)
+  scrolled.scroll_by(paper_target, 0.0, -580.0)
   expect scrolled.texts(moments) == words
 
   zoomed.reload()
@@ -111,7 +111,7 @@ test "scrolling adds a step for the passage where it stops, and none within it o
   tab = open_diary("/?at=5.6.6.10")
   go(tab, "The 2nd")
   for _ in 0..5 {
-    if is_by_key { tab.press("pagedown") } else { tab.scroll_by(css("#paper"), 0.0, 540.0) }
+    if is_by_key { tab.press("pagedown") } else { tab.scroll_by(paper_target, 0.0, 540.0) }
     wait(100ms)
   }
 
@@ -130,7 +130,7 @@ test "scrolling adds a step for the passage where it stops, and none within it o
 test "scrolling out of a passage and straight back adds no step" {
   tab = open_diary("/?at=5.6.6.10")
   go(tab, "The 2nd")
-  for distance in [-100.0, 100.0] { tab.scroll_by(css("#paper"), 0.0, distance) }
+  for distance in [-100.0, 100.0] { tab.scroll_by(paper_target, 0.0, distance) }
   wait(1s)
   tab.back()
   expect crumbs(tab).ends_with("Frost")
@@ -140,7 +140,7 @@ test "Back doesn't go to a passage that the wheel kept from opening" {
   tab = open_diary("/?at=2")
   go(tab, "Years 111–120")
   tab.click("Year 113")
-  tab.scroll_by(css("#paper"), 0.0, 10.0)
+  tab.scroll_by(paper_target, 0.0, 10.0)
   wait(4s)
   tab.back()
   expect not crumbs(tab).contains("Year 113")
@@ -156,10 +156,11 @@ fn first_under(tab: BrowserTab, reference: Str) -> Text {
 }
 
 test "Back and a reload return to the day that was first under the summary" {
+  set_time_limit(120s)
   frost = "5.6.6.10"
   tab = open_diary("/?at={frost}")
   tab.resize(1366, 768)
-  while first_under(tab, frost) != "The 20th" { tab.scroll_by(css("#paper"), 0.0, 54.0) }
+  while first_under(tab, frost) != "The 20th" { tab.scroll_by(paper_target, 0.0, 54.0) }
   go(tab, "The 27th")
   tab.back()
   expect crumbs(tab).ends_with("Frost") and first_under(tab, frost) == "The 20th"
@@ -168,4 +169,101 @@ test "Back and a reload return to the day that was first under the summary" {
   wait(1s)
   tab.forward()
   expect crumbs(tab).ends_with("The 27th")
+}
+
+// Each sentence that's drawn, and how many pixels down the paper it is.
+fn lines_shown(tab: BrowserTab) -> List<(Text, F64)> {
+  (top, dates) = (tab.bounding_box(paper_target).y, tab.texts(css(".entry .date")))
+  boxes = tab.bounding_boxes(css(".entry .date"))
+  List.filled_by(boxes.size, i => (dates[i], boxes[i].y - top))
+}
+
+type Motion = wheel | key | tab_key | flick | pinch | zoom_out | wheel_out
+
+// Returns as soon as the paper is still.
+fn move_paper(tab: BrowserTab, motion: Motion) {
+  match motion {
+    :wheel => tab.scroll_by(paper_target, 0.0, 170.0)
+    :wheel_out => tab.scroll_by(paper_target, 0.0, -170.0)
+    :key => tab.press("down")
+    :tab_key => {
+      tab.focus(css(".crumbs [aria-current]"))
+      for _ in 0..6 { tab.press("tab") }
+    }
+    :flick => {
+      flick(tab)
+      wait(20s)
+    }
+    :pinch => {
+      tab.finger_down(paper_target, 200.0, 200.0)
+      tab.finger_down(paper_target, 200.0, 300.0, finger: 2)
+      tab.finger_move(
+        paper_target,
+        200.0,
+        if tab.is_visible("Dawn") { 285.0 } else { 330.0 },
+        finger: 2,
+      )
+      tab.cancel_touch()
+    }
+    :zoom_out => {
+      tab.press("-")
+      wait(4s)
+    }
+  }
+}
+
+test "however the paper was moved, a reload, Back and Forward each return to the very lines" {
+  set_time_limit(240s)
+
+  // The diary's two ends are where a place depends on the size of the window.
+  (reference, width) = each(("5.6.6.10", 1366), ("", 390), ("9.10.10.12.30", 390))
+  tab = open_diary()
+  tab.resize(width, 800)
+  for motion in Motion.all {
+    tab.visit("/?at={reference}")
+    move_paper(tab, motion)
+    before = lines_shown(tab)
+    tab.reload()
+    expect lines_shown(tab) == before
+
+    tab.press("down")
+    left = lines_shown(tab)
+    go(tab, "Years")
+    tab.press("down")
+    opened = lines_shown(tab)
+    tab.back()
+    expect lines_shown(tab) == left
+    wait(1s)
+    tab.forward()
+    expect lines_shown(tab) == opened
+  }
+}
+
+test "each step in the history has its own place, even in the same passage" {
+  set_time_limit(120s)
+  frost = "5.6.6.10"
+  tab = open_diary("/?at={frost}")
+  tab.press("pagedown")
+  go(tab, "The 12th")
+  go(tab, "Frost")
+  tab.press("down")
+  for _ in 0..2 { tab.back() }
+  expect first_under(tab, frost) == "The 8th"
+  for _ in 0..2 { tab.forward() }
+  expect first_under(tab, frost) == "The 2nd"
+  expect first_under(open_diary(tab.address()), frost) == "The 1st"
+  tab.visit("/?at={frost}")
+  expect first_under(tab, frost) == "The 1st"
+}
+
+test "Back from a passage that was scrolled into returns to where the reader last paused" {
+  set_time_limit(120s)
+  frost = "5.6.6.10"
+  tab = open_diary("/?at={frost}")
+  tab.press("pagedown")
+  wait(1s)
+  while crumbs(tab).ends_with("Frost") { tab.scroll_by(paper_target, 0.0, 300.0) }
+  wait(1s)
+  tab.back()
+  expect first_under(tab, frost) == "The 8th"
 }

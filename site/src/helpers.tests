@@ -23,3 +23,16 @@ pub fn bookmark(tab: BrowserTab, day: Str) {
   tab.visit("/?at={day}")
   tab.click("Bookmark")
 }
+
+pub const paper_target = css("#paper")
+
+// Leaves the paper sliding up.
+pub fn flick(tab: BrowserTab) {
+  tab.finger_down(paper_target, 300.0, 500.0)
+  for y in [480.0, 460.0] {
+    wait(16ms)
+    tab.finger_move(paper_target, 300.0, y)
+  }
+
+  tab.finger_up()
+}

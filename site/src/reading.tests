@@ -1,9 +1,7 @@
 import test_tabs { BrowserTab, css, wait }
-import ./helpers { crumbs, go, in_entry, open_diary }
+import ./helpers { crumbs, flick, go, in_entry, open_diary, paper_target }
 
 with test_tabs
-
-const paper_target = css("#paper")
 
 fn top_of(tab: BrowserTab, reference: Str) -> F64 {
   tab.bounding_box(in_entry(reference, ".line")).y
@@ -37,17 +35,6 @@ test "a drag moves the paper, and opens nothing" {
   wait(4s)
   expect top_of(tab, "2.5").is_near(before - 100.0, 0.5)
   expect crumbs(tab) == "All 900 years > Second century"
-}
-
-// Leaves the paper sliding up.
-fn flick(tab: BrowserTab) {
-  tab.finger_down(paper_target, 300.0, 500.0)
-  for y in [480.0, 460.0] {
-    wait(16ms)
-    tab.finger_move(paper_target, 300.0, y)
-  }
-
-  tab.finger_up()
 }
 
 test "a touch that nudges the paper or stops it presses nothing, wherever it lands" {
