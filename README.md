@@ -9,12 +9,6 @@ It's a web page of HTML and SVG, written in Stet. Stet's pages are experimental,
     stet prove          # proves the claims
     stet release        # writes the site to site/dist
 
-## Questions for the owner
-
-The brief doesn't settle these.
-
-- Should Back and a reload return to the very line? They go to the top of the open passage, and a link to a moment opens its day.
-
 ## How to play
 
 1. **Zoom in** on a sentence that hints at the kettle. Click a sentence to open or close it, and scroll or drag to read on. You can also pinch, hold Ctrl while you scroll, or press + and -.
@@ -23,7 +17,7 @@ The brief doesn't settle these.
 
 Once he has his kettle, a walk just tells you what of his is lying there, and a button under the map shows the ending again.
 
-The address names the open passage, so it can be shared, and bookmarks are kept in your browser, even through a crash. `?diary=2`, up to 999999, is another diary with a hunt of its own.
+The address names the open passage, so it can be shared. Back, Forward and a reload return to the very lines that you were reading. Bookmarks are kept in your browser, even through a crash. `?diary=2`, up to 999999, is another diary with a hunt of its own.
 
 ## The rules that it keeps
 
@@ -66,7 +60,7 @@ Making a diary, working out an event, listing the moves and looking for the kett
 **What's saved for one diary never costs another its progress.** An entry, a field or a bookmark that can't be read is passed over, and all the rest is kept, in an earlier release's notes too.
 - Only tested: junk of ten kinds, at every level of the notes, before and after a change.
 
-Zooming, gestures, the map, the layout and saving are only tested. The layout is tried in windows from 320 to 1920 pixels wide, including phones on their sides, but only with the fonts of the machine that runs the tests. Two things have only been tried by hand, because the test browser can't do them: zooming with Ctrl and the wheel, which shares its code with the pinch, and killing the browser just after a bookmark.
+Zooming, gestures, the history and its places, the map, the layout and saving are only tested. The layout is tried in windows from 320 to 1920 pixels wide, including phones on their sides, but only with the fonts of the machine that runs the tests. Two things have only been tried by hand, because the test browser can't do them: zooming with Ctrl and the wheel, which shares its code with the pinch, and killing the browser just after a bookmark.
 
 ## How it works
 
@@ -87,6 +81,7 @@ Nothing is simulated from the first day onward, so the last moment costs no more
 - A hint is vague, but true. It never says that two things changed places, that a loan made a new owner, or that one which was only tucked away went traveling.
 - The paper always has room for a summary and one sentence. In a window that's too short for that, the page scrolls.
 - A passage that's opened by a click or a key is a step in the history at once, so Back undoes just that one. One that's scrolled into is a step if the reader stays in it for 0.4 seconds, and scrolling within a passage adds none.
+- The place within a passage is the tab's own, and the `place` in an address only names it there. Anywhere else, that address opens the passage at its top. Back from a passage that was scrolled into returns to where the reader last paused.
 - A possession can pass between two neighbors while it's away. The giant hears of it, and knows them both.
 - He's forgetful, so he may wear the nightcap with the kettle in it, and may look under the bed for a kettle that he has lent.
 - A thing doesn't count as moving when its container does. Once the kettle is tucked away it gets no more doodles, which would give away the hunt.

@@ -1,9 +1,14 @@
 // Keeps the open passage in the page's address, so that it can be shared, reloaded or gone back to.
+//
+// The place within that passage is kept in the tab's storage, under a number in the address. It
+// can't go in the address itself, which a browser lets a page change only so often: a second of
+// scrolling would hold up the next step.
+import json
 import router
 import ./diary/calendar { Span, whole_diary }
 import ./diary/dice { Seed }
 import ./reading
-import ./zoom/camera { Camera }
+import ./zoom/camera { Camera, zoom_to_read }
 
 // Passages that are scrolled past in less time than this stay out of the history.
 const pause = 400ms
@@ -12,15 +17,44 @@ const pause = 400ms
 live seed: Seed = Seed.of(router.query("diary")?.to_int() else 1) else 1
 live span = Span.from_reference(router.query("at") else "") else whole_diary
 
+live place_key = router.query("place").map(number => "place {number} {@seed} {@span.reference()}")
+
+// Where the reader last paused. If they scroll out of the passage, Back returns there.
+var last_stop = Camera {}
+
 // Whether the next step is to take the place of this one.
 var is_passing = false
 
 task read_address {
-  restart on @seed, @span
+  restart on @seed, @span, @place_key
 
   if router.arrival is :loaded | :back_forward {
-    @is_passing = false
-    reading.take_down(@seed, @span)
+    reading.take_down(@seed, kept_place())
+
+    // The reader may have only just scrolled into another passage, and coming back is no step.
+    note_passing()
+    note_stop()
+  }
+}
+
+fn kept_place() -> Camera { stored_place() else Camera.opening(@span) }
+
+fn stored_place() -> Camera? {
+  (zoom, top) = try json.try_decode<(F64, F64)>(try Storage.get(:session, try @place_key))
+  is_possible = zoom_to_read(:century) <= zoom <= zoom_to_read(:moment) and top >= 0.0
+  if is_possible { Camera { zoom, top } } else { none }
+}
+
+// Makes this the place that the present step returns to.
+pub fn keep_place(place: Camera) {
+  if place.is_near(kept_place()) { return }
+  if @place_key is none {
+    router.replace(router.with_current_query("?place={Random.below(1_000_000_000)}"))
+  }
+
+  // If the browser won't store it, the passage still opens at its top.
+  if @place_key is some(key) {
+    _ = Storage.set(:session, key, json.encode((place.zoom, place.top)))
   }
 }
 
@@ -32,9 +66,16 @@ fn has_left_passage() -> Bool {
 pub fn note_stop() {
   if has_left_passage() {
     link: Href = "?diary={reading.book.seed}&at={reading.destination.reference()}"
-    if @is_passing { router.replace(link) } else { router.step(link) }
+    if @is_passing {
+      router.replace(link)
+    } else {
+      keep_place(@last_stop)
+      router.step(link)
+    }
   }
 
+  keep_place(reading.place)
+  @last_stop = reading.place
   @is_passing = false
 }
 
@@ -51,6 +92,13 @@ pub fn note_key() {
 
 task note_stay {
   restart on reading.book.seed, reading.destination
+
+  await sleep(pause)
+  note_stop()
+}
+
+task note_pause {
+  restart on reading.place
 
   await sleep(pause)
   note_stop()

@@ -1,6 +1,6 @@
 // What the reader has in front of them.
 import ./address
-import ./diary/calendar { Level, Span, whole_diary }
+import ./diary/calendar { Level, Span }
 import ./diary/diary { Diary }
 import ./diary/dice { Seed }
 import ./zoom/camera { Camera, closed_height, zoom_to_read }
@@ -13,8 +13,9 @@ pub var eye = Camera {}
 var landing = Camera {}
 live aim = if fly_to.running { @landing } else { @eye }
 
-// The size of the window onto the diary, in pixels.
-var paper = (800.0, 660.0)
+// The size of the window onto the diary, in pixels. It has no height until it's measured, since a
+// guess that was too high would pull a place near the diary's end back from it.
+var paper = (800.0, 0.0)
 
 // A line is as high as lets the nine centuries fill the window. On a narrow one it has to be
 // higher, since each sentence wraps more.
@@ -31,20 +32,21 @@ pub live window_height = @paper.1 / @line_pixels
 pub live level = @eye.level()
 pub live open_span = @eye.open_span()
 pub live destination = @aim.open_span()
+pub live place = @aim.kept_within(@window_height)
 
 // What the giant knew and had as the open span ended.
 pub live lore = @book.lore(@open_span.end())
 
-// Takes a diary off the shelf, already open at the span.
-pub fn take_down(seed: Seed, span: Span) {
+// Takes a diary off the shelf, already open at a place.
+pub fn take_down(seed: Seed, opening: Camera) {
   hold_still()
   if seed != @book.seed { @book = Diary(seed) }
-  look_through(Camera.opening(span))
+  look_through(opening)
 }
 
 pub fn change_diary(seed: Seed) {
   address.note_stop()
-  take_down(seed, whole_diary)
+  take_down(seed, Camera {})
   address.note_stop()
 }
 
@@ -54,6 +56,12 @@ pub fn resize(width: F64, height: F64) {
 }
 
 fn look_through(next: Camera) { @eye = next.kept_within(@window_height) }
+
+// Moves the paper as the reader has, with no flight.
+fn slide_to(next: Camera) {
+  look_through(next)
+  address.keep_place(@eye)
+}
 
 fn hold_still() {
   fly_to.stop()
@@ -106,7 +114,7 @@ pub fn read_at(wanted: Level) {
 
 pub fn bring_into_view(span: Span) {
   if span.level == @level and not fly_to.running {
-    look_through(@eye.showing(span, @window_height))
+    slide_to(@eye.showing(span, @window_height))
   }
 }
 
@@ -123,7 +131,7 @@ pub fn follow_hand(y: F64, dy: F64, scale: F64) {
 
   // Each level is ten times the last, which is more than one pinch would otherwise reach.
   zoom = moved.zoom * scale * scale
-  look_through(if scale == 1.0 { moved } else { moved.zoomed_to(zoom, y / @line_pixels) })
+  slide_to(if scale == 1.0 { moved } else { moved.zoomed_to(zoom, y / @line_pixels) })
 }
 
 // Lets the paper slide on after a flick. The speed is in pixels a millisecond.
@@ -136,7 +144,7 @@ pub action coast(first_speed: F64) {
     now = await Window.next_frame()
     elapsed = min(now - last_frame, 50.0)
     last_frame = now
-    look_through(@eye.scrolled_by(-speed * elapsed / @line_pixels))
+    slide_to(@eye.scrolled_by(-speed * elapsed / @line_pixels))
     speed *= 0.996.pow(elapsed)
   }
 }

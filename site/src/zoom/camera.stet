@@ -40,6 +40,11 @@ pub fn Camera.opening(span: Span) -> Camera {
   Camera { zoom, top: Camera { zoom }.top_of(span) }
 }
 
+// Whether they differ by no more than rounding.
+pub fn Camera.is_near(self, other: Camera) -> Bool {
+  @zoom == other.zoom and @top.is_near(other.top, 1e-6)
+}
+
 // The height of a band.
 pub fn Camera.height(self, level: Level) -> F64 {
   match level.coarser() {
