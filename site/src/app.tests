@@ -297,3 +297,31 @@ test "nothing that a person does at random breaks the page" {
   set_time_limit(240s)
   open_diary("/?at=5.6.6.10.28").run_random_steps(60)
 }
+
+test "a link to Dusk shows all of Dusk on a phone, and a link to its day starts at Dawn" {
+  set_time_limit(120s)
+  (width, height) = each((390, 800), (844, 390))
+  dusk = "9.9.7.1.26.6"
+  tab = open_diary()
+  tab.resize(width, height)
+  tab.visit("/?at={dusk}")
+  for ribbon_count in [1, 0] {
+    expect tab.texts(in_entry(dusk, ".sentence"))
+      == ["The Bridge Troll found my bathtub in Crow Wood, and is keeping hens by it."]
+    expect is_readable(tab, dusk)
+    tab.click("Bookmark")
+    expect tab.count(css(".ribbon")) == ribbon_count
+    wait(1s)
+    tab.reload()
+  }
+
+  tab.visit("/?at=9.9.7.1.26")
+  expect is_readable(tab, "9.9.7.1.26.1")
+}
+
+// Whether all of a moment's line is on the paper, and clear of its day's summary.
+fn is_readable(tab: BrowserTab, reference: Str) -> Bool {
+  line = tab.bounding_box(in_entry(reference, ".line"))
+  summary = tab.bounding_box(in_entry(reference.cut_last('.').0, ".line"))
+  is_inside(line, tab.bounding_box(css("#paper"))) and line.y > summary.y + summary.height - 0.5
+}
