@@ -325,3 +325,28 @@ fn is_readable(tab: BrowserTab, reference: Str) -> Bool {
   summary = tab.bounding_box(in_entry(reference.cut_last('.').0, ".line"))
   is_inside(line, tab.bounding_box(css("#paper"))) and line.y > summary.y + summary.height - 0.5
 }
+
+test "a link to any moment shows the whole of it, in any window" {
+  set_time_limit(240s)
+  (width, height) = each((320, 568), (360, 320), (568, 320), (320, 200), (1366, 768))
+  whole_window = BoundingBox { x: 0.0, y: 0.0, width: F64(width), height: F64(height) }
+  tab = open_diary()
+  tab.resize(width, height)
+  one_day = List.filled_by(7, i => "5.6.6.10.28.{i + 1}")
+  for reference in one_day + ["1.1.1.1.1.1", "9.10.10.12.30.7"] {
+    tab.visit("/?at={reference}")
+    wait(1s)
+    expect is_readable(tab, reference)
+    boxes = tab.bounding_boxes(in_entry(reference, ":is(.line, .sentence, button)"))
+    expect boxes.all(box => is_inside(box, whole_window))
+  }
+}
+
+test "a link to a moment is just one step in the history" {
+  tab = open_diary("/?at=2")
+  tab.visit("/?at=9.9.7.1.26.6")
+  wait(1s)
+  expect tab.address() == "/?at=9.9.7.1.26.6"
+  tab.back()
+  expect crumbs(tab) == "All 900 years > Second century"
+}
