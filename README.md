@@ -81,7 +81,8 @@ Nothing is simulated from the first day onward, so the last moment costs no more
 - A hint is vague, but true. It never says that two things changed places, that a loan made a new owner, or that one which was only tucked away went traveling.
 - The paper always has room for a summary and one sentence. In a window that's too short for that, the page scrolls.
 - A passage that's opened by a click or a key is a step in the history at once, so Back undoes just that one. One that's scrolled into is a step if the reader stays in it for 0.4 seconds, and scrolling within a passage adds none.
-- The place within a passage is the tab's own, and the `place` in an address only names it there. Anywhere else, that address opens the passage at its top. Back from a passage that was scrolled into returns to where the reader last paused.
+- The place within a passage is the tab's own, and the `place` in an address only names it there. Anywhere else, that address opens as it would without it. Back from a passage that was scrolled into returns to where the reader last paused.
+- A link to a moment opens its day with that moment first under the summary, in a window of any size, unless the diary's end is in sight.
 - A possession can pass between two neighbors while it's away. The giant hears of it, and knows them both.
 - He's forgetful, so he may wear the nightcap with the kettle in it, and may look under the bed for a kettle that he has lent.
 - A thing doesn't count as moving when its container does. Once the kettle is tucked away it gets no more doodles, which would give away the hunt.

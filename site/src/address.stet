@@ -34,6 +34,12 @@ task read_address {
     // The reader may have only just scrolled into another passage, and coming back is no step.
     note_passing()
     note_stop()
+
+    // In a very short window the page itself has to scroll, once the paper has been measured.
+    if @span.level == :moment and stored_place() is none {
+      _ = await Window.next_frame()
+      Window.scroll_into_view("line-{@span.reference()}")
+    }
   }
 }
 

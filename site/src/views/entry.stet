@@ -32,6 +32,7 @@ pub view Entry(line: Line, on.choose: PointerEvent) {
     style.transform="translateY({line.y * reading.line_pixels}px)"
   >
     <div
+      id="line-{@span.reference()}"
       class="line"
       style.transform="scale({line.scale})"
       style.opacity={0.35 + 0.65 * line.scale}

@@ -33,9 +33,13 @@ fn zoom_where(level: Level, height: F64) -> F64 {
 }
 
 // Puts the span's sentence at the top of the window, with its parts under it. A moment has no
-// parts, so its day is opened.
+// parts, so its day is opened with the moment first, where any window has room for it.
 pub fn Camera.opening(span: Span) -> Camera {
-  parts = span.level.finer() else return Camera.opening(Span.around(span.start(), :day))
+  parts = span.level.finer() else {
+    day = Camera.opening(Span.around(span.start(), :day))
+    return day.scrolled_by(day.top_of(span) - 1.0)
+  }
+
   zoom = zoom_to_read(parts)
   Camera { zoom, top: Camera { zoom }.top_of(span) }
 }

@@ -15,6 +15,13 @@ test "any span can be opened, in a window of any height" (moment: MomentNumber, 
   expect camera.top_of(span.parts()[2]).is_near(3.28, 1e-6)
 }
 
+test "any moment opens in view, under its day, in any window" (moment: MomentNumber, spare: u8) {
+  (span, window) = (Span.around(moment, :moment), 2.0 + F64(spare))
+  camera = Camera.opening(span).kept_within(window)
+  expect camera.open_span() == span.parent()
+  expect 0.999 < camera.top_of(span) < window - 0.999
+}
+
 test "the sentence under the pointer stays there while zooming in" (moment: MomentNumber) {
   before = Camera.opening(Span.around(moment, each(Level.whole, :decade, :month)))
   y = each(0.5, 2.5, 7.4)

@@ -14,8 +14,11 @@ test "a flight starts where the reader is, and lands without a jump" (
   flight = Flight(from, to)
   expect flight.camera_after(3.0) is none
   shown = frames(flight)
-  expect shown[0].y_of(from.spot_at(4.5)).is_near(4.5, 0.01)
-  expect shown[shown.size - 1].y_of(to.spot_at(4.5)).is_near(4.5, 0.01)
+  for (frame, camera) in [(shown[0], from), (shown[shown.size - 1], to)] {
+    // The diary ends just below its last few moments.
+    y = min(4.5, camera.height(:whole) - camera.top)
+    expect frame.y_of(camera.spot_at(y)).is_near(y, 0.01)
+  }
 }
 
 test "a sentence that's opened glides up to the top, and never leaves the window" {
