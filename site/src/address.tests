@@ -1,4 +1,4 @@
-import test_tabs { BrowserTab, css, wait }
+import test_tabs { BrowserTab, becomes_true, css, wait }
 import ./helpers { crumbs, flick, go, in_entry, open_diary, paper_target }
 
 with test_tabs
@@ -266,4 +266,34 @@ test "Back from a passage that was scrolled into returns to where the reader las
   wait(1s)
   tab.back()
   expect first_under(tab, frost) == "The 8th"
+}
+
+test "a passage that has all but opened keeps its step when the wheel goes on from it" {
+  tab = open_diary("/?at=5.6.6.10")
+  tab.set_frame_rate(20)
+  tab.click("The 2nd")
+  expect becomes_true(2s, () => crumbs(tab).ends_with("The 2nd"))
+  tab.scroll_by(paper_target, 0.0, 700.0)
+  wait(1s)
+  expect crumbs(tab).ends_with("The 3rd")
+  tab.back()
+  expect crumbs(tab).ends_with("The 2nd")
+}
+
+test "a place that's garbled, or can't be stored, gives the top of the passage" {
+  set_time_limit(120s)
+  tab = open_diary("/?at=5.6.6.10")
+  tab.press("pagedown")
+  key = tab.stored_keys(:session)[0]
+  for garbled in ["fum", "[0,0]", "[1e300,5]", `[2,"NaN"]`] {
+    tab.store(:session, key, garbled)
+    tab.reload()
+    expect first_under(tab, "5.6.6.10") == "The 1st"
+  }
+
+  tab.set_storage_full(true)
+  tab.press("pagedown")
+  go(tab, "The 12th")
+  tab.back()
+  expect first_under(tab, "5.6.6.10") == "The 1st"
 }

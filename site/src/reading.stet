@@ -125,7 +125,8 @@ pub fn scroll_by_lines(count: F64) {
 
 // Follows a hand that has moved down by `dy` pixels to `y`, and has spread by `scale`.
 pub fn follow_hand(y: F64, dy: F64, scale: F64) {
-  if fly_to.running { address.note_passing() }
+  // A flight that's stopped short of its passage has opened nothing to go back to.
+  if @destination != @open_span { address.note_passing() }
   hold_still()
   moved = @eye.scrolled_by(-dy / @line_pixels)
 
