@@ -55,7 +55,7 @@ fn stored_place() -> Camera? {
 pub fn keep_place(place: Camera) {
   if place.is_near(kept_place()) { return }
   if @place_key is none {
-    router.replace(router.with_current_query("?place={Random.below(1_000_000_000)}"))
+    router.replace("?diary={@seed}&at={@span.reference()}&place={Random.below(1_000_000_000)}")
   }
 
   // If the browser won't store it, the passage still opens at its top.
@@ -96,6 +96,7 @@ pub fn note_key() {
   }
 }
 
+// It's a stop if the reader stays in one passage for a while, or if the paper lies still.
 task note_stay {
   restart on reading.book.seed, reading.destination
 

@@ -113,9 +113,7 @@ pub fn read_at(wanted: Level) {
 }
 
 pub fn bring_into_view(span: Span) {
-  if span.level == @level and not fly_to.running {
-    slide_to(@eye.showing(span, @window_height))
-  }
+  if span.level == @level and not fly_to.running { slide_to(@eye.showing(span, @window_height)) }
 }
 
 pub fn scroll_by_lines(count: F64) {

@@ -103,10 +103,9 @@ pub fn look(
 
   // It's at home and nowhere else, and all his other things are where the diary left them.
   claim if result is :sights(seen) {
-    seen.has(:kettle) == (site == :home)
-      and every thing: Possession {
-        thing == :kettle or seen.has(thing) == (today.whereabouts(thing) == site.whereabouts())
-      }
+    seen.has(:kettle) == (site == :home) and every thing: Possession {
+      thing == :kettle or seen.has(thing) == (today.whereabouts(thing) == site.whereabouts())
+    }
   }
 
   claim never panics except ["deep recursion"]
