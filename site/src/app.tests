@@ -1,3 +1,4 @@
+import json
 import test_tabs { BoundingBox, BrowserTab, css, wait }
 import ./diary/calendar { Span }
 import ./diary/diary { Diary }
@@ -280,10 +281,12 @@ test "the help opens at its beginning on a small phone" {
 
 test "each dialog opens with its title in sight, even if it's higher than the window" {
   set_time_limit(120s)
-  opener = each("How to play", "Troll’s Bridge")
-  tab = open_diary()
-  for day in ["5.6.6.10.28", "7.8.8.7.18"] { bookmark(tab, day) }
+  (opener, is_found) =
+    each(("How to play", false), ("Troll’s Bridge", false), ("Show the ending again", true))
+  notes = json.fill(`[[1,{"bookmarks":[1148682,1707419],"is_kettle_found":?}]]`, is_found)
+  tab = open_diary("/?at=7.8.8.7.18")
   for (width, height) in [(320, 568), (360, 320), (568, 320), (844, 390)] {
+    tab.store(:unsent, "notes", notes)
     tab.resize(width, height)
     if width < 760 { tab.click("Map and bookmarks") }
     go(tab, opener)
