@@ -15,7 +15,12 @@ It's a web page of HTML and SVG, written in Stet. Stet's pages are experimental,
 2. **Bookmark** the moment at which something moves. It joins that possession's trail, which is drawn on the map, and you get a lead to the next step.
 3. **Send the giant** to where the trail ends, by choosing it on the map. He only looks inside a thing if your bookmarks show that he tucked something into it.
 
-Once he has his kettle, a walk just tells you what of his is lying there, and a button under the map shows the ending again.
+From the walk after the one that finds the kettle, he fetches his other things. One walk deals with everything at a spot, in the tabs' order.
+
+4. **Prove that it's his.** Bookmark every move of the thing since it last left home, that leaving included, and send him to it. From a wild place it comes home at once.
+5. **Pay for its keep.** A neighbor demands his *best haul* of one good, in the decade of the thing's last move. Find the decade's year that gained most of it, then that year's best month, then that month's best day. Losses don't count, and ties go to the earliest. With the thing's trail on show, press Offer at the moment of that day's gain, and send him again. He pays what he gained then, or all that he has if that's less. A wrong offer costs nothing.
+
+The kettle's inner container comes home free with the outer. When all eight things are home there's a second ending, and a button shows the latest ending again.
 
 The address names the open passage, so it can be shared. Back, Forward and a reload return to the very lines that you were reading. Bookmarks are kept in your browser, even through a crash. `?diary=2`, up to 999999, is another diary with a hunt of its own.
 
@@ -53,6 +58,12 @@ Making a diary, working out an event, listing the moves and looking for the kett
 **Once found, the kettle is at home for good.** The hunt is over then, and the finding comes after the diary's last page.
 - Proved: whatever the bookmarks are, no later walk misses the kettle or finds it again. He sees it at home and nowhere else, and sees his other things just where the diary left them in the open.
 - Only tested: what he says, that the page remembers the finding and tells him of it, and that it changes no passage, trail or "At hand" row.
+
+**All eight things can be brought home, in any order, and none without its proof and its price.** A fetched thing is home for good.
+
+**What's left in store and what's been paid add up to the last page's store.** It's never negative, and nothing is paid for twice.
+
+**No two summaries running have the same shape.** There are at least eight shapes, and some start with the news.
 
 **A diary never changes.** Bookmarks and links are saved as numbers, so a change to the dice, the script or the plot would strand those that readers have.
 - Only tested: [editions.tests](site/src/diary/editions.tests) has checksums of every turn in 2,000 diaries, and of a sample of the events, figures and words in ten.
