@@ -87,14 +87,19 @@ test "the everyday events and the totals of goods are as published" {
   expect totals == 3_553_671_953
 }
 
-// Rewording strands no bookmark, so this number alone may be changed, if that's what you meant.
-test "the passages on the way to each turn, and others between, read as they did" {
-  words = fingerprint(some_diaries, diary => {
-    moments = diary.turning_points(whole_diary).map(point => Int(point.moment))
-      + List.filled_by(100, i => some_moments[10 * i])
-    spans = moments.flat_map(moment => Level.all.map(level => Span.around(moment, level)))
-    spans.map(span => passage.write(diary, span).text)
-  })
+// The words at these levels on the way to each turn, and to some moments between.
+fn some_words(diary: Diary, levels: [Level]) -> List<Text> {
+  moments = diary.turning_points(whole_diary).map(point => Int(point.moment))
+    + List.filled_by(100, i => some_moments[10 * i])
+  spans = moments.flat_map(moment => levels.map(level => Span.around(moment, level)))
+  spans.map(span => passage.write(diary, span).text)
+}
 
-  expect words == 304_764_588
+test "the moments read word for word as they were published" {
+  expect fingerprint(some_diaries, diary => some_words(diary, [:moment])) == 4_130_061_604
+}
+
+// Rewording a summary strands no bookmark, so this number alone may be changed, if you meant to.
+test "the passages on the way to each turn, and others between, read as they did" {
+  expect fingerprint(some_diaries, diary => some_words(diary, Level.all)) == 304_764_588
 }
