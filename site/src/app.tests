@@ -13,7 +13,7 @@ test "the reader starts with one sentence for each century" {
   dates = tab.texts(css(".entry .date"))
   expect (dates.size, dates[0], dates[8]) == (9, "First century", "Ninth century")
   expect tab.texts(in_entry("3", ".sentence")) == [
-    "A drowsy century, in which I got through 26,996 boulders, and my trunk and my kettle each made a move.",
+    "A drowsy century: I got through 26,996 boulders, and my trunk and my kettle each made a move.",
   ]
   expect tab.texts(in_entry("3", "[data-good=boulder] .lost")) == ["−26,996"]
 }

@@ -4,7 +4,7 @@
 // Which of the giant's many possible diaries this is.
 pub type Seed = Int where 1 <= it <= 999_999
 
-pub type Question = ledger | plot | routine | event | wording
+pub type Question = ledger | plot | routine | event | wording | shape
 
 pub type Dice { state: u32 }
 

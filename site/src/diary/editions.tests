@@ -101,5 +101,5 @@ test "the moments read word for word as they were published" {
 
 // Rewording a summary strands no bookmark, so this number alone may be changed, if you meant to.
 test "the passages on the way to each turn, and others between, read as they did" {
-  expect fingerprint(some_diaries, diary => some_words(diary, Level.all)) == 304_764_588
+  expect fingerprint(some_diaries, diary => some_words(diary, Level.all)) == 3_944_489_771
 }

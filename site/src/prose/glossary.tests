@@ -129,21 +129,24 @@ pub fn there(place: Place) -> Text { "{place.preposition} {place.title}" }
 
 pub fn true_recollections(event: Event) -> List<Text> {
   match event {
-    :errand(_, place) => ["had some luck {there(place)}", "did well for myself {there(place)}"]
+    :errand(_, place) => ["I had some luck {there(place)}", "I did well for myself {there(place)}"]
     :trade(_, _, partner) =>
-      ["did business", "struck a bargain", "matched wits"].map(it => "{it} with {partner.title}")
+      ["did business", "struck a bargain", "matched wits"].map(it => "I {it} with {partner.title}")
     :mishap(_, place) => [
       "there was an incident {there(place)}",
       "I will not discuss what happened {there(place)}",
     ]
-    :pastime(:visit(host)) => ["saw something of {host.title}", "saw quite enough of {host.title}"]
-    :pastime(:ramble(place)) => ["took the air {there(place)}", "had a thought {there(place)}"]
-    :pastime(:practice(craft)) => [
-      "kept up my {craft.name}",
-      "had complaints about my {craft.name}",
+    :pastime(:visit(host)) => [
+      "I saw something of {host.title}",
+      "I saw quite enough of {host.title}",
     ]
-    :pastime(:want_tea) => ["longed for a cup of tea", "could have done with a cup of tea"]
-    :pastime(:use(_)) => ["pottered about", "found time to myself"]
+    :pastime(:ramble(place)) => ["I took the air {there(place)}", "I had a thought {there(place)}"]
+    :pastime(:practice(craft)) => [
+      "I kept up my {craft.name}",
+      "I had complaints about my {craft.name}",
+    ]
+    :pastime(:want_tea) => ["I longed for a cup of tea", "I could have done with a cup of tea"]
+    :pastime(:use(_)) => ["I pottered about", "I found time to myself"]
     :turn(_) => []
   }
 }
@@ -151,7 +154,21 @@ pub fn true_recollections(event: Event) -> List<Text> {
 pub const true_of_no_turns: List<Text> = [
   "all my things stayed put",
   "nothing worth keeping was mislaid",
-  "little else happened",
+  "little of note happened",
+]
+
+// The shapes of a summary, each with its spellings. None says that one clause caused the other, or
+// lets the time of the news pass for that of the goods.
+pub const true_shapes: List<List<Text>> = [
+  ["a TIME, in which GOODS, and NEWS."],
+  ["a", "another", "what a", "rather a"].map(opening => "{opening} TIME: GOODS, and NEWS."),
+  ["this TIME GOODS, and NEWS."],
+  ["ah, the TIME when GOODS, and NEWS."],
+  ["GOODS in one TIME, and NEWS."],
+  ["GOODS, and NEWS: quite a TIME.", "GOODS, and NEWS: such a TIME."],
+  ["NEWS, in a TIME when GOODS."],
+  ["NEWS; it was a TIME, and GOODS."],
+  ["NEWS; all told, GOODS this TIME."],
 ]
 
 // A moment is told at more length, so these give just the words that say who did what. A * stands

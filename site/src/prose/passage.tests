@@ -43,7 +43,8 @@ test "a summary hints at a possession if one moved, and at none that didn't" {
     expect hinted.is_empty() == passage.moved.is_empty()
     expect hinted.all(it => passage.moved.has(it))
     if passage.moved.size > 2 {
-      expect passage.text.contains(" {grammar.number(passage.moved.size - 1)} other things")
+      others = " {grammar.number(passage.moved.size - 1)} other things"
+      expect " {passage.text.lower_ascii()}".contains(others)
     }
 
     expect hinted.has(:kettle) == passage.moved.has(:kettle)
@@ -59,7 +60,7 @@ test "a hint points to the right third of its month" {
       else => "near the end"
     }
 
-    expect write(diary, Span.around(point.moment, :month)).text.contains(expected)
+    expect write(diary, Span.around(point.moment, :month)).text.lower_ascii().contains(expected)
   }
 }
 
@@ -102,7 +103,7 @@ test "a hint points to the right season of its year" {
       else => "in winter"
     }
 
-    expect write(diary, Span.around(point.moment, :year)).text.contains(expected)
+    expect write(diary, Span.around(point.moment, :year)).text.lower_ascii().contains(expected)
   }
 }
 

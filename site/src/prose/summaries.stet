@@ -6,6 +6,7 @@ import ../diary/event { Event }
 import ../diary/ledger { Good }
 import ./grammar { at, quantity, say }
 import ./hints
+import ./shapes
 
 // `tallies` has the span's tally of each good.
 pub fn sum_up(edit dice: Dice, diary: Diary, span: Span, tallies: [Tally]) -> Text {
@@ -17,11 +18,7 @@ pub fn sum_up(edit dice: Dice, diary: Diary, span: Span, tallies: [Tally]) -> Te
   goods = dealings(edit dice, tallies)
   news =
     hints.hint(edit dice, span, diary.turning_points(span)) else small_talk(edit dice, diary, span)
-  say(edit dice, [
-    "A {time}, in which I {goods}, and {news}.",
-    "[A|Another|What a|Rather a] {time}: I {goods}, and {news}.",
-    "This {time} I {goods}, and {news}.",
-  ])
+  say(edit dice, [shapes.of(diary.seed, span).pattern(time, "I {goods}", news)])
 }
 
 fn mood(span: Span) -> Str {
@@ -72,7 +69,7 @@ fn small_talk(edit dice: Dice, diary: Diary, span: Span) -> Text {
   }
 
   if span.level != :day and dice.one_in(4) {
-    return "[all my things stayed put|nothing worth keeping was mislaid|little else happened]"
+    return "[all my things stayed put|nothing worth keeping was mislaid|little of note happened]"
   }
 
   recollection(diary.event(span.start() + dice.below(span.level.length)))
@@ -80,13 +77,13 @@ fn small_talk(edit dice: Dice, diary: Diary, span: Span) -> Text {
 
 fn recollection(event: Event) -> Text {
   match event {
-    :errand(_, place) => "[had some luck|did well for myself] {at(place)}"
-    :trade(_, _, partner) => "[did business|struck a bargain|matched wits] with {partner.title}"
+    :errand(_, place) => "I [had some luck|did well for myself] {at(place)}"
+    :trade(_, _, partner) => "I [did business|struck a bargain|matched wits] with {partner.title}"
     :mishap(_, place) => "[there was an incident|I will not discuss what happened] {at(place)}"
-    :pastime(:visit(neighbor)) => "[saw something|saw quite enough] of {neighbor.title}"
-    :pastime(:ramble(place)) => "[took the air|had a thought] {at(place)}"
-    :pastime(:practice(craft)) => "[kept up|had complaints about] my {craft.name}"
-    :pastime(:want_tea) => "[longed for|could have done with] a cup of tea"
-    :pastime(:use(_)) | :turn(_) => "[pottered about|found time to myself]"
+    :pastime(:visit(neighbor)) => "I [saw something|saw quite enough] of {neighbor.title}"
+    :pastime(:ramble(place)) => "I [took the air|had a thought] {at(place)}"
+    :pastime(:practice(craft)) => "I [kept up|had complaints about] my {craft.name}"
+    :pastime(:want_tea) => "I [longed for|could have done with] a cup of tea"
+    :pastime(:use(_)) | :turn(_) => "I [pottered about|found time to myself]"
   }
 }

@@ -1,23 +1,39 @@
 import ../diary/calendar { Level, whole_diary }
+import ../diary/diary { MomentNumber }
 import ../diary/dice { Seed }
-import ./glossary { true_dealings, true_hints, true_of_no_turns, true_recollections, true_weather }
+import ./glossary {
+  true_dealings, true_hints, true_of_no_turns, true_recollections, true_shapes, true_weather,
+}
 import ./passage
 
-// Reads the span's summary as the reader gets it, and expects both of its clauses to be true.
-fn expect_the_truth(diary: Diary, span: Span) {
-  text = passage.write(diary, span).text
-  (time, some(rest)) = text.cut_text(" I ") else panic("the summary tells of no goods")
-  (goods, some(ending)) = rest.cut_text(", and ") else panic("the summary has no news")
-  news = ending.strip_suffix(".") else panic("the summary has no full stop")
-  expect time.contains(" {span.level.name}")
+// Takes the span's summary apart as the reader gets it, expecting it to be true of the goods.
+// Returns its shape's place in the glossary, and its news.
+fn read_summary(diary: Diary, span: Span) -> (Int, Text) {
+  var text = passage.write(diary, span).text
+  if not text.starts_with("I ") { text = "{text[..1].lower_ascii()}{text[1..]}" }
 
-  truths = Good.all.flat_map(good => true_dealings(good, diary.tally(span, good)))
-  if truths.is_empty() {
-    expect goods == "neither gained nor lost a crumb"
-  } else {
-    expect truths.has(goods)
+  var truths = Good.all.flat_map(good => true_dealings(good, diary.tally(span, good)))
+  if truths.is_empty() { truths = ["neither gained nor lost a crumb"] }
+  for truth in truths { text = text.replace("I {truth}", "GOODS") }
+  mood = text.cut_text(" {span.level.name}").0.cut_last(' ').1 else panic("the summary has no mood")
+  frame = text.replace("{mood} {span.level.name}", "TIME")
+
+  var readings = List<(Int, Text)>()
+  for shape, spellings in true_shapes {
+    for spelling in spellings {
+      (opening, some(closing)) = spelling.cut_text("NEWS") else panic("the shape has no news")
+      rest = frame.strip_prefix(opening) else continue
+      readings.push((shape, rest.strip_suffix(closing) else continue))
+    }
   }
 
+  expect readings.size == 1
+  readings[0]
+}
+
+// Expects both of the summary's clauses to be true.
+fn expect_the_truth(diary: Diary, span: Span) {
+  (_, news) = read_summary(diary, span)
   points = diary.turning_points(span)
   if points.is_empty() {
     expect true_of_no_turns.has(news) or happened_in(diary, span, news)
@@ -67,4 +83,33 @@ test "a month or a day has its own season's weather" {
       expect true_weather(month).any(word => opening.ends_with(" {word}"))
     }
   }
+}
+
+fn shapes_under(diary: Diary, summary: Span) -> List<Int> {
+  summary.parts().map(part => read_summary(diary, part).0)
+}
+
+test "no two summaries running have the same shape" (seed: Seed, moment: MomentNumber) {
+  diary = Diary(seed)
+  for level in [Level.whole, :century, :decade, :year, :month] {
+    found = shapes_under(diary, Span.around(moment, level))
+    for i in 1..found.size { expect found[i] != found[i - 1] }
+  }
+}
+
+test "every level has summaries of all nine shapes" {
+  diaries = List.filled_by(12, i => Diary(i + 1))
+  for level in summed_up {
+    spans = List.filled_by(9, index => Span { level, index })
+    found = diaries.flat_map(diary => spans.map(span => read_summary(diary, span).0))
+    expect Set.of(found).size == 9
+  }
+}
+
+test "the month in which the kettle was hidden has varied days, and keeps its hint" {
+  diary = Diary(1)
+  month = Span.from_reference("5.6.6.10") else panic("no such passage")
+  found = shapes_under(diary, month)
+  for i in 1..30 { expect found[i] != found[i - 1] }
+  expect passage.write(diary, month.parts()[27]).text.contains("something with a spout")
 }
