@@ -47,7 +47,7 @@ pub fn in_words(span: Span) -> Text {
 
 pub fn at_end_of(span: Span) -> Text {
   match span.level {
-    :whole => "today"
+    :whole => "on the last page"
     :month | :day => "after this {span.level.name}"
     else => "after {in_words(span)}"
   }

@@ -14,6 +14,7 @@ test "the map shows what he knows and has by the end of the open passage" {
   expect tab.count(css(".at-hand .ink-kettle")) == 1
   tab.visit("/")
   expect tab.count(css(".landmark:not(.unknown)")) == 13
+  expect tab.is_visible("At hand on the last page")
 }
 
 test "only the bookmarked steps of the followed trail are drawn" {
