@@ -1,4 +1,6 @@
 import test_tabs { BrowserTab, css, open_tab, wait }
+import ./diary/calendar { Span }
+import ./diary/diary { MomentNumber }
 
 // A few frames a second are enough to see where a zoom ends, and far quicker to draw.
 pub fn open_diary(address: Str = "/") -> BrowserTab {
@@ -35,4 +37,8 @@ pub fn flick(tab: BrowserTab) {
   }
 
   tab.finger_up()
+}
+
+pub fn moment_at(reference: Str) -> MomentNumber {
+  (Span.from_reference(reference) else panic("no such passage")).start()
 }
