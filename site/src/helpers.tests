@@ -1,6 +1,8 @@
 import test_tabs { BrowserTab, css, open_tab, wait }
 import ./diary/calendar { Span }
-import ./diary/diary { MomentNumber }
+import ./diary/diary { Diary, MomentNumber }
+import ./diary/dice { Seed }
+import ./hunt/trail
 
 // A few frames a second are enough to see where a zoom ends, and far quicker to draw.
 pub fn open_diary(address: Str = "/") -> BrowserTab {
@@ -41,4 +43,12 @@ pub fn flick(tab: BrowserTab) {
 
 pub fn moment_at(reference: Str) -> MomentNumber {
   (Span.from_reference(reference) else panic("no such passage")).start()
+}
+
+// The moments of the moves that happen on these days.
+pub fn moves_on(seed: Seed, days: [Str]) -> List<MomentNumber> {
+  moments = trail.all_steps(Diary(seed)).map(step => step.moment)
+  days.map(day => {
+    moments.first_where(it => Span.around(it, :day).reference() == day) else panic("nothing moved")
+  })
 }

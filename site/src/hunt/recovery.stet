@@ -1,0 +1,110 @@
+// Bringing the rest of his things home. All of this comes after the diary's last page, and after
+// the kettle has been found.
+import ../diary/calendar { Level, moment_count }
+import ../diary/cast { Possession }
+import ../diary/diary { Diary, MomentNumber }
+import ../diary/lore { Whereabouts }
+import ./demand { Demand, demand_for }
+import ./ownership { missing_moves }
+import ./sites { Site }
+
+// This may have been read from damaged notes, so nothing relies on its lists making sense.
+pub data Recovery {
+  demanded: List<Possession> = [],
+  offers: Map<Possession, MomentNumber> = Map(),
+  // These are in the order that he fetched them.
+  fetched: List<Possession> = [],
+}
+
+// Where the diary's last page left the thing.
+pub fn left_at(diary: Diary, thing: Possession) -> Whereabouts {
+  diary.lore(moment_count).whereabouts(thing)
+}
+
+pub fn Recovery.is_home(self, diary: Diary, thing: Possession) -> Bool {
+  match left_at(diary, thing) {
+    :home => true
+    :inside(container) => thing == :kettle or @fetched.has(container)
+    :held_by(_) | :lost(_) => @fetched.has(thing)
+  }
+}
+
+// The thing that he asks for next.
+pub fn Recovery.wanted(self, diary: Diary) -> Possession? {
+  Possession.all.first_where(it => not @is_home(diary, it) and left_at(diary, it) is not :inside(_))
+}
+
+// A demand stands from when it's made until the thing is home.
+pub fn Recovery.demand(self, diary: Diary, thing: Possession) -> Demand? {
+  // An offer shows that there was a demand, even if the note of that is lost.
+  was_made = @demanded.has(thing) or @offers.has(thing)
+  if was_made and not @fetched.has(thing) { demand_for(diary, thing) } else { none }
+}
+
+pub fn Recovery.can_offer(self, diary: Diary, thing: Possession, moment: MomentNumber) -> Bool {
+  @demand(diary, thing) is some(it) and it.admits(diary, moment)
+}
+
+pub fn Recovery.offer(self, diary: Diary, thing: Possession) -> MomentNumber? {
+  moment = try @offers.get(thing)
+  if @can_offer(diary, thing, moment) { moment } else { none }
+}
+
+// None withdraws the offer.
+pub fn Recovery.set_offer(edit self, diary: Diary, thing: Possession, offer: MomentNumber?) {
+  if @demand(diary, thing) is none { return }
+  @note_demand(thing)
+  if offer is some(moment) { @offers[thing] = moment } else { _ = @offers.swap_remove(thing) }
+}
+
+fn Recovery.note_demand(edit self, thing: Possession) {
+  if not @demanded.has(thing) { @demanded.push(thing) }
+}
+
+pub type Outcome =
+  | unproved(missing_moves: Size)
+  | picked_up
+  | demanded(Demand)
+  | refused(demand: Demand, fault: Level)
+  | paid_for(Demand)
+
+// What comes of going for a thing that's away.
+pub fn Recovery.outcome(
+  self,
+  diary: Diary,
+  bookmarks: [MomentNumber],
+  thing: Possession,
+) -> Outcome {
+  missing = missing_moves(diary, bookmarks, thing)
+  if missing > 0 { return :unproved(missing) }
+  asked = demand_for(diary, thing) else return :picked_up
+  offered = @offer(diary, thing) else return :demanded(asked)
+  if asked.fault_in(diary, offered) is some(fault) {
+    :refused(asked, fault)
+  } else {
+    :paid_for(asked)
+  }
+}
+
+pub data Dealing { thing: Possession, outcome: Outcome }
+
+// He deals with each missing thing that's in the open at the site.
+pub fn Recovery.walk(
+  edit self,
+  diary: Diary,
+  bookmarks: [MomentNumber],
+  site: Site,
+) -> List<Dealing> {
+  dealings = Possession.all
+    .filter(thing => not @is_home(diary, thing) and sites.of(left_at(diary, thing)) == site)
+    .map(thing => Dealing { thing, outcome: @outcome(diary, bookmarks, thing) })
+  for dealing in dealings {
+    match dealing.outcome {
+      :picked_up | :paid_for(_) => @fetched.push(dealing.thing)
+      :demanded(_) => @note_demand(dealing.thing)
+      :unproved(_) | :refused(_, _) => {}
+    }
+  }
+
+  dealings
+}
