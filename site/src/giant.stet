@@ -1,9 +1,12 @@
 // The giant himself, who waits for his kettle and goes where the reader points.
 import ./diary/calendar { moment_count }
+import ./diary/cast { Possession }
 import ./diary/dice { Seed }
+import ./hunt/recovery { Recovery }
 import ./hunt/search
 import ./hunt/sites { Site }
 import ./progress
+import ./prose/dealings
 import ./prose/remarks
 import ./reading
 
@@ -15,10 +18,16 @@ pub var is_celebrating = false
 // What he has to say about his latest walk.
 var news: Text? = none
 
+// How that walk left things. If they change, the news is stale.
+var reported = Recovery {}
+
 pub live remark = @news else standing_remark()
 
 fn standing_remark() -> Text {
-  if progress.is_kettle_found { return remarks.thanks }
+  if progress.is_kettle_found {
+    return remarks.thanks(progress.since_tea.wanted(reading.book))
+  }
+
   remarks.advice(
     search.quarry(progress.steps, progress.bookmarks),
     not progress.bookmarks.is_empty(),
@@ -32,16 +41,27 @@ pub action send_to(site: Site) {
   @news = "Fee, fi, fo…"
   await sleep(walking_time)
   today = reading.book.lore(moment_count)
-  is_found = progress.is_kettle_found
-  match search.look(today, progress.steps, progress.bookmarks, site, is_found: is_found) {
+  match search.look(today, progress.steps, progress.bookmarks, site, home: progress.things_home) {
     :kettle => {
       progress.note_kettle_found()
       @news = none
       celebrate()
     }
     :only(things) => @news = remarks.disappointment(site, things)
-    :sights(things) => @news = remarks.sights(site, things)
+    :sights(things) => fetch_from(site, things)
   }
+}
+
+fn fetch_from(site: Site, seen: [Possession]) {
+  dealt = progress.deal_at(site)
+  var sentences: List<Text> = [remarks.sights(site, seen)]
+  sentences += dealt.map(it => dealings.tell(reading.book, progress.since_tea.fetched, it))
+  if dealt.any(it => it.outcome is :picked_up | :paid_for(_)) {
+    sentences.push(remarks.request(progress.since_tea.wanted(reading.book)))
+  }
+
+  @news = sentences.join(" ")
+  @reported = progress.since_tea
 }
 
 pub fn celebrate() { @is_celebrating = true }
@@ -54,6 +74,12 @@ task heed_progress {
   restart on progress.bookmarks, progress.is_kettle_found
 
   @news = none
+}
+
+task heed_recovery {
+  restart on progress.since_tea
+
+  if progress.since_tea != @reported { @news = none }
 }
 
 task begin_each_diary_afresh {

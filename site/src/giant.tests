@@ -3,15 +3,13 @@ import test_tabs { BrowserTab, TabStorageArea, css, open_tab, role, wait }
 import ./diary/cast { Possession }
 import ./diary/diary { Diary }
 import ./hunt/trail
-import ./helpers { bookmark, crumbs, go, in_entry, open_diary }
+import ./helpers { bookmark, crumbs, go, in_entry, open_diary, report_from, speech }
 
 with test_tabs
 
 const kettle_hidden = "5.6.6.10.28"
 const boot_hidden = "7.8.8.7.18"
 const bathtub_last_seen = "9.9.7.1.26"
-
-fn speech(tab: BrowserTab) -> Text { tab.texts(css(".speech")).join("") }
 
 test "the giant guides the reader from the kettle to the boot to the bathtub, and has his tea" {
   set_time_limit(120s)
@@ -126,11 +124,6 @@ fn find_kettle(tab: BrowserTab) {
   tab.click("Keep reading")
 }
 
-fn report_from(tab: BrowserTab, landmark: Str) -> Text {
-  go(tab, landmark)
-  speech(tab)
-}
-
 test "a kettle that's been found stays at home, whatever happens to the bookmarks" {
   set_time_limit(120s)
   tab = open_diary()
@@ -143,7 +136,9 @@ test "a kettle that's been found stays at home, whatever happens to the bookmark
 
   expect report_from(tab, "Home") == "I saw my kettle, my spoon and my trunk at home."
   expect report_from(tab, "Crow Wood") == "I saw nothing of mine in Crow Wood."
-  expect report_from(tab, "Troll’s Bridge") == "I saw my bathtub at the Bridge Troll’s."
+  expect report_from(tab, "Troll’s Bridge")
+    == "I saw my bathtub at the Bridge Troll’s. "
+      + "I can’t claim the bathtub: three of its moves are missing from the bookmarks."
   expect not tab.is_visible(role(:dialog))
 }
 
@@ -157,14 +152,16 @@ test "in a solved diary, he names just what's in the open at each spot, and the 
   solved = json.fill(`[[?,{"bookmarks":?,"is_kettle_found":true}]]`, seed, moments)
   tab.store(:unsent, "notes", solved)
   for site in sites.all {
-    said = report_from(tab, site.label())
+    // He goes on to say what he did about them. Home comes first, before anything is fetched.
+    report = report_from(tab, site.label())
+    (said, _) = report.cut_text(". ")
     there = Possession.all.filter(thing => {
       if thing == :kettle { site == :home } else { sites.of(today.whereabouts(thing)) == site }
     })
 
     expect Possession.all.filter(thing => said.contains(thing.name)) == there
     expect said.contains("nothing") == there.is_empty() and said.contains(remarks.at(site))
-    expect not said.lower_ascii().contains("no kettle") and not tab.is_visible(role(:dialog))
+    expect not report.lower_ascii().contains("no kettle") and not tab.is_visible(role(:dialog))
   }
 }
 

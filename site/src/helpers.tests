@@ -1,3 +1,4 @@
+import json
 import test_tabs { BrowserTab, css, open_tab, wait }
 import ./diary/calendar { Span }
 import ./diary/diary { Diary, MomentNumber }
@@ -51,4 +52,20 @@ pub fn moves_on(seed: Seed, days: [Str]) -> List<MomentNumber> {
   days.map(day => {
     moments.first_where(it => Span.around(it, :day).reference() == day) else panic("nothing moved")
   })
+}
+
+pub fn speech(tab: BrowserTab) -> Text { tab.texts(css(".speech")).join("") }
+
+pub fn report_from(tab: BrowserTab, landmark: Str) -> Text {
+  go(tab, landmark)
+  speech(tab)
+}
+
+// Opens a diary whose kettle has been found, with bookmarks on the moves of these days.
+pub fn open_solved(seed: Seed, days: [Str], recovery: Str = `{}`) -> BrowserTab {
+  tab = open_diary("/?diary={seed}")
+  notes = json.fill(`[[?,{"bookmarks":?,"is_kettle_found":true}]]`, seed, moves_on(seed, days))
+  tab.store(:unsent, "notes", notes)
+  tab.store(:unsent, "recoveries", "[[{seed},{recovery}]]")
+  tab
 }

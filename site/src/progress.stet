@@ -3,6 +3,8 @@ import json { Json }
 import storage
 import ./diary/cast { Possession }
 import ./diary/diary { MomentNumber }
+import ./hunt/recovery { Dealing, Recovery }
+import ./hunt/sites { Site }
 import ./hunt/trail { Step }
 import ./reading
 
@@ -11,27 +13,49 @@ Notes is Json
 
 // Reading them whole comes first, so that stet goes on checking changes to the saved type.
 fn read_notes(text: Str) -> Map<Int, Notes>? {
-  json.decode_saved<Map<Int, Notes>>(text) catch _ { return salvage_notes(text) }
+  json.decode_saved<Map<Int, Notes>>(text) catch _ { return salvage(text, Notes {}, keep_notes) }
 }
 
-// Passes over each entry, field or bookmark that can't be read, and keeps all the rest.
-fn salvage_notes(text: Str) -> Map<Int, Notes>? {
+fn read_recoveries(text: Str) -> Map<Int, Recovery>? {
+  json.decode_saved<Map<Int, Recovery>>(text) catch _ {
+    return salvage(text, Recovery {}, keep_recovery)
+  }
+}
+
+// Passes over each entry, field or item that can't be read, and keeps all the rest.
+fn salvage<T: Copy + Owned>(text: Str, blank: T, keep: fn(edit T, json.Node)) -> Map<Int, T>? {
   options = json.Options { allow_duplicates: true, keep_deeper_raw: true }
   document = json.parse_with(json.make_strict(text, :null), options) catch _ { return none }
-  var all = Map<Int, Notes>()
+  var all = Map<Int, T>()
   for entry in try document.root().as_list() {
     seed = entry.item(0).decode<Int>() catch _ { continue }
     fields = entry.item(1)
-    if fields.as_object() is none { continue }
-
-    edit kept = all.get_or_insert(seed, Notes {})
-    if fields.at("is_kettle_found").as_bool() == true { kept.is_kettle_found = true }
-    for bookmark in fields.at("bookmarks").as_list() else json.no_items {
-      kept.bookmarks.push(bookmark.decode<MomentNumber>() catch _ { continue })
-    }
+    if fields.as_object() is not none { keep(edit all.get_or_insert(seed, blank), fields) }
   }
 
   all
+}
+
+fn keep_notes(edit kept: Notes, fields: json.Node) {
+  if fields.at("is_kettle_found").as_bool() == true { kept.is_kettle_found = true }
+  kept.bookmarks += readable<MomentNumber>(fields.at("bookmarks"))
+}
+
+fn keep_recovery(edit kept: Recovery, fields: json.Node) {
+  kept.demanded += readable<Possession>(fields.at("demanded"))
+  kept.fetched += readable<Possession>(fields.at("fetched"))
+  for (thing, moment) in readable<(Possession, MomentNumber)>(fields.at("offers")) {
+    kept.offers[thing] = moment
+  }
+}
+
+fn readable<T: Json + Owned>(list: json.Node) -> List<T> {
+  var items = List<T>()
+  for item in list.as_list() else json.no_items {
+    items.push(item.decode<T>() catch _ { continue })
+  }
+
+  items
 }
 
 // This is the one area that outlasts a crash.
@@ -43,9 +67,23 @@ live earlier_notes = @saved_earlier.value.get(reading.book.seed) else Notes {}
 
 live notes = @saved.value.get(reading.book.seed) else @earlier_notes
 
+// These are kept apart from the notes, where an earlier release in another tab would drop them.
+live recoveries =
+  storage.slot("recoveries", Map<Int, Recovery>(), from_text: read_recoveries, area: :unsent)
+
+pub live since_tea = @recoveries.value.get(reading.book.seed) else Recovery {}
+
 pub live bookmarks = @notes.bookmarks
-pub live is_kettle_found = @notes.is_kettle_found or @earlier_notes.is_kettle_found
 pub live steps = trail.all_steps(reading.book)
+
+// He only fetches things after tea, so losing the notes mustn't send them away again.
+pub live is_kettle_found = @notes.is_kettle_found
+  or @earlier_notes.is_kettle_found
+  or @since_tea != Recovery {}
+
+// This is empty until he has had his tea.
+pub live things_home =
+  Possession.all.filter(thing => @is_kettle_found and @since_tea.is_home(reading.book, thing))
 
 // The possession whose trail is on show.
 pub var followed = Possession.kettle
@@ -67,4 +105,9 @@ pub fn set_bookmark(step: Step, is_wanted: Bool) {
   })
 
   if is_wanted and not step.concerns(@followed) { follow(step.move.possession) }
+}
+
+pub fn deal_at(site: Site) -> List<Dealing> {
+  (book, marked) = (reading.book, @bookmarks)
+  @recoveries.change(all => all.get_or_insert(book.seed, Recovery {}).walk(book, marked, site))
 }

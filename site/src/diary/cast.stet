@@ -1,4 +1,5 @@
 // The things, people, places and crafts that the diary tells of.
+import json { Json }
 
 // A thing can be tucked into another whose `room` is at least its `bulk`. A summary may call it by
 // its `riddle` in place of its name.
@@ -12,6 +13,8 @@ pub table Possession | bulk: Int | room: Int | riddle: Str {
   trunk              | 3         | 2         | "something with a lock"
   bathtub            | 3         | 2         | "something with a plug"
 }
+
+Possession is Json
 
 pub table Neighbor | title: Str         | they: Str | home: Str {
   ogg              | "Cousin Ogg"       | "he"      | "Ogg’s Hovel"

@@ -1,5 +1,6 @@
 // Bringing the rest of his things home. All of this comes after the diary's last page, and after
 // the kettle has been found.
+import json { Json }
 import ../diary/calendar { Level, moment_count }
 import ../diary/cast { Possession }
 import ../diary/diary { Diary, MomentNumber }
@@ -15,6 +16,8 @@ pub data Recovery {
   // These are in the order that he fetched them.
   fetched: List<Possession> = [],
 }
+
+Recovery is Json
 
 // Where the diary's last page left the thing.
 pub fn left_at(diary: Diary, thing: Possession) -> Whereabouts {

@@ -70,14 +70,16 @@ pub fn quarry(steps: [Step], bookmarks: [MomentNumber]) -> Possession? {
 // it he stops searching, and just sees the `sights`.
 pub type Finding = kettle | only(List<Possession>) | sights(List<Possession>)
 
-// The giant looks inside a thing only if a bookmark shows that he tucked something into it.
+// The giant looks inside a thing only if a bookmark shows that he tucked something into it. Once he
+// has found the kettle, `home` has that and everything else that's at home.
 pub fn look(
   today: Lore,
   steps: [Step],
   bookmarks: [MomentNumber],
   site: Site,
-  is_found: Bool = false,
+  home: [Possession] = [],
 ) -> Finding {
+  spec is_found = home.has(:kettle)
   spec is_there = not is_found and sites.of(today.resting_place(:kettle)) == site
   claim if result == :kettle { is_there }
 
@@ -101,10 +103,15 @@ pub fn look(
   // A kettle that's been found is never missed or found again, whatever the bookmarks are.
   claim (result is :sights(_)) == is_found
 
-  // It's at home and nowhere else, and all his other things are where the diary left them.
+  // What's at home is seen there and nowhere else, and the rest are where the diary left them.
   claim if result is :sights(seen) {
     seen.has(:kettle) == (site == :home) and every thing: Possession {
-      thing == :kettle or seen.has(thing) == (today.whereabouts(thing) == site.whereabouts())
+      seen.has(thing)
+        == if home.has(thing) {
+          site == :home
+        } else {
+          today.whereabouts(thing) == site.whereabouts()
+        }
     }
   }
 
@@ -112,11 +119,11 @@ pub fn look(
   claim terminates
 
   in_the_open = Possession.all.filter(thing => {
-    if is_found and thing == :kettle { return site == :home }
+    if home.has(thing) { return site == :home }
     sites.of(today.whereabouts(thing)) == site
   })
 
-  if is_found { return :sights(in_the_open) }
+  if home.has(:kettle) { return :sights(in_the_open) }
 
   knows_what_to_open =
     solution(steps).all(step => step.move.to is not :inside(_) or bookmarks.has(step.moment))

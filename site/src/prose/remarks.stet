@@ -16,7 +16,11 @@ pub fn advice(quarry: Possession?, has_bookmarks: Bool) -> Text {
   }
 }
 
-pub const thanks = "Tea at last! Read on, if you like. I’ve mislaid plenty of other things."
+pub fn thanks(wanted: Possession?) -> Text { "Tea at last! {request(wanted)}" }
+
+pub fn request(wanted: Possession?) -> Text {
+  if wanted is some(thing) { "Now, where’s my {thing.name}?" } else { "Everything is home." }
+}
 
 pub fn disappointment(site: Site, things: [Possession]) -> Text {
   if things.is_empty() { return "No kettle {at(site)}, nor anything else of mine." }

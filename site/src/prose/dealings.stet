@@ -1,0 +1,47 @@
+// What the giant says about fetching his things.
+import ../diary/cast { Possession }
+import ../diary/diary { Diary }
+import ../hunt/demand { Demand }
+import ../hunt/payments
+import ../hunt/recovery { Dealing, left_at }
+import ./dates
+import ./grammar { number, quantity }
+
+// `fetched` is as it was after the walk.
+pub fn tell(diary: Diary, fetched: [Possession], dealing: Dealing) -> Text {
+  name = dealing.thing.name
+  grammar.with_capitals(match dealing.outcome {
+    :unproved(count) => {
+      verb = if count == 1 { "is" } else { "are" }
+      "I can’t claim the {name}: {number(count)} of its moves {verb} missing from the bookmarks."
+    }
+    :picked_up => "{homecoming(diary, dealing.thing)}."
+    :demanded(asked) => "For the {name}, {asked.keeper.they} demands my {haul(asked)}."
+    :refused(asked, fault) =>
+      "For the {name}, {asked.keeper.they} says that’s the wrong {fault.name}."
+    :paid_for(asked) => {
+      amount = payments.paid(diary, fetched, dealing.thing, asked.good())
+      "{payment(diary, asked, amount)}, and {homecoming(diary, dealing.thing)}."
+    }
+  })
+}
+
+pub fn goods(asked: Demand) -> Text {
+  if asked.good() == :ale { "ale" } else { asked.good().plural }
+}
+
+pub fn haul(asked: Demand) -> Text { "best haul of {goods(asked)} in {dates.short(asked.decade)}" }
+
+fn payment(diary: Diary, asked: Demand, amount: Int) -> Text {
+  if amount == asked.price(diary) { return "I paid {quantity(amount, asked.good())}" }
+  match amount {
+    0 => "I had no {goods(asked)} left, so {asked.keeper.they} took nothing"
+    1 => "{asked.keeper.they} took my last {asked.good().singular}"
+    else => "{asked.keeper.they} took my last {quantity(amount, asked.good())}"
+  }
+}
+
+fn homecoming(diary: Diary, thing: Possession) -> Text {
+  inner = Possession.all.first_where(it => left_at(diary, it) == :inside(thing))
+  "my {thing.name} is home{if inner is some(it) { ", with my {it.name} inside" } else { "" }}"
+}
