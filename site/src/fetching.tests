@@ -1,6 +1,6 @@
 // Bringing everything home, as the reader does it.
-import test_tabs { css, role }
-import ./helpers { bookmark, go, open_diary, open_solved, report_from, speech }
+import test_tabs { BrowserTab, css, role, wait }
+import ./helpers { bookmark, crumbs, go, in_entry, open_diary, open_solved, report_from, speech }
 
 with test_tabs
 
@@ -61,4 +61,103 @@ test "a fetched thing stays at home, whatever becomes of the notes" {
   tab.store(:unsent, "notes", "fum")
   tab.reload()
   expect report_from(tab, "Salt Caves") == "I saw nothing of mine in the Salt Caves."
+}
+
+// Opens a moment with the thing's trail on show, and returns where its Offer button would be.
+fn turn_to(tab: BrowserTab, thing: Str, moment: Str) -> Text {
+  tab.visit("/?at={moment}")
+  tab.click(role(:tab, thing))
+  expect tab.is_visible(in_entry(moment, ".sentence"))
+  in_entry(moment, ".offer")
+}
+
+fn offer(tab: BrowserTab, thing: Str, moment: Str) { tab.click(turn_to(tab, thing, moment)) }
+
+fn offer_shown(tab: BrowserTab) -> Text { tab.texts(css(".offered")).join("") }
+
+const pipe_seen = "I saw my pipe at the Old Dragon’s. "
+
+const pipe_demanded =
+  pipe_seen + "For the pipe, she demands my best haul of sheep in Years 871–880."
+
+const pipe_haul = "9.8.10.6.25.2"
+
+test "a demand puts Offer on the decade's gains of its good, while its trail is on show" {
+  set_time_limit(240s)
+  tab = open_solved(1, [])
+  bookmark(tab, "9.8.3.5.18")
+  expect not tab.is_visible(turn_to(tab, "pipe", pipe_haul)) and offer_shown(tab) == ""
+  for _ in 0..2 { expect report_from(tab, "Dragon’s Lair") == pipe_demanded }
+  expect tab.has_text(
+    css(".demand"),
+    "The Old Dragon demands his best haul of sheep in Years 871–880",
+  )
+  expect tab.has_text(css(".demand"), "Losses don’t count, and ties go to the earliest.")
+  go(tab, css(".demand .link"))
+  expect crumbs(tab) == "All 900 years > Ninth century > Years 871–880"
+  for moment in [pipe_haul, "9.8.10.6.25.3", "9.9.1.1.3.6"] {
+    expect tab.is_visible(turn_to(tab, "pipe", moment)) == (moment == pipe_haul)
+    tab.click(role(:tab, "spoon"))
+    expect tab.count(css(".offer, .demand")) == 0
+  }
+}
+
+test "a wrong offer costs nothing, and the right one is paid for once" {
+  set_time_limit(240s)
+  tab = open_solved(1, ["9.8.3.5.18"])
+  go(tab, "Dragon’s Lair")
+  for (moment, fault) in [
+    ("9.8.1.1.2.4", "year"), ("9.8.10.1.1.2", "month"), ("9.8.10.6.27.2", "day"),
+  ] {
+    offer(tab, "pipe", moment)
+    expect report_from(tab, "Dragon’s Lair")
+      == "{pipe_seen}For the pipe, she says that’s the wrong {fault}."
+  }
+
+  offer(tab, "pipe", pipe_haul)
+  tab.reload()
+  expect report_from(tab, "Dragon’s Lair")
+    == "{pipe_seen}I paid six sheep, and my pipe is home. Now, where’s my fiddle?"
+  expect report_from(tab, "Dragon’s Lair") == "I saw nothing of mine at the Old Dragon’s."
+  expect not tab.is_visible(turn_to(tab, "pipe", pipe_haul)) and offer_shown(tab) == ""
+  tab.visit("/")
+  expect tab.texts(css(".store [data-good=sheep]")) == ["43"]
+  expect tab.count(css(".at-hand svg")) == 2
+  expect tab.count(css(".at-hand :is(.ink-spoon, .ink-trunk)")) == 2
+}
+
+test "an offer shows on its trail, is no bookmark, and is made and withdrawn by keyboard" {
+  set_time_limit(240s)
+  tab = open_solved(1, ["9.8.3.5.18"], recovery: `{"demanded":["pipe"]}`)
+  button = turn_to(tab, "pipe", pipe_haul)
+  tab.focus(in_entry(pipe_haul, ".date"))
+  tab.press("tab")
+  tab.press("enter")
+  expect offer_shown(tab) == "Your offer: six sheep, at Breakfast, 25 Harvest, Year 880"
+  expect tab.attribute(button, "aria-pressed") == "true" and tab.count(css(".ribbon")) == 1
+  tab.visit("/")
+  tab.click(role(:tab, "pipe"))
+  tab.press_in(css(".offered .link"), "enter")
+  wait(4s)
+  tab.press_in(button, "space")
+  expect offer_shown(tab) == "No offer yet" and tab.is_focused(button)
+  tab.press_in("Dragon’s Lair", "enter")
+  wait(4s)
+  expect speech(tab) == pipe_demanded
+}
+
+test "an offer stands while its thing is unproved, and is judged once it's proved again" {
+  set_time_limit(240s)
+  unproved = "I saw my fiddle at the Marsh Witch’s. "
+    + "I can’t claim the fiddle: one of its moves is missing from the bookmarks."
+  tab = open_solved(1, ["8.3.5.8.29"], recovery: `{"fetched":["nightcap","pipe"]}`)
+  expect report_from(tab, "Witch’s Hut") == unproved
+  bookmark(tab, "7.5.5.11.27")
+  expect report_from(tab, "Witch’s Hut")
+    .ends_with("she demands my best haul of turnips in Years 721–730.")
+  offer(tab, "fiddle", "8.3.4.2.5.1")
+  bookmark(tab, "7.5.5.11.27")
+  expect report_from(tab, "Witch’s Hut") == unproved
+  bookmark(tab, "7.5.5.11.27")
+  expect report_from(tab, "Witch’s Hut").contains("I paid six turnips, and my fiddle is home.")
 }

@@ -88,6 +88,8 @@ pub live things_home =
 // The possession whose trail is on show.
 pub var followed = Possession.kettle
 pub live followed_links = trail.links(trail.steps_of(@followed, @steps), @bookmarks)
+pub live followed_demand = @since_tea.demand(reading.book, @followed)
+pub live followed_offer = @since_tea.offer(reading.book, @followed)
 
 pub fn follow(possession: Possession) { @followed = possession }
 
@@ -105,6 +107,12 @@ pub fn set_bookmark(step: Step, is_wanted: Bool) {
   })
 
   if is_wanted and not step.concerns(@followed) { follow(step.move.possession) }
+}
+
+// This is for the followed thing. None withdraws its offer.
+pub fn set_offer(offer: MomentNumber?) {
+  (book, thing) = (reading.book, @followed)
+  @recoveries.change(all => all.get_or_insert(book.seed, Recovery {}).set_offer(book, thing, offer))
 }
 
 pub fn deal_at(site: Site) -> List<Dealing> {

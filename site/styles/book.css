@@ -111,7 +111,7 @@
     :not(.level-moment, .open):hover > & { background: #ecc67333 }
   }
 
-  &:has(.bookmark) { background: #ecc67359 }
+  &:has(.bookmark, .offer) { background: #ecc67359 }
 
   .open > & {
     background: var(--old-paper);

@@ -79,7 +79,24 @@
   }
 }
 
-.bookmark {
+/* A demand is too long to read through a slot, so all the notes scroll for it. */
+.trails:has(.demand) { flex-basis: auto }
+
+.demand {
+  margin-bottom: 8px;
+  padding: 8px 10px;
+  border-radius: 6px;
+  background: #ecc67359;
+  font-size: 15px;
+  line-height: 1.3;
+
+  p { margin: 0 }
+  p + p { margin-top: 4px }
+  .offered { font-weight: bold }
+  .haul-rule { color: var(--faint-ink); font-size: 14px }
+}
+
+.bookmark, .offer {
   display: flex;
   align-items: center;
   gap: 3px;

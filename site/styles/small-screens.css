@@ -12,7 +12,7 @@
   .margin { display: flex; align-items: center; justify-content: space-between; padding: 0 }
   .doodles { max-width: none }
   .doodle { height: 19px }
-  .bookmark { margin: 0 }
+  .bookmark, .offer { margin: 0 }
   .sentence { padding: 0; font-size: clamp(14px, 4.2cqw, 17px); line-height: 1.15 }
   .figures { display: flex; gap: 7px; font-size: 12px; line-height: 12px }
 

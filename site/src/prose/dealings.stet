@@ -30,7 +30,7 @@ pub fn goods(asked: Demand) -> Text {
   if asked.good() == :ale { "ale" } else { asked.good().plural }
 }
 
-pub fn haul(asked: Demand) -> Text { "best haul of {goods(asked)} in {dates.short(asked.decade)}" }
+fn haul(asked: Demand) -> Text { "best haul of {goods(asked)} in {dates.short(asked.decade)}" }
 
 fn payment(diary: Diary, asked: Demand, amount: Int) -> Text {
   if amount == asked.price(diary) { return "I paid {quantity(amount, asked.good())}" }

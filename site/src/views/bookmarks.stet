@@ -10,6 +10,7 @@ import ../prose/grammar { at }
 import ../reading
 import ./drawings { PossessionDoodle }
 import ./help { FirstSteps }
+import ./offers { DemandNote }
 import ./paper
 
 pub view Trails(on.turn_page) {
@@ -28,6 +29,7 @@ pub view Trails(on.turn_page) {
     </tabs.Tabs>
     <tabs.Panel id="trails">
       <h2>"The trail of the {progress.followed.name}"</h2>
+      <DemandNote on.turn_page={on.turn_page()}/>
       <ol class="trail">
         for i, link in progress.followed_links key i {
           <TrailLink

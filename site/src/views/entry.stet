@@ -10,6 +10,7 @@ import ../reading
 import ../zoom/lines { Line }
 import ./bookmarks { BookmarkButton }
 import ./drawings { GoodDoodle, PossessionDoodle }
+import ./offers { OfferButton }
 
 pub view Entry(line: Line, on.choose: PointerEvent) {
   live span = line.span
@@ -19,6 +20,10 @@ pub view Entry(line: Line, on.choose: PointerEvent) {
   } else {
     none
   }
+
+  live can_be_offered = @span.level == :moment
+    and progress.followed_demand is some(asked)
+    and asked.admits(reading.book, @span.index)
 
   live tab_index = if line.is_tab_stop(reading.open_span, reading.window_height) { 0 } else { -1 }
 
@@ -45,6 +50,9 @@ pub view Entry(line: Line, on.choose: PointerEvent) {
         if @span.level is :century | :decade { <Doodles moved={@written.moved}/> }
         if @step is some(step) and line.is_legible() {
           <BookmarkButton step={step} tabindex={@tab_index}/>
+        }
+        if @can_be_offered and line.is_legible() {
+          <OfferButton moment={@span.index} tabindex={@tab_index}/>
         }
       </div>
       <Sentence text={@written.text}/>
