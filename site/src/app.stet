@@ -8,6 +8,7 @@ import ./progress
 import ./views/book { Book }
 import ./views/bookmarks { Trails }
 import ./views/ending { Ending }
+import ./views/household { Household }
 import ./views/map { Country }
 import ./views/portrait { Greeting }
 
@@ -30,9 +31,7 @@ view Page() {
       <Greeting/>
       <div class="notes">
         <Country/>
-        if progress.is_kettle_found {
-          <button class="encore" on.click={giant.celebrate()}>"Show the ending again"</button>
-        }
+        if progress.is_kettle_found { <Household/> }
         <Trails on.turn_page={@is_showing_notes = false}/>
       </div>
     </aside>

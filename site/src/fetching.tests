@@ -1,18 +1,30 @@
 // Bringing everything home, as the reader does it.
+import json
 import test_tabs { BrowserTab, css, role, wait }
-import ./helpers { bookmark, crumbs, go, in_entry, open_diary, open_solved, report_from, speech }
+import ./diary/cast { Possession }
+import ./helpers {
+  bookmark, crumbs, go, in_entry, moment_at, open_diary, open_solved, report_from, speech,
+}
 
 with test_tabs
+
+fn home_now(tab: BrowserTab) -> List<Possession> {
+  Possession.all.filter(thing => tab.count(css(".home-now [aria-label={thing.name}]")) == 1)
+}
+
+fn left_in_store(tab: BrowserTab) -> Text { tab.texts(css(".left-in-store b")).join(", ") }
 
 test "he fetches nothing before tea, and then a proved thing comes home for good" {
   set_time_limit(240s)
   tab = open_diary()
   for day in ["8.8.2.12.15", "5.6.6.10.28", "7.8.8.7.18"] { bookmark(tab, day) }
   expect report_from(tab, "Salt Caves") == "I saw no kettle in the Salt Caves. Only my nightcap."
+  expect not tab.is_visible(css(".household"))
   go(tab, "Troll’s Bridge")
   expect tab.texts(css(".ending h2")) == ["Tea at last!"]
   tab.click("Keep reading")
   expect speech(tab) == "Tea at last! Now, where’s my pipe?"
+  expect home_now(tab) == [:kettle, :spoon, :trunk] and left_in_store(tab) == "43, 75, 77, 67, 61"
   expect report_from(tab, "Troll’s Bridge")
     == "I saw my bathtub at the Bridge Troll’s. "
       + "I can’t claim the bathtub: three of its moves are missing from the bookmarks."
@@ -22,6 +34,7 @@ test "he fetches nothing before tea, and then a proved thing comes home for good
   tab.reload()
   expect tab.count(css(".ribbon")) == 2
   expect report_from(tab, "Home") == "I saw my kettle, my spoon, my nightcap and my trunk at home."
+  expect tab.is_visible("“Now, where’s my pipe?”")
   expect report_from(tab, "Salt Caves") == "I saw nothing of mine in the Salt Caves."
 }
 
@@ -38,7 +51,8 @@ test "the walk that finds the kettle brings only that, and the next brings both 
   expect report_from(tab, "Home") == "I saw my kettle and my spoon at home."
   expect report_from(tab, "Crow Wood")
     .starts_with("I saw my bathtub in Crow Wood. My bathtub is home, with my boot inside.")
-  expect not tab.is_visible(role(:dialog))
+  expect not tab.is_visible(role(:dialog)) and left_in_store(tab) == "87, 11, 28, 74, 48"
+  expect home_now(tab) == [:kettle, :spoon, :boot, :bathtub]
 }
 
 test "a diary that the first release solved has things to fetch too" {
@@ -112,6 +126,7 @@ test "a wrong offer costs nothing, and the right one is paid for once" {
     offer(tab, "pipe", moment)
     expect report_from(tab, "Dragon’s Lair")
       == "{pipe_seen}For the pipe, she says that’s the wrong {fault}."
+    expect left_in_store(tab) == "43, 75, 77, 67, 61"
   }
 
   offer(tab, "pipe", pipe_haul)
@@ -119,6 +134,7 @@ test "a wrong offer costs nothing, and the right one is paid for once" {
   expect report_from(tab, "Dragon’s Lair")
     == "{pipe_seen}I paid six sheep, and my pipe is home. Now, where’s my fiddle?"
   expect report_from(tab, "Dragon’s Lair") == "I saw nothing of mine at the Old Dragon’s."
+  expect left_in_store(tab) == "37, 75, 77, 67, 61" and home_now(tab).has(:pipe)
   expect not tab.is_visible(turn_to(tab, "pipe", pipe_haul)) and offer_shown(tab) == ""
   tab.visit("/")
   expect tab.texts(css(".store [data-good=sheep]")) == ["43"]
@@ -160,4 +176,20 @@ test "an offer stands while its thing is unproved, and is judged once it's prove
   expect report_from(tab, "Witch’s Hut") == unproved
   bookmark(tab, "7.5.5.11.27")
   expect report_from(tab, "Witch’s Hut").contains("I paid six turnips, and my fiddle is home.")
+}
+
+test "what's home, the store and a demand all fit the narrowest notes" {
+  set_time_limit(120s)
+  offered = json.fill(
+    `{"fetched":["pipe","fiddle","trunk"],"offers":[["nightcap",?]]}`,
+    moment_at("9.9.8.8.7.4"),
+  )
+  tab = open_solved(2, [], recovery: offered)
+  tab.click("“Now, where’s my nightcap?”")
+  for width in [760, 320] {
+    tab.resize(width, 600)
+    if width < 760 { tab.click("Map and bookmarks") }
+    expect tab.is_visible(css(".offered .link"))
+    expect not tab.overflows_horizontally(css("html, .at-hand, .household p, .demand p"))
+  }
 }

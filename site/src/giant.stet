@@ -24,10 +24,7 @@ var reported = Recovery {}
 pub live remark = @news else standing_remark()
 
 fn standing_remark() -> Text {
-  if progress.is_kettle_found {
-    return remarks.thanks(progress.since_tea.wanted(reading.book))
-  }
-
+  if progress.is_kettle_found { return remarks.thanks(progress.wanted) }
   remarks.advice(
     search.quarry(progress.steps, progress.bookmarks),
     not progress.bookmarks.is_empty(),
@@ -57,7 +54,7 @@ fn fetch_from(site: Site, seen: [Possession]) {
   var sentences: List<Text> = [remarks.sights(site, seen)]
   sentences += dealt.map(it => dealings.tell(reading.book, progress.since_tea.fetched, it))
   if dealt.any(it => it.outcome is :picked_up | :paid_for(_)) {
-    sentences.push(remarks.request(progress.since_tea.wanted(reading.book)))
+    sentences.push(remarks.request(progress.wanted))
   }
 
   @news = sentences.join(" ")

@@ -85,6 +85,8 @@ pub live is_kettle_found = @notes.is_kettle_found
 pub live things_home =
   Possession.all.filter(thing => @is_kettle_found and @since_tea.is_home(reading.book, thing))
 
+pub live wanted = @since_tea.wanted(reading.book)
+
 // The possession whose trail is on show.
 pub var followed = Possession.kettle
 pub live followed_links = trail.links(trail.steps_of(@followed, @steps), @bookmarks)

@@ -17,8 +17,6 @@
   p { font-style: italic }
 }
 
-.encore { flex: none; border: 0; background: var(--gold); color: var(--ink) }
-
 .boiling {
   position: relative;
   width: 140px;
