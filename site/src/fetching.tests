@@ -193,3 +193,39 @@ test "what's home, the store and a demand all fit the narrowest notes" {
     expect not tab.overflows_horizontally(css("html, .at-hand, .household p, .demand p"))
   }
 }
+
+test "the last thing home opens the second ending, once" {
+  set_time_limit(240s)
+  story: List<Text> = [
+    "The pipe was at the Old Dragon’s, and came home for six sheep.",
+    "The fiddle was at the Marsh Witch’s, and came home for six turnips.",
+    "The nightcap was in the Salt Caves, and came home for nothing.",
+    "The boot was in the bathtub at the Bridge Troll’s, and came home for nothing.",
+    "The bathtub was at the Bridge Troll’s, and came home for six boulders.",
+  ]
+  tab = open_solved(
+    1,
+    ["8.5.7.2.15", "8.10.7.7.4", "9.9.7.1.26"],
+    recovery: `{"fetched":["nightcap","pipe","fiddle"]}`,
+  )
+  expect report_from(tab, "Troll’s Bridge")
+    .ends_with("For the bathtub, he demands my best haul of boulders in Years 881–890.")
+  offer(tab, "bathtub", "9.9.9.5.25.4")
+  go(tab, "Troll’s Bridge")
+  expect tab.texts(css(".ending li")) == story and tab.is_focused(css(".ending h2"))
+  tab.click("Keep reading")
+  expect speech(tab)
+    == "I saw my bathtub at the Bridge Troll’s. "
+      + "I paid six boulders, and my bathtub is home, with my boot inside. Everything is home."
+  expect left_in_store(tab) == "37, 75, 71, 67, 55" and home_now(tab) == Possession.all
+  tab.reload()
+  expect report_from(tab, "Troll’s Bridge") == "I saw nothing of mine at the Bridge Troll’s."
+  expect report_from(tab, "Home")
+    == "I saw my kettle, my spoon, my pipe, my fiddle, my nightcap, "
+      + "my boot, my trunk and my bathtub at home."
+  expect not tab.is_visible(role(:dialog))
+  tab.click("Show the ending again")
+  expect tab.texts(css(".ending li")) == story
+  go(tab, "Search another diary")
+  expect speech(tab).starts_with("I’ve mislaid my kettle.") and tab.count(css(".household")) == 0
+}

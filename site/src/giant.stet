@@ -55,6 +55,7 @@ fn fetch_from(site: Site, seen: [Possession]) {
   sentences += dealt.map(it => dealings.tell(reading.book, progress.since_tea.fetched, it))
   if dealt.any(it => it.outcome is :picked_up | :paid_for(_)) {
     sentences.push(remarks.request(progress.wanted))
+    if progress.wanted is none { celebrate() }
   }
 
   @news = sentences.join(" ")

@@ -17,6 +17,15 @@
   p { font-style: italic }
 }
 
+.shelf {
+  display: flex;
+  justify-content: center;
+  margin-top: 14px;
+  border-bottom: 5px solid var(--faint-ink);
+
+  .doodle { flex: 0 1 52px; min-width: 0; height: auto; stroke-width: 1.3 }
+}
+
 .boiling {
   position: relative;
   width: 140px;

@@ -1,11 +1,15 @@
 // What the giant says about fetching his things.
+import ../diary/calendar { moment_count }
 import ../diary/cast { Possession }
 import ../diary/diary { Diary }
+import ../diary/ledger { Good }
 import ../hunt/demand { Demand }
 import ../hunt/payments
 import ../hunt/recovery { Dealing, left_at }
+import ../hunt/sites
 import ./dates
 import ./grammar { number, quantity }
+import ./remarks
 
 // `fetched` is as it was after the walk.
 pub fn tell(diary: Diary, fetched: [Possession], dealing: Dealing) -> Text {
@@ -44,4 +48,17 @@ fn payment(diary: Diary, asked: Demand, amount: Int) -> Text {
 fn homecoming(diary: Diary, thing: Possession) -> Text {
   inner = Possession.all.first_where(it => left_at(diary, it) == :inside(thing))
   "my {thing.name} is home{if inner is some(it) { ", with my {it.name} inside" } else { "" }}"
+}
+
+// A line of the second ending. There's none for a thing that needed no fetching after tea.
+pub fn recap(diary: Diary, fetched: [Possession], thing: Possession) -> Text? {
+  site = try sites.of(diary.lore(moment_count).resting_place(thing))
+  if thing == :kettle or site == :home { return none }
+  wrapping = if left_at(diary, thing) is :inside(outer) { "in the {outer.name} " } else { "" }
+  costs = Good.all.filter_map(good => {
+    amount = payments.paid(diary, fetched, thing, good)
+    if amount > 0 { quantity(amount, good) } else { none }
+  })
+
+  "The {thing.name} was {wrapping}{remarks.at(site)}, and came home for {costs.first() else "nothing"}."
 }
