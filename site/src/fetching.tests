@@ -229,3 +229,61 @@ test "the last thing home opens the second ending, once" {
   go(tab, "Search another diary")
   expect speech(tab).starts_with("I’ve mislaid my kettle.") and tab.count(css(".household")) == 0
 }
+
+test "tabs that send him at once pay once, and keep each other's fetchings" {
+  set_time_limit(120s)
+  offered = json.fill(`{"offers":[["pipe",?]]}`, moment_at(pipe_haul))
+  first = open_solved(1, ["9.8.3.5.18", "8.8.2.12.15"], recovery: offered)
+  (second, third) = (open_diary(), open_diary())
+  first.click("Dragon’s Lair")
+  second.click("Dragon’s Lair")
+  go(third, "Salt Caves")
+  for tab in [first, second, third] {
+    expect left_in_store(tab) == "37, 75, 77, 67, 61"
+    expect home_now(tab) == [:kettle, :spoon, :pipe, :nightcap, :trunk]
+  }
+}
+
+// A test can't kill its browser, so this looks at where things are kept.
+test "demands, offers and fetchings are saved for their diary, in the area that outlasts a crash" {
+  set_time_limit(120s)
+  tab = open_solved(1, ["9.8.3.5.18", "8.8.2.12.15"])
+  for landmark in ["Salt Caves", "Dragon’s Lair"] { go(tab, landmark) }
+  offer(tab, "pipe", pipe_haul)
+  expect tab.stored_keys(:local) == []
+  expect tab.stored(:unsent, "recoveries")
+    == `[[1,{"demanded":["pipe"],"offers":[["pipe",2216299]],"fetched":["nightcap"]}]]`
+
+  // An earlier release saves its notes like this.
+  tab.store(:unsent, "notes", `[[1,{"is_kettle_found":true}],[2,{"is_kettle_found":true}]]`)
+  expect home_now(tab).has(:nightcap) and offer_shown(tab).contains("six sheep")
+  tab.visit("/?diary=2")
+  expect home_now(tab) == [:kettle, :spoon]
+}
+
+// Each of these says the same, and has a `#` wherever something is to go wrong.
+const damaged_entries: List<Text> = [
+  `#,[#,#],[1,#],[1,{"demanded":["bathtub"],"offers":[["pipe",2216299]],"fetched":["fiddle"]}]`,
+  `[1,{"demanded":[#,"bathtub"],"fetched":[#,"fiddle",#,"fiddle"],"fum":#,`
+    + `"offers":[#,[#,1],["pipe",2216299],["pipe",#]]}]`,
+  `[1,{"demanded":["bathtub"],"offers":#,"fetched":["fiddle"]}],`
+    + `[1,{"demanded":#,"offers":[["pipe",2216299]],"fetched":#}]`,
+]
+
+test "whatever can't be read, all the other demands, offers and fetchings are kept" {
+  set_time_limit(240s)
+  tab = open_solved(1, ["8.8.2.12.15"])
+  deep = "[".repeat(300) + "]".repeat(300)
+  damaged = damaged_entries[each(0..3)]
+  for junk in ["-5", "2268000", "1.5", "1e999", "NaN", "null", `"\ud800"`, "[]", `{}`, deep] {
+    tab.store(:unsent, "recoveries", "[{damaged.replace("#", junk)}]")
+    expect home_now(tab) == [:kettle, :spoon, :fiddle, :trunk]
+    go(tab, "Salt Caves")
+    expect home_now(tab) == [:kettle, :spoon, :fiddle, :nightcap, :trunk]
+    expect left_in_store(tab) == "43, 75, 71, 67, 61"
+    tab.click(role(:tab, "bathtub"))
+    expect offer_shown(tab) == "No offer yet"
+    tab.click(role(:tab, "pipe"))
+    expect offer_shown(tab).contains("six sheep")
+  }
+}
