@@ -53,7 +53,7 @@ fn fetch_from(site: Site, seen: [Possession]) {
   dealt = progress.deal_at(site)
   var sentences: List<Text> = [remarks.sights(site, seen)]
   sentences += dealt.map(it => dealings.tell(reading.book, progress.since_tea.fetched, it))
-  if dealt.any(it => it.outcome is :picked_up | :paid_for(_)) {
+  if dealt.any(it => it.outcome.brings_home()) {
     sentences.push(remarks.request(progress.wanted))
     if progress.wanted is none { celebrate() }
   }

@@ -6,6 +6,8 @@
 import ./calendar { day_count }
 import ./dice { Dice, Seed }
 
+part proofs/ledger
+
 pub table Good | singular: Str   | plural: Str {
   sheep        | "sheep"         | "sheep"
   cheese       | "cheese"        | "cheeses"
@@ -100,6 +102,7 @@ fn account_midway(edit dice: Dice, stretch: Stretch) -> Account {
 // so that goods come by the armful, and not one each day.
 fn first_share(edit dice: Dice, amount: Amount, days: Int) -> Amount {
   claim result <= amount
+  claim if days > carefree_days and amount >= 30 { amount <= 3 * result <= 2 * amount }
 
   if days <= 3 {
     return if dice.one_in(2) { amount } else { 0 }

@@ -23,11 +23,14 @@ pub type Plot { pub readonly chapters: List<Chapter> }
   claim every year in 1..year_count { @chapters[year].opening == @chapters[year - 1].closing() }
   claim is_well_hidden(@chapters[year_count - 1].closing())
 
-// Whether the kettle is two containers deep, and away from home.
+// Whether the kettle is two containers deep, and away from home, and nothing else is tucked away.
 pub spec fn is_well_hidden(lore: Lore) -> Bool {
   lore.whereabouts(:kettle) is :inside(inner)
     and lore.whereabouts(inner) is :inside(outer)
     and lore.whereabouts(outer) is :held_by(_) | :lost(_)
+    and every it: Possession {
+      it == :kettle or it == inner or lore.whereabouts(it) is not :inside(_)
+    }
 }
 
 pub fn Plot.new(seed: Seed) -> Plot {

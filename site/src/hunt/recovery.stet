@@ -32,6 +32,11 @@ pub fn Recovery.is_home(self, diary: Diary, thing: Possession) -> Bool {
   }
 }
 
+// Whether the thing is still to be fetched, and is in the open at this site.
+pub fn Recovery.is_at(self, diary: Diary, thing: Possession, site: Site) -> Bool {
+  not @is_home(diary, thing) and sites.of(left_at(diary, thing)) == site
+}
+
 // The thing that he asks for next.
 pub fn Recovery.wanted(self, diary: Diary) -> Possession? {
   Possession.all.first_where(it => not @is_home(diary, it) and left_at(diary, it) is not :inside(_))
@@ -55,6 +60,16 @@ pub fn Recovery.offer(self, diary: Diary, thing: Possession) -> MomentNumber? {
 
 // None withdraws the offer.
 pub fn Recovery.set_offer(edit self, diary: Diary, thing: Possession, offer: MomentNumber?) {
+  claim if old @demand(diary, thing) is none {
+    identical(self, old self)
+  } else {
+    @offers.get(thing) == offer
+  }
+
+  claim @fetched == old @fetched and every other: Possession {
+    other == thing or @offers.get(other) == old @offers.get(other)
+  }
+
   if @demand(diary, thing) is none { return }
   @note_demand(thing)
   if offer is some(moment) { @offers[thing] = moment } else { _ = @offers.swap_remove(thing) }
@@ -71,6 +86,8 @@ pub type Outcome =
   | refused(demand: Demand, fault: Level)
   | paid_for(Demand)
 
+pub fn Outcome.brings_home(self) -> Bool { self is :picked_up | :paid_for(_) }
+
 // What comes of going for a thing that's away.
 pub fn Recovery.outcome(
   self,
@@ -78,6 +95,9 @@ pub fn Recovery.outcome(
   bookmarks: [MomentNumber],
   thing: Possession,
 ) -> Outcome {
+  claim never panics except ["deep recursion"]
+  claim terminates
+
   missing = missing_moves(diary, bookmarks, thing)
   if missing > 0 { return :unproved(missing) }
   asked = demand_for(diary, thing) else return :picked_up
@@ -91,16 +111,66 @@ pub fn Recovery.outcome(
 
 pub data Dealing { thing: Possession, outcome: Outcome }
 
-// He deals with each missing thing that's in the open at the site.
-pub fn Recovery.walk(
-  edit self,
+// Whether `after` is what a walk to the site makes of `before`.
+pub spec fn is_walk(
+  diary: Diary,
+  before: Recovery,
+  after: Recovery,
+  bookmarks: [MomentNumber],
+  site: Site,
+) -> Bool {
+  every thing: Possession {
+    after.offers.get(thing) == before.offers.get(thing)
+      and after.fetched.has(thing)
+        == (before.fetched.has(thing)
+          or (before.is_at(diary, thing, site)
+            and before.outcome(diary, bookmarks, thing).brings_home()))
+      and after.demanded.has(thing)
+        == (before.demanded.has(thing)
+          or (before.is_at(diary, thing, site)
+            and before.outcome(diary, bookmarks, thing) is :demanded(_)))
+  }
+}
+
+// He deals with each thing that's at the site, in the tabs' order.
+fn Recovery.dealings_at(
+  self,
   diary: Diary,
   bookmarks: [MomentNumber],
   site: Site,
 ) -> List<Dealing> {
-  dealings = Possession.all
-    .filter(thing => not @is_home(diary, thing) and sites.of(left_at(diary, thing)) == site)
+  claim result.map(it => it.thing) == Possession.all.filter(it => @is_at(diary, it, site))
+  claim every it in result {
+    @is_at(diary, it.thing, site) and it.outcome == @outcome(diary, bookmarks, it.thing)
+  }
+
+  claim every thing: Possession {
+    if @is_at(diary, thing, site) {
+      any it in result { it.thing == thing }
+    }
+  }
+
+  Possession.all
+    .filter(thing => @is_at(diary, thing, site))
     .map(thing => Dealing { thing, outcome: @outcome(diary, bookmarks, thing) })
+}
+
+fn Recovery.settle(edit self, dealings: [Dealing]) {
+  claim @offers == old @offers
+  claim @fetched
+    == old @fetched + dealings.filter(it => it.outcome.brings_home()).map(it => it.thing)
+  claim every thing: Possession {
+    @fetched.has(thing)
+      == (old @fetched.has(thing)
+        or any it in dealings { it.thing == thing and it.outcome.brings_home() })
+  }
+
+  claim every thing: Possession {
+    @demanded.has(thing)
+      == (old @demanded.has(thing)
+        or any it in dealings { it.thing == thing and it.outcome is :demanded(_) })
+  }
+
   for dealing in dealings {
     match dealing.outcome {
       :picked_up | :paid_for(_) => @fetched.push(dealing.thing)
@@ -108,6 +178,21 @@ pub fn Recovery.walk(
       :unproved(_) | :refused(_, _) => {}
     }
   }
+}
 
+pub fn Recovery.walk(
+  edit self,
+  diary: Diary,
+  bookmarks: [MomentNumber],
+  site: Site,
+) -> List<Dealing> {
+  claim result == old @dealings_at(diary, bookmarks, site)
+  claim is_walk(diary, old self, self, bookmarks, site)
+
+  // He pays in the order that he tells of.
+  claim @fetched == old @fetched + result.filter(it => it.outcome.brings_home()).map(it => it.thing)
+
+  dealings = @dealings_at(diary, bookmarks, site)
+  @settle(dealings)
   dealings
 }

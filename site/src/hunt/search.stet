@@ -119,7 +119,7 @@ pub fn look(
   claim terminates
 
   in_the_open = Possession.all.filter(thing => {
-    if home.has(thing) { return site == :home }
+    if home.has(:kettle) and home.has(thing) { return site == :home }
     sites.of(today.whereabouts(thing)) == site
   })
 

@@ -61,7 +61,11 @@ pub view OfferButton(moment: MomentNumber, ...button) {
   <button
     class="plain offer ink-{progress.followed.name}"
     aria-pressed={@is_offered}
-    on.click={if paper.is_meant(event) { progress.set_offer(if @is_offered { none } else { moment }) }}
+    on.click={
+      if paper.is_meant(event) {
+        progress.set_offer(if @is_offered { none } else { moment })
+      }
+    }
     ...
   >
     <Icon name={if @is_offered { icons.check } else { icons.hand_coins }}/>
