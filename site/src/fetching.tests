@@ -104,7 +104,7 @@ test "a demand puts Offer on the decade's gains of its good, while its trail is 
   for _ in 0..2 { expect report_from(tab, "Dragon’s Lair") == pipe_demanded }
   expect tab.has_text(
     css(".demand"),
-    "The Old Dragon demands his best haul of sheep in Years 871–880",
+    "The Old Dragon demands the giant’s best haul of sheep in Years 871–880",
   )
   expect tab.has_text(css(".demand"), "Losses don’t count, and ties go to the earliest.")
   go(tab, css(".demand .link"))

@@ -56,6 +56,7 @@
   width: 34rem;
   line-height: 1.35;
 
+  h3 { margin-top: 16px; color: var(--red-ink); font-size: 19px }
   dl.shortcuts { display: block; columns: 2; column-gap: 32px; font-size: 14px }
   dl.shortcuts > * { break-inside: avoid }
 }

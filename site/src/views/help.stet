@@ -1,8 +1,9 @@
-// How to read the diary, and how to find the kettle.
+// How to read the diary, and how to bring the giant's things home.
 import widgets/dialog
 import widgets/shortcuts
 import ../diary/calendar { moment_count }
 import ../keys
+import ./offers { HaulRule }
 
 pub view FirstSteps() {
   <ol class="first-steps">
@@ -26,6 +27,22 @@ pub view Help(on.close) {
     <p>
       "The doodles by a century or a decade are the things that moved in it. The figures are goods "
       "gained and lost, and they always add up to those of their summary."
+    </p>
+    <h3>"After tea, fetch the rest"</h3>
+    <p>
+      <b>"Prove that a thing is his."</b>
+      " Bookmark its last leaving home and every move since, and send him to it. From a wild place "
+      "it comes home at once."
+    </p>
+    <p>
+      <b>"Pay for its keep."</b>
+      " A neighbor demands his best haul of one good in one decade. While the thing’s trail is on "
+      "show, each of that decade’s gains of the good has an Offer button."
+    </p>
+    <HaulRule/>
+    <p>
+      "He pays what he gained then, or all that he has left if that’s less. A wrong offer costs "
+      "nothing, and pressing Offer again withdraws it."
     </p>
     <shortcuts.Sheet commands={keys.commands}/>
     <footer><button class="primary" on.click={on.close()}>"Back to the diary"</button></footer>

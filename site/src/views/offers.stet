@@ -14,7 +14,7 @@ pub view DemandNote(on.turn_page) {
 
   <div class="demand">
     <p>
-      "{with_capitals(asked.keeper.title)} demands his best haul of {dealings.goods(asked)} in "
+      "{with_capitals(asked.keeper.title)} demands the giant’s best haul of {dealings.goods(asked)} in "
       <button
         class="link"
         on.click={
