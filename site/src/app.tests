@@ -3,7 +3,7 @@ import test_tabs { BoundingBox, BrowserTab, css, wait }
 import ./diary/calendar { Span }
 import ./diary/diary { Diary }
 import ./diary/ledger { Good }
-import ./helpers { bookmark, crumbs, go, in_entry, open_diary }
+import ./helpers { bookmark, crumbs, go, in_entry, is_inside, open_diary }
 import ./prose/passage
 
 with test_tabs
@@ -133,14 +133,6 @@ test "each entry fits its line, whatever the size of the window" {
       }
     }
   }
-}
-
-// The slack is for rounding.
-fn is_inside(inner: BoundingBox, outer: BoundingBox) -> Bool {
-  outer.x - 0.5 <= inner.x
-    and outer.y - 0.5 <= inner.y
-    and inner.x + inner.width <= outer.x + outer.width + 0.5
-    and inner.y + inner.height <= outer.y + outer.height + 0.5
 }
 
 // These are phones and tablets either way up, and both sides of each change of layout.
@@ -353,4 +345,17 @@ test "a link to a moment is just one step in the history" {
   expect tab.address() == "/?at=9.9.7.1.26.6"
   tab.back()
   expect crumbs(tab) == "All 900 years > Second century"
+}
+
+test "a month's days read the same after a zoom as after a link" {
+  set_time_limit(120s)
+  month = Span.from_reference("5.6.6.10") else panic("no such passage")
+  written = month.parts().map(day => passage.write(Diary(1), day).text)
+  days = css(".level-day[data-at^='5.6.6.10.'] .sentence")
+  tab = open_diary()
+  tab.resize(1280, 3600)
+  for reference in ["5", "5.6", "5.6.6", "5.6.6.10"] { go(tab, in_entry(reference, ".date")) }
+  expect tab.texts(days) == written
+  tab.visit("/?at=5.6.6.10")
+  expect tab.texts(days) == written
 }

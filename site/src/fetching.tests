@@ -1,9 +1,10 @@
 // Bringing everything home, as the reader does it.
 import json
-import test_tabs { BrowserTab, css, role, wait }
+import test_tabs { BoundingBox, BrowserTab, css, role, wait }
 import ./diary/cast { Possession }
 import ./helpers {
-  bookmark, crumbs, go, in_entry, moment_at, open_diary, open_solved, report_from, speech,
+  bookmark, crumbs, go, in_entry, is_inside, moment_at, open_diary, open_solved, report_from,
+  speech,
 }
 
 with test_tabs
@@ -286,4 +287,86 @@ test "whatever can't be read, all the other demands, offers and fetchings are ke
     tab.click(role(:tab, "pipe"))
     expect offer_shown(tab).contains("six sheep")
   }
+}
+
+fn is_in_sight(tab: BrowserTab, target: Str, width: Int, height: Int) -> Bool {
+  window = BoundingBox { x: 0.0, y: 0.0, width: F64(width), height: F64(height) }
+  is_inside(tab.bounding_box(target), window)
+}
+
+test "on a phone, one walk deals with two things, and she takes his last cheeses" {
+  set_time_limit(240s)
+  days: List<Str> = [
+    "7.4.9.12.19", "8.7.9.11.3", "1.2.2.9.7", "4.2.4.8.7", "5.2.7.4.5", "6.7.1.10.25",
+    "9.9.10.10.22",
+  ]
+  both = "I saw my fiddle and my nightcap at the Abbess’s."
+  walks: List<(List<(Text, Text)>, Text)> = [
+    (
+      [],
+      "{both} For the fiddle, she demands my best haul of cheeses in Years 761–770. "
+        + "For the nightcap, she demands my best haul of cheeses in Years 881–890.",
+    ),
+    (
+      [("fiddle", "8.7.9.8.14.5"), ("nightcap", "9.9.8.8.14.5")],
+      "{both} I paid four cheeses, and my fiddle is home. "
+        + "For the nightcap, she says that’s the wrong day. Now, where’s my pipe?",
+    ),
+    (
+      [("nightcap", "9.9.8.8.7.4")],
+      "I saw my nightcap at the Abbess’s. "
+        + "She took my last seven cheeses, and my nightcap is home. Now, where’s my pipe?",
+    ),
+  ]
+  tab = open_solved(2, days, recovery: `{"fetched":["bathtub"]}`)
+  tab.resize(390, 800)
+  for (offers, report) in walks {
+    for (thing, moment) in offers {
+      tab.visit("/?diary=2&at={moment}")
+      tab.click("Map and bookmarks")
+      tab.click(role(:tab, thing))
+      tab.click("Diary")
+      expect is_in_sight(tab, in_entry(moment, ".offer"), 390, 800)
+      tab.tap(in_entry(moment, ".offer"))
+    }
+
+    tab.click("Map and bookmarks")
+    expect report_from(tab, "Abbey") == report and is_in_sight(tab, css(".speech"), 390, 800)
+  }
+
+  expect left_in_store(tab) == "87, 0, 28, 74, 48"
+}
+
+// No diary has more things at one spot than this one's six.
+test "his longest report is in sight, even if the notes were scrolled" {
+  set_time_limit(120s)
+  (width, height) = each((320, 568), (390, 800), (1024, 600))
+  tab = open_solved(377_364, [])
+  tab.resize(width, height)
+  if width < 760 { tab.click("Map and bookmarks") }
+  tab.click("Dragon’s Lair")
+  tab.click(role(:tab, "pipe"))
+  tab.scroll_by(css(".household"), 0.0, 500.0)
+  wait(4s)
+  expect speech(tab).split_text("can’t claim").list().size == 7
+  expect is_in_sight(tab, css(".speech"), width, height)
+}
+
+test "a moment with an Offer fits its line, and a drag that starts on the Offer doesn't press it" {
+  set_time_limit(120s)
+  trade = "9.9.9.5.25.4"
+  tab = open_solved(1, [], recovery: `{"demanded":["bathtub"]}`)
+  button = turn_to(tab, "bathtub", trade)
+  for (width, height) in [(1200, 650), (800, 600), (320, 700)] {
+    tab.resize(width, height)
+    wait(1s)
+    line = tab.bounding_box(in_entry(trade, ".line"))
+    expect tab.bounding_boxes(in_entry(trade, ".line > *")).all(box => is_inside(box, line))
+  }
+
+  tab.finger_down(button, 40.0, 20.0)
+  tab.finger_move(button, 40.0, 7.0)
+  wait(200ms)
+  tab.finger_up()
+  expect tab.attribute(button, "aria-pressed") == "false"
 }

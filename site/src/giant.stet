@@ -45,7 +45,13 @@ pub action send_to(site: Site) {
       celebrate()
     }
     :only(things) => @news = remarks.disappointment(site, things)
-    :sights(things) => fetch_from(site, things)
+    :sights(things) => {
+      fetch_from(site, things)
+
+      // The notes may have been scrolled, and have taken his words out of sight.
+      await next_draw()
+      Window.scroll_into_view("speech")
+    }
   }
 }
 

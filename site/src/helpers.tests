@@ -1,5 +1,5 @@
 import json
-import test_tabs { BrowserTab, css, open_tab, wait }
+import test_tabs { BoundingBox, BrowserTab, css, open_tab, wait }
 import ./diary/calendar { Span }
 import ./diary/diary { Diary, MomentNumber }
 import ./diary/dice { Seed }
@@ -68,4 +68,12 @@ pub fn open_solved(seed: Seed, days: [Str], recovery: Str = `{}`) -> BrowserTab 
   tab.store(:unsent, "notes", notes)
   tab.store(:unsent, "recoveries", "[[{seed},{recovery}]]")
   tab
+}
+
+// The slack is for rounding.
+pub fn is_inside(inner: BoundingBox, outer: BoundingBox) -> Bool {
+  outer.x - 0.5 <= inner.x
+    and outer.y - 0.5 <= inner.y
+    and inner.x + inner.width <= outer.x + outer.width + 0.5
+    and inner.y + inner.height <= outer.y + outer.height + 0.5
 }

@@ -23,7 +23,7 @@ pub view Greeting() {
         <Icon name={icons.info}/>
       </button>
     </div>
-    <p class="speech" role="status">{giant.remark}</p>
+    <p id="speech" class="speech" role="status">{giant.remark}</p>
     <Face is_happy={progress.is_kettle_found}/>
   </header>
   if @is_helping { <Help on.close={@is_helping = false}/> }
