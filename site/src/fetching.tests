@@ -370,3 +370,11 @@ test "a moment with an Offer fits its line, and a drag that starts on the Offer 
   tab.finger_up()
   expect tab.attribute(button, "aria-pressed") == "false"
 }
+
+test "he tells the truth about a payment that the browser won't save" {
+  offered = json.fill(`{"offers":[["pipe",?]]}`, moment_at(pipe_haul))
+  tab = open_solved(1, ["9.8.3.5.18"], recovery: offered)
+  tab.set_storage_full(true)
+  expect report_from(tab, "Dragon’s Lair").contains("I paid six sheep, and my pipe is home.")
+  expect left_in_store(tab) == "37, 75, 77, 67, 61"
+}
