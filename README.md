@@ -22,13 +22,13 @@ From the walk after the one that finds the kettle, he fetches his other things. 
 
 The kettle's inner container comes home free with the outer. When all eight things are home there's a second ending, and a button shows the latest ending again.
 
-The address names the open passage, so it can be shared. Back, Forward and a reload return to the very lines that you were reading. Bookmarks are kept in your browser, even through a crash. `?diary=2`, up to 999999, is another diary with a hunt of its own.
+The address names the open passage, so it can be shared. Back, Forward and a reload return to the very lines that you were reading. Bookmarks, demands, offers and fetchings are kept in your browser, even through a crash. `?diary=2`, up to 999999, is another diary with a hunt of its own.
 
 ## The rules that it keeps
 
-The proofs cover every diary and every moment. Most of the claims are in [laws.stet](site/src/diary/laws.stet) and [fairness.stet](site/src/hunt/fairness.stet). They stop where the facts are put into words, so all that the reader reads or sees is only tested.
+The proofs cover every diary and every moment. Most of the claims are in [laws.stet](site/src/diary/laws.stet), [fairness.stet](site/src/hunt/fairness.stet) and [homecoming.stet](site/src/hunt/homecoming.stet). They stop where the facts are put into words, so all that the reader reads or sees is only tested.
 
-Making a diary, working out an event, listing the moves and looking for the kettle are proved to end without a panic, short of running out of stack or memory. That nothing else panics, such as the grammar or the page, is only tested, and the claims about a passage suppose that it gets written.
+Making a diary, working out an event, listing the moves, looking for the kettle and judging a claim or an offer are proved to end without a panic, short of running out of stack or memory. That nothing else panics, such as the grammar or the page, is only tested, and the claims about a passage or a walk suppose that it gets finished.
 
 **The finer entries add up to their summary.**
 - Proved: for each of the five goods, the gains of a passage's parts add up to its gains, and their losses to its losses. A moment's figures are just what its event gains and loses, and so is the change in what he has in store.
@@ -55,21 +55,29 @@ Making a diary, working out an event, listing the moves and looking for the kett
 - Proved: he never gets to the kettle unless, for each container round it, a bookmark is at the moment that tells what was tucked into it. Until then he sees just what's lying in the open.
 - Only tested: what he says, that a move can be bookmarked, and that the page gives him and the trails the reader's own bookmarks.
 
-**Once found, the kettle is at home for good.** The hunt is over then, and the finding comes after the diary's last page.
-- Proved: whatever the bookmarks are, no later walk misses the kettle or finds it again. He sees it at home and nowhere else, and sees his other things just where the diary left them in the open.
-- Only tested: what he says, that the page remembers the finding and tells him of it, and that it changes no passage, trail or "At hand" row.
+**What's found or fetched is at home for good.** All of that comes after the diary's last page.
+- Proved: whatever the bookmarks are, no later walk misses the kettle or finds it again, and no walk or offer takes a thing from home. Given what's at home, he sees that there and nowhere else, and the rest just where the diary left them in the open.
+- Only tested: what he says, that the page remembers what's at home and tells him of it, and that this changes no passage, trail step, "At hand" or "In store".
 
-**All eight things can be brought home, in any order, and none without its proof and its price.** A fetched thing is home for good.
+**All eight things can be brought home, in any order, and none without its proof and its price.**
+- Proved: a walk fetches a thing just when it's in the open at that spot, every move of it since it last left home is bookmarked, and any neighbor who has it is offered the very moment of the best haul. The inner container is home just when the outer is. No demand is made for an unproved thing.
+- Proved: the best haul is the best moment of the best day, month and year in the decade of the thing's last move, with ties to the earliest. A wrong offer is faulted for the first of its year, month and day that's wrong.
+- Proved: every decade gains some of every good. So whatever was fetched before, a walk to a proved thing either fetches it or lets the best haul be offered. He asks for a thing that can be fetched until all eight are home.
+- Only tested: which good each neighbor wants, the order in which he asks, that nothing is fetched before tea, which moments have an Offer button, and the endings.
 
-**What's left in store and what's been paid add up to the last page's store.** It's never negative, and nothing is paid for twice.
+**What's left in store and what's been paid add up to the last page's store.**
+- Proved: that holds for each good, after any fetchings in any order, and the store is never negative. He pays a thing's price, or all that he has if that's less. Nothing is paid for twice, even if it's saved twice, and no payment changes an earlier one.
+- Only tested: that the price is what the best haul gained, and that the page shows those figures.
 
-**No two summaries running have the same shape.** There are at least eight shapes, and some start with the news.
+**No two summaries running have the same shape.** There are nine shapes, and three start with the news.
+- Proved: two neighbors under one summary are never given the same shape.
+- Only tested: that a sentence is written in the shape that it's given, that the nine read differently, and that they all come up.
 
 **A diary never changes.** Bookmarks and links are saved as numbers, so a change to the dice, the script or the plot would strand those that readers have.
-- Only tested: [editions.tests](site/src/diary/editions.tests) has checksums of every turn in 2,000 diaries, and of a sample of the events, figures and words in ten.
+- Only tested: [editions.tests](site/src/diary/editions.tests) has checksums of every turn in 2,000 diaries, and of a sample of the events, figures and words in ten. The moments' words have one of their own, since only summaries may be reworded.
 
-**What's saved for one diary never costs another its progress.** An entry, a field or a bookmark that can't be read is passed over, and all the rest is kept, in an earlier release's notes too.
-- Only tested: junk of ten kinds, at every level of the notes, before and after a change.
+**What's saved for one diary never costs another its progress.** An entry, a field, a bookmark, a demand, an offer or a fetching that can't be read is passed over, and all the rest is kept, in an earlier release's notes too.
+- Only tested: junk of ten kinds, at every level of the notes, before and after a change, and tabs that send him at the same time.
 
 Zooming, gestures, the history and its places, the map, the layout and saving are only tested. The layout is tried in windows from 320 to 1920 pixels wide, including phones on their sides, but only with the fonts of the machine that runs the tests. Two things have only been tried by hand, because the test browser can't do them: zooming with Ctrl and the wheel, which shares its code with the pinch, and killing the browser just after a bookmark.
 
@@ -81,7 +89,7 @@ Nothing is simulated from the first day onward, so the last moment costs no more
 |-|-|
 | diary/ | The facts. The totals of goods for a whole lifetime are settled first, and halved until a day is reached. The few dozen turns, such as a meeting or a loan, are plotted in advance. A moment's event is whatever explains the change across it. |
 | prose/ | The grammar that puts those facts into words. |
-| hunt/ | Trails, leads and the search for the kettle. |
+| hunt/ | Trails, leads and the search for the kettle, and then the proofs, demands and payments that bring the rest home. |
 | zoom/ | Where each sentence goes at any zoom, and the flights between passages. |
 | the top | The page's state: `reading`, `address`, `progress` and `giant`. |
 | views/ | The markup and the drawings. Their styles are in site/styles. |
@@ -97,5 +105,9 @@ Nothing is simulated from the first day onward, so the last moment costs no more
 - A possession can pass between two neighbors while it's away. The giant hears of it, and knows them both.
 - He's forgetful, so he may wear the nightcap with the kettle in it, and may look under the bed for a kettle that he has lent.
 - A thing doesn't count as moving when its container does. Once the kettle is tucked away it gets no more doodles, which would give away the hunt.
+- His report of a walk stays until a bookmark or an offer changes. If he fetched something, it ends with his next request, which is always under the map too.
+- A demand stays on its trail, and takes offers, even while the thing isn't proved. A refused offer stands until it's replaced or withdrawn. A demand doesn't change which trail is on show.
+- Two things can have the same best haul. Each needs its own offer, and is paid for in full.
+- Only the order of the fetchings is saved, and the payments are worked out from it. Demands, offers and fetchings are saved beside the bookmarks and not with them, so that an earlier release in another tab can't drop them. Any of them shows that the kettle was found.
 - Two saved entries for one diary are put together. Notes that aren't a JSON list at all have no entries to tell apart, so they're set aside whole.
 - The page uses Stet's look, icons, dialog, tabs, tooltips, shortcuts and extra/gestures. It leaves extra/zoomable, which magnifies one picture, where here the sentences keep their size and new ones grow between them. It leaves extra/tree_view, whose branches are either open or closed, for the same reason, and extra/data_table, since the ledger's figures belong to those moving lines. It leaves extra/panes, since there's nothing to resize, and toasts, since the giant gives the news.
