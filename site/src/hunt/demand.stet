@@ -78,6 +78,8 @@ pub fn Demand.best_haul(self, diary: Diary) -> MomentNumber {
   best_month = best_part(diary, @good(), best_year)
   best_day = best_part(diary, @good(), best_month)
   haul = best_part(diary, @good(), best_day)
+
+  // The moment is in each of the spans that led to it.
   prove Span.around(haul.index, :moment) == haul and Span.around(haul.index, :day) == best_day
   prove Span.around(haul.index, :month) == best_month
     and Span.around(haul.index, :year) == best_year

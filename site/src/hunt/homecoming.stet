@@ -104,8 +104,6 @@ pub proof fn a_walk_does_no_harm(
     before.outcome(diary, bookmarks, thing) == :unproved(missing_moves(diary, bookmarks, thing))
       and after.demand(diary, thing) == before.demand(diary, thing)
   }
-
-  prove is_proved(diary, bookmarks, thing) == (missing_moves(diary, bookmarks, thing) == 0)
 }
 
 // Whatever has gone before, a walk to a proved thing either fetches it, or lets the reader offer

@@ -35,6 +35,8 @@ proof fn gains_within(seed: Seed, good: Good, stretch: Stretch, first: Morning, 
 
   if stretch.start < first or second < stretch.end {
     (earlier, later) = halve(seed, good, stretch)
+
+    // Neither half gets less than a third.
     prove is_fruitful(earlier) and is_fruitful(later)
     if second <= later.start {
       gains_within(seed, good, earlier, first, second)
