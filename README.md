@@ -15,14 +15,16 @@ It's a web page of HTML and SVG, written in Stet. Stet's pages are experimental,
 2. **Bookmark** the moment at which something moves. It joins that possession's trail, which is drawn on the map, and you get a lead to the next step.
 3. **Send the giant** to where the trail ends, by choosing it on the map. He only looks inside a thing if your bookmarks show that he tucked something into it.
 
-From the walk after the one that finds the kettle, he fetches his other things. One walk deals with everything at a spot, in the tabs' order.
+On the way, a walk to a wild place that doesn't find the kettle picks up whatever is lying there and is proved, as in step 4. He leaves the one thing that has the kettle in it. Neighbors give nothing back before tea.
+
+From the walk after the one that finds the kettle, he fetches the rest. One walk deals with everything at a spot, in the tabs' order.
 
 4. **Prove that it's his.** Bookmark every move of the thing since it last left home, that leaving included, and send him to it. From a wild place it comes home at once.
 5. **Pay for its keep.** A neighbor demands his *best haul* of one good, in the decade of the thing's last move. Find the decade's year that gained most of it, then that year's best month, then that month's best day. Losses don't count, and ties go to the earliest. With the thing's trail on show, press Offer at the moment of that day's gain, and send him again. He pays what he gained then, or all that he has if that's less. A wrong offer costs nothing.
 
 The kettle's inner container comes home free with the outer. When all eight things are home there's a second ending, and a button shows the latest ending again.
 
-The address names the open passage, so it can be shared. Back, Forward and a reload return to the very lines that you were reading. Bookmarks, demands, offers and fetchings are kept in your browser, even through a crash. `?diary=2`, up to 999999, is another diary with a hunt of its own.
+The address names the open passage, so it can be shared. Back, Forward and a reload return to the very lines that you were reading. Bookmarks, pickups, demands, offers and fetchings are kept in your browser, even through a crash. `?diary=2`, up to 999999, is another diary with a hunt of its own.
 
 ## The rules that it keeps
 
@@ -59,11 +61,13 @@ Making a diary, working out an event, listing the moves, looking for the kettle 
 - Proved: whatever the bookmarks are, no later walk misses the kettle or finds it again, and no walk or offer takes a thing from home. Given what's at home, he sees that there and nowhere else, and the rest just where the diary left them in the open.
 - Only tested: what he says, that the page remembers what's at home and tells him of it, and that this changes no passage, trail step, "At hand" or "In store".
 
+**Before tea he picks up nothing that isn't proved, and what he picks up is home for good.** He sees it at Home and nowhere else, and after tea it counts as fetched for nothing.
+
 **All eight things can be brought home, in any order, and none without its proof and its price.**
 - Proved: a walk fetches a thing just when it's in the open at that spot, every move of it since it last left home is bookmarked, and any neighbor who has it is offered the very moment of the best haul. The inner container is home just when the outer is. No demand is made for an unproved thing.
 - Proved: the best haul is the best moment of the best day, month and year in the decade of the thing's last move, with ties to the earliest. A wrong offer is faulted for the first of its year, month and day that's wrong.
 - Proved: every decade gains some of every good. So whatever was fetched before, a walk to a proved thing either fetches it or lets the best haul be offered. He asks for a thing that can be fetched until all eight are home.
-- Only tested: which good each neighbor wants, the order in which he asks, that nothing is fetched before tea, which moments have an Offer button, and the endings.
+- Only tested: which good each neighbor wants, the order in which he asks, that no neighbor is dealt with before tea, which moments have an Offer button, and the endings.
 
 **What's left in store and what's been paid add up to the last page's store.**
 - Proved: that holds for each good, after any fetchings in any order, and the store is never negative. He pays a thing's price, or all that he has if that's less. Nothing is paid for twice, even if it's saved twice, and no payment changes an earlier one.
@@ -105,9 +109,11 @@ Nothing is simulated from the first day onward, so the last moment costs no more
 - A possession can pass between two neighbors while it's away. The giant hears of it, and knows them both.
 - He's forgetful, so he may wear the nightcap with the kettle in it, and may look under the bed for a kettle that he has lent.
 - A thing doesn't count as moving when its container does. Once the kettle is tucked away it gets no more doodles, which would give away the hunt.
-- His report of a walk stays until a bookmark or an offer changes. If he fetched something, it ends with his next request, which is always under the map too.
+- Before tea he leaves the kettle's outer container where it lies, even if it's proved, and says no more about it than about an unproved thing. Picking it up would carry the kettle off from the end of its trail, and bring it home without the hidings' bookmarks. The rule that the hunt is fair comes first.
+- His report of a walk stays until a bookmark or an offer changes. If he fetched something after tea, it ends with his next request, which is always under the map too.
 - A demand stays on its trail, and takes offers, even while the thing isn't proved. A refused offer stands until it's replaced or withdrawn. A demand doesn't change which trail is on show.
 - Two things can have the same best haul. Each needs its own offer, and is paid for in full.
 - Only the order of the fetchings is saved, and the payments are worked out from it. Demands, offers and fetchings are saved beside the bookmarks and not with them, so that an earlier release in another tab can't drop them. Any of them shows that the kettle was found.
+- Pickups are saved apart from those too, since an earlier release would take one for a sign that the kettle was found.
 - Two saved entries for one diary are put together. Notes that aren't a JSON list at all have no entries to tell apart, so they're set aside whole.
 - The page uses Stet's look, icons, dialog, tabs, tooltips, shortcuts and extra/gestures. It leaves extra/zoomable, which magnifies one picture, where here the sentences keep their size and new ones grow between them. It leaves extra/tree_view, whose branches are either open or closed, for the same reason, and extra/data_table, since the ledger's figures belong to those moving lines. It leaves extra/panes, since there's nothing to resize, and toasts, since the giant gives the news.
