@@ -1,25 +1,20 @@
 // Bringing everything home, as the reader does it.
 import json
-import test_tabs { BoundingBox, BrowserTab, css, role, wait }
+import test_tabs { BrowserTab, css, role, wait }
 import ./diary/cast { Possession }
 import ./helpers {
-  bookmark, crumbs, go, in_entry, is_inside, moment_at, open_diary, open_solved, report_from,
-  speech,
+  bookmark, crumbs, go, home_now, in_entry, is_in_sight, is_inside, left_in_store, moment_at,
+  open_diary, open_solved, report_from, speech,
 }
 
 with test_tabs
 
-fn home_now(tab: BrowserTab) -> List<Possession> {
-  Possession.all.filter(thing => tab.count(css(".home-now [aria-label={thing.name}]")) == 1)
-}
-
-fn left_in_store(tab: BrowserTab) -> Text { tab.texts(css(".left-in-store b")).join(", ") }
-
-test "he fetches nothing before tea, and then a proved thing comes home for good" {
+test "a thing that's proved after he has passed it comes home for good after tea" {
   set_time_limit(240s)
   tab = open_diary()
-  for day in ["8.8.2.12.15", "5.6.6.10.28", "7.8.8.7.18"] { bookmark(tab, day) }
+  for day in ["5.6.6.10.28", "7.8.8.7.18"] { bookmark(tab, day) }
   expect report_from(tab, "Salt Caves") == "I saw no kettle in the Salt Caves. Only my nightcap."
+  bookmark(tab, "8.8.2.12.15")
   expect not tab.is_visible(css(".household"))
   go(tab, "Troll’s Bridge")
   expect tab.texts(css(".ending h2")) == ["Tea at last!"]
@@ -287,11 +282,6 @@ test "whatever can't be read, all the other demands, offers and fetchings are ke
     tab.click(role(:tab, "pipe"))
     expect offer_shown(tab).contains("six sheep")
   }
-}
-
-fn is_in_sight(tab: BrowserTab, target: Str, width: Int, height: Int) -> Bool {
-  window = BoundingBox { x: 0.0, y: 0.0, width: F64(width), height: F64(height) }
-  is_inside(tab.bounding_box(target), window)
 }
 
 test "on a phone, one walk deals with two things, and she takes his last cheeses" {

@@ -44,28 +44,40 @@ pub action send_to(site: Site) {
       @news = none
       celebrate()
     }
-    :only(things) => @news = remarks.disappointment(site, things)
+    :only(things) => {
+      taken = progress.pick_up_at(site)
+      tellings = taken.map(it => dealings.tell_pickup(reading.book, it))
+      report([remarks.disappointment(site, things)] + tellings)
+      if not taken.is_empty() { await show_speech() }
+    }
     :sights(things) => {
       fetch_from(site, things)
-
-      // The notes may have been scrolled, and have taken his words out of sight.
-      await next_draw()
-      Window.scroll_into_view("speech")
+      await show_speech()
     }
   }
+}
+
+// The notes may have been scrolled, and have taken his words out of sight.
+fn show_speech() {
+  await next_draw()
+  Window.scroll_into_view("speech")
 }
 
 fn fetch_from(site: Site, seen: [Possession]) {
   dealt = progress.deal_at(site)
   var sentences: List<Text> = [remarks.sights(site, seen)]
-  sentences += dealt.map(it => dealings.tell(reading.book, progress.since_tea.fetched, it))
+  sentences += dealt.map(it => dealings.tell(reading.book, progress.recovered.fetched, it))
   if dealt.any(it => it.outcome.brings_home()) {
     sentences.push(remarks.request(progress.wanted))
     if progress.wanted is none { celebrate() }
   }
 
+  report(sentences)
+}
+
+fn report(sentences: [Text]) {
   @news = sentences.join(" ")
-  @reported = progress.since_tea
+  @reported = progress.recovered
 }
 
 pub fn celebrate() { @is_celebrating = true }
@@ -81,9 +93,9 @@ task heed_progress {
 }
 
 task heed_recovery {
-  restart on progress.since_tea
+  restart on progress.recovered
 
-  if progress.since_tea != @reported { @news = none }
+  if progress.recovered != @reported { @news = none }
 }
 
 task begin_each_diary_afresh {

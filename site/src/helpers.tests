@@ -1,6 +1,7 @@
 import json
 import test_tabs { BoundingBox, BrowserTab, css, open_tab, wait }
 import ./diary/calendar { Span }
+import ./diary/cast { Possession }
 import ./diary/diary { Diary, MomentNumber }
 import ./diary/dice { Seed }
 import ./hunt/trail
@@ -61,6 +62,12 @@ pub fn report_from(tab: BrowserTab, landmark: Str) -> Text {
   speech(tab)
 }
 
+pub fn home_now(tab: BrowserTab) -> List<Possession> {
+  Possession.all.filter(thing => tab.count(css(".home-now [aria-label={thing.name}]")) == 1)
+}
+
+pub fn left_in_store(tab: BrowserTab) -> Text { tab.texts(css(".left-in-store b")).join(", ") }
+
 // Opens a diary whose kettle has been found, with bookmarks on the moves of these days.
 pub fn open_solved(seed: Seed, days: [Str], recovery: Str = `{}`) -> BrowserTab {
   tab = open_diary("/?diary={seed}")
@@ -76,4 +83,9 @@ pub fn is_inside(inner: BoundingBox, outer: BoundingBox) -> Bool {
     and outer.y - 0.5 <= inner.y
     and inner.x + inner.width <= outer.x + outer.width + 0.5
     and inner.y + inner.height <= outer.y + outer.height + 0.5
+}
+
+pub fn is_in_sight(tab: BrowserTab, target: Str, width: Int, height: Int) -> Bool {
+  window = BoundingBox { x: 0.0, y: 0.0, width: F64(width), height: F64(height) }
+  is_inside(tab.bounding_box(target), window)
 }

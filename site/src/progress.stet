@@ -3,6 +3,7 @@ import json { Json }
 import storage
 import ./diary/cast { Possession }
 import ./diary/diary { MomentNumber }
+import ./hunt/pickups { Pickups }
 import ./hunt/recovery { Dealing, Recovery }
 import ./hunt/sites { Site }
 import ./hunt/trail { Step }
@@ -19,6 +20,12 @@ fn read_notes(text: Str) -> Map<Int, Notes>? {
 fn read_recoveries(text: Str) -> Map<Int, Recovery>? {
   json.decode_saved<Map<Int, Recovery>>(text) catch _ {
     return salvage(text, Recovery {}, keep_recovery)
+  }
+}
+
+fn read_pickups(text: Str) -> Map<Int, Pickups>? {
+  json.decode_saved<Map<Int, Pickups>>(text) catch _ {
+    return salvage(text, Pickups {}, keep_pickups)
   }
 }
 
@@ -49,6 +56,10 @@ fn keep_recovery(edit kept: Recovery, fields: json.Node) {
   }
 }
 
+fn keep_pickups(edit kept: Pickups, fields: json.Node) {
+  kept.taken += readable<Possession>(fields.at("taken"))
+}
+
 fn readable<T: Json + Owned>(list: json.Node) -> List<T> {
   var items = List<T>()
   for item in list.as_list() else json.no_items {
@@ -71,21 +82,26 @@ live notes = @saved.value.get(reading.book.seed) else @earlier_notes
 live recoveries =
   storage.slot("recoveries", Map<Int, Recovery>(), from_text: read_recoveries, area: :unsent)
 
-pub live since_tea = @recoveries.value.get(reading.book.seed) else Recovery {}
+live since_tea = @recoveries.value.get(reading.book.seed) else Recovery {}
+
+// These are kept apart from the recoveries, where they'd be taken to show that he has had his tea.
+live saved_pickups =
+  storage.slot("pickups", Map<Int, Pickups>(), from_text: read_pickups, area: :unsent)
+
+live before_tea = @saved_pickups.value.get(reading.book.seed) else Pickups {}
+
+pub live recovered = @before_tea.added_to(reading.book, @since_tea)
 
 pub live bookmarks = @notes.bookmarks
 pub live steps = trail.all_steps(reading.book)
 
-// He only fetches things after tea, so losing the notes mustn't send them away again.
+// A recovery is only saved after tea, and losing the notes mustn't send its things away again.
 pub live is_kettle_found = @notes.is_kettle_found
   or @earlier_notes.is_kettle_found
   or @since_tea != Recovery {}
 
-// This is empty until he has had his tea.
-pub live things_home =
-  Possession.all.filter(thing => @is_kettle_found and @since_tea.is_home(reading.book, thing))
-
-pub live wanted = @since_tea.wanted(reading.book)
+pub live things_home = @before_tea.things_home(reading.book, @since_tea, @is_kettle_found)
+pub live wanted = @recovered.wanted(reading.book)
 
 // The possession whose trail is on show.
 pub var followed = Possession.kettle
@@ -117,7 +133,19 @@ pub fn set_offer(offer: MomentNumber?) {
   @recoveries.change(all => all.get_or_insert(book.seed, Recovery {}).set_offer(book, thing, offer))
 }
 
-pub fn deal_at(site: Site) -> List<Dealing> {
+pub fn pick_up_at(site: Site) -> List<Possession> {
   (book, marked) = (reading.book, @bookmarks)
-  @recoveries.change(all => all.get_or_insert(book.seed, Recovery {}).walk(book, marked, site))
+
+  // Most walks take nothing, and have nothing to save.
+  if @before_tea.waiting_at(book, marked, site).is_empty() { return [] }
+  @saved_pickups.change(all => all.get_or_insert(book.seed, Pickups {}).walk(book, marked, site))
+}
+
+pub fn deal_at(site: Site) -> List<Dealing> {
+  (book, marked, early) = (reading.book, @bookmarks, @before_tea)
+  @recoveries.change(all => {
+    edit saved_recovery = all.get_or_insert(book.seed, Recovery {})
+    saved_recovery = early.added_to(book, saved_recovery)
+    saved_recovery.walk(book, marked, site)
+  })
 }

@@ -70,8 +70,8 @@ pub fn quarry(steps: [Step], bookmarks: [MomentNumber]) -> Possession? {
 // it he stops searching, and just sees the `sights`.
 pub type Finding = kettle | only(List<Possession>) | sights(List<Possession>)
 
-// The giant looks inside a thing only if a bookmark shows that he tucked something into it. Once he
-// has found the kettle, `home` has that and everything else that's at home.
+// The giant looks inside a thing only if a bookmark shows that he tucked something into it. `home`
+// has what he has picked up. Once he has found the kettle, it has that and all else that's at home.
 pub fn look(
   today: Lore,
   steps: [Step],
@@ -93,10 +93,12 @@ pub fn look(
 
   claim (result == :kettle) == (is_there and is_shown)
 
-  // Otherwise he sees just what's lying there, and nothing that's inside something else.
+  // Otherwise he sees just what's lying there, and nothing that's inside something else. What he
+  // has picked up is at home.
   claim if result is :only(seen) {
     every thing: Possession {
-      seen.has(thing) == (sites.of(today.whereabouts(thing)) == site)
+      seen.has(thing)
+        == if home.has(thing) { site == :home } else { sites.of(today.whereabouts(thing)) == site }
     }
   }
 
@@ -119,7 +121,7 @@ pub fn look(
   claim terminates
 
   in_the_open = Possession.all.filter(thing => {
-    if home.has(:kettle) and home.has(thing) { return site == :home }
+    if home.has(thing) { return site == :home }
     sites.of(today.whereabouts(thing)) == site
   })
 

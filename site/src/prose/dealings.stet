@@ -30,6 +30,10 @@ pub fn tell(diary: Diary, fetched: [Possession], dealing: Dealing) -> Text {
   })
 }
 
+pub fn tell_pickup(diary: Diary, thing: Possession) -> Text {
+  tell(diary, [thing], Dealing { thing, outcome: :picked_up })
+}
+
 pub fn goods(asked: Demand) -> Text {
   if asked.good() == :ale { "ale" } else { asked.good().plural }
 }
@@ -50,7 +54,7 @@ fn homecoming(diary: Diary, thing: Possession) -> Text {
   "my {thing.name} is home{if inner is some(it) { ", with my {it.name} inside" } else { "" }}"
 }
 
-// A line of the second ending. There's none for a thing that needed no fetching after tea.
+// A line of the second ending. There's none for a thing that needed no fetching.
 pub fn recap(diary: Diary, fetched: [Possession], thing: Possession) -> Text? {
   site = try sites.of(diary.lore(moment_count).resting_place(thing))
   if thing == :kettle or site == :home { return none }

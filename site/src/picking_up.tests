@@ -1,0 +1,149 @@
+// Picking things up before tea, as the reader does it.
+import json
+import test_tabs { BrowserTab, css, role, wait }
+import ./diary/dice { Seed }
+import ./helpers {
+  bookmark, go, home_now, in_entry, is_in_sight, left_in_store, moment_at, moves_on, open_diary,
+  report_from, speech,
+}
+
+with test_tabs
+
+const nightcap_lost = "8.8.2.12.15"
+const nightcap_taken = "I saw no kettle in the Salt Caves. Only my nightcap. My nightcap is home."
+const caves_empty = "No kettle in the Salt Caves, nor anything else of mine."
+
+// Leaves the diary with bookmarks on just the moves of these days, and its kettle still to find.
+fn set_bookmarks(tab: BrowserTab, seed: Seed, days: [Str]) {
+  tab.store(:unsent, "notes", json.fill(`[[?,{"bookmarks":?}]]`, seed, moves_on(seed, days)))
+}
+
+fn open_hunt(seed: Seed, days: [Str]) -> BrowserTab {
+  tab = open_diary("/?diary={seed}")
+  set_bookmarks(tab, seed, days)
+  tab
+}
+
+fn is_still_hunting(tab: BrowserTab) -> Bool {
+  tab.is_visible(role(:img, "The giant, worried")) and tab.count(css("dialog, .household")) == 0
+}
+
+test "a proved thing is picked up for good, and he goes on hunting for the kettle" {
+  set_time_limit(120s)
+  tab = open_diary()
+  bookmark(tab, nightcap_lost)
+  expect report_from(tab, "Salt Caves") == nightcap_taken and is_still_hunting(tab)
+  expect report_from(tab, "Salt Caves") == caves_empty
+  bookmark(tab, nightcap_lost)
+  tab.reload()
+  expect speech(tab)
+    == "I’ve mislaid my kettle. It’ll be in my diary somewhere. "
+      + "Pick a sentence, and read between the lines."
+  expect report_from(tab, "Home")
+    == "I saw no kettle at home. Only my spoon, my nightcap and my trunk."
+  expect report_from(tab, "Salt Caves") == caves_empty and is_still_hunting(tab)
+  tab.visit("/")
+  expect tab.count(css(".at-hand svg")) == 2
+  expect tab.count(css(".at-hand :is(.ink-spoon, .ink-trunk)")) == 2
+}
+
+test "a neighbor names no price before tea, and gives nothing back" {
+  set_time_limit(120s)
+  tab = open_hunt(1, [nightcap_lost, "9.8.3.5.18"])
+  go(tab, "Salt Caves")
+  for _ in 0..2 {
+    expect report_from(tab, "Dragon’s Lair") == "I saw no kettle at the Old Dragon’s. Only my pipe."
+  }
+
+  tab.visit("/?at=9.8.10.6.25.2")
+  tab.click(role(:tab, "pipe"))
+  expect tab.is_visible(in_entry("9.8.10.6.25.2", ".sentence"))
+  expect tab.count(css(".offer, .demand")) == 0 and is_still_hunting(tab)
+}
+
+test "after tea, a thing that he picked up counts like any other that he fetched" {
+  set_time_limit(240s)
+  tab = open_hunt(1, [nightcap_lost])
+  go(tab, "Salt Caves")
+  set_bookmarks(tab, 1, [
+    "5.6.6.10.28", "7.8.8.7.18", "9.8.3.5.18", "7.5.5.11.27", "8.3.5.8.29", "8.5.7.2.15",
+    "8.10.7.7.4", "9.9.7.1.26",
+  ])
+  go(tab, "Troll’s Bridge")
+  expect tab.texts(css(".ending h2")) == ["Tea at last!"]
+  tab.click("Keep reading")
+  expect home_now(tab) == [:kettle, :spoon, :nightcap, :trunk]
+  expect left_in_store(tab) == "43, 75, 77, 67, 61"
+  expect report_from(tab, "Salt Caves") == "I saw nothing of mine in the Salt Caves."
+  expect report_from(tab, "Home") == "I saw my kettle, my spoon, my nightcap and my trunk at home."
+  for (thing, landmark, haul, request) in [
+    ("pipe", "Dragon’s Lair", "9.8.10.6.25.2", "Now, where’s my fiddle?"),
+    ("fiddle", "Witch’s Hut", "8.3.4.2.5.1", "Now, where’s my bathtub?"),
+    ("bathtub", "Troll’s Bridge", "9.9.9.5.25.4", "Everything is home."),
+  ] {
+    go(tab, landmark)
+    tab.visit("/?at={haul}")
+    tab.click(role(:tab, thing))
+    tab.click(in_entry(haul, ".offer"))
+    expect report_from(tab, landmark).ends_with(request)
+  }
+
+  expect tab.texts(css(".ending li"))
+    .has("The nightcap was in the Salt Caves, and came home for nothing.")
+  expect left_in_store(tab) == "37, 75, 71, 67, 55"
+}
+
+const spoon_and_pipe_seen = "I saw no kettle by the Black Mere. Only my spoon and my pipe."
+
+test "he picks up what's proved, and says no more about what isn't" {
+  set_time_limit(120s)
+  tab = open_hunt(3, ["9.1.5.5.7", "7.10.9.12.13", "8.5.8.9.17"])
+  expect report_from(tab, "Black Mere") == "{spoon_and_pipe_seen} My spoon is home."
+  tab.visit("/?diary=3&at=5.9.9.12.28")
+  tab.click("Bookmark")
+  expect report_from(tab, "Black Mere")
+    == "I saw no kettle by the Black Mere. Only my pipe. My pipe is home."
+}
+
+test "he tells of two pickups in the tabs' order, in sight even if the notes were scrolled" {
+  set_time_limit(120s)
+  (width, height) = each((390, 800), (320, 568), (1024, 600))
+  tab = open_hunt(3, ["5.9.9.12.28", "7.10.9.12.13", "8.5.8.9.17", "9.1.5.5.7"])
+  tab.resize(width, height)
+  if width < 760 { tab.click("Map and bookmarks") }
+  tab.click("Black Mere")
+  tab.click(role(:tab, "pipe"))
+  tab.scroll_by(css(".trails"), 0.0, 500.0)
+  wait(4s)
+  expect speech(tab) == "{spoon_and_pipe_seen} My spoon is home. My pipe is home."
+  expect is_in_sight(tab, css(".speech"), width, height)
+}
+
+test "he picks up a bathtub that hasn't got the kettle in it" {
+  expect report_from(open_hunt(11, ["9.3.7.6.12"]), "Standing Stones")
+    == "I saw no kettle among the Standing Stones. Only my bathtub. My bathtub is home."
+}
+
+test "the walk that finds the kettle picks up nothing else" {
+  set_time_limit(120s)
+  tab = open_hunt(34, ["5.6.6.3.17", "7.3.9.7.14", "9.4.4.8.22"])
+  go(tab, "Crow Wood")
+  tab.click("Keep reading")
+  expect speech(tab) == "Tea at last! Now, where’s my spoon?" and home_now(tab) == [:kettle]
+  expect report_from(tab, "Crow Wood").contains("My spoon is home.")
+  expect home_now(tab) == [:kettle, :spoon]
+}
+
+test "he leaves a proved bathtub that has the kettle in it, so the hunt ends where its trail does" {
+  set_time_limit(120s)
+  proofs: List<Str> = ["7.2.3.7.8", "8.2.7.9.25", "8.4.8.1.11", "9.2.4.1.18", "9.4.4.8.22"]
+  tab = open_hunt(34, proofs)
+  expect report_from(tab, "Crow Wood")
+    == "I saw no kettle in Crow Wood. Only my spoon and my bathtub. My spoon is home."
+  set_bookmarks(tab, 34, proofs + ["5.6.6.3.17", "7.3.9.7.14"])
+  expect report_from(tab, "Home") == "I saw no kettle at home. Only my spoon."
+  go(tab, "Crow Wood")
+  tab.click("Keep reading")
+  expect report_from(tab, "Crow Wood")
+    .starts_with("I saw my bathtub in Crow Wood. My bathtub is home, with my boot inside.")
+}
