@@ -1,10 +1,12 @@
 // Picking things up before tea, as the reader does it.
 import json
 import test_tabs { BrowserTab, css, role, wait }
+import ./diary/diary { Diary }
 import ./diary/dice { Seed }
+import ./hunt/trail
 import ./helpers {
-  bookmark, go, home_now, in_entry, is_in_sight, left_in_store, moment_at, moves_on, open_diary,
-  report_from, speech,
+  bookmark, go, home_now, in_entry, is_in_sight, left_in_store, moves_on, open_diary, report_from,
+  speech,
 }
 
 with test_tabs
@@ -146,4 +148,101 @@ test "he leaves a proved bathtub that has the kettle in it, so the hunt ends whe
   tab.click("Keep reading")
   expect report_from(tab, "Crow Wood")
     .starts_with("I saw my bathtub in Crow Wood. My bathtub is home, with my boot inside.")
+}
+
+// No diary has more things in one wild place than this one's five.
+test "his longest report before tea is in sight" {
+  set_time_limit(120s)
+  (width, height) = each((320, 568), (390, 800), (1024, 600))
+  moments = trail.all_steps(Diary(23_625)).map(step => step.moment)
+  tab = open_diary("/?diary=23625")
+  tab.store(:unsent, "notes", json.fill(`[[23625,{"bookmarks":?}]]`, moments))
+  tab.resize(width, height)
+  if width < 760 { tab.click("Map and bookmarks") }
+  expect report_from(tab, "Salt Caves").split_text("is home.").list().size == 6
+  expect is_in_sight(tab, css(".speech"), width, height)
+}
+
+// A test can't kill its browser, so this looks at where things are kept.
+test "a pickup is saved for its diary, where it outlasts a crash and no earlier release looks" {
+  set_time_limit(120s)
+  tab = open_hunt(1, [nightcap_lost])
+  go(tab, "Crow Wood")
+  expect tab.stored(:unsent, "pickups") is none
+  go(tab, "Salt Caves")
+  expect tab.stored(:unsent, "pickups") == `[[1,{"taken":["nightcap"]}]]`
+  expect tab.stored(:unsent, "recoveries") is none and tab.stored_keys(:local) == []
+  tab.store(:unsent, "notes", "fum")
+  tab.reload()
+  expect report_from(tab, "Salt Caves") == caves_empty and is_still_hunting(tab)
+
+  // The spoon is in a wild place in both of these.
+  tab.visit("/?diary=3")
+  set_bookmarks(tab, 3, ["9.1.5.5.7"])
+  expect report_from(tab, "Black Mere").ends_with("My spoon is home.")
+  tab.visit("/?diary=11")
+  expect report_from(tab, "Black Mere") == "I saw no kettle by the Black Mere. Only my spoon."
+  tab.visit("/")
+  expect report_from(tab, "Salt Caves") == caves_empty
+}
+
+test "a pickup stays at home, whatever an earlier release saves after tea" {
+  tab = open_hunt(1, [nightcap_lost])
+  go(tab, "Salt Caves")
+  fetched = each(`["pipe"]`, `["pipe","nightcap"]`)
+  tab.store(:unsent, "recoveries", `[[1,{"fetched":` + fetched + "}]]")
+  expect report_from(tab, "Salt Caves") == "I saw nothing of mine in the Salt Caves."
+  expect home_now(tab) == [:kettle, :spoon, :pipe, :nightcap, :trunk]
+  expect left_in_store(tab) == "37, 75, 77, 67, 61"
+}
+
+test "tabs that send him at once pick a thing up once, and keep each other's pickups" {
+  set_time_limit(120s)
+  first = open_hunt(34, ["9.4.4.8.22", "6.5.7.3.20", "9.10.3.8.17"])
+  (second, third) = (open_diary("/?diary=34"), open_diary("/?diary=34"))
+  first.click("Crow Wood")
+  second.click("Crow Wood")
+  go(third, "Salt Caves")
+  for tab in [first, second, third] {
+    expect report_from(tab, "Home") == "I saw no kettle at home. Only my spoon and my pipe."
+  }
+
+  // The walks end at the same instant, so either may be saved first.
+  expect first.stored(:unsent, "pickups")?.replace(`"pipe","spoon"`, `"spoon","pipe"`)
+    == `[[34,{"taken":["spoon","pipe"]}]]`
+}
+
+test "he stops saying that a thing is lying there once another tab has picked it up" {
+  tab = open_diary()
+  expect report_from(tab, "Salt Caves").ends_with("Only my nightcap.")
+  tab.store(:unsent, "pickups", `[[1,{"taken":["nightcap"]}]]`)
+  expect speech(tab).starts_with("I’ve mislaid my kettle.")
+}
+
+// Each of these says the same, and has a `#` wherever something is to go wrong.
+const damaged_entries: List<Text> = [
+  `#,[#,#],[3,#],[3,{"taken":["pipe"]}],[1,{"taken":#}]`,
+  `[3,{"taken":[#,"pipe",#,"pipe"],"fum":#}]`,
+  `[3,{"taken":["pipe"]}],[3,{"taken":#}]`,
+]
+
+test "whatever can't be read, all the other pickups are kept" {
+  set_time_limit(240s)
+  tab = open_hunt(3, ["9.1.5.5.7"])
+  deep = "[".repeat(300) + "]".repeat(300)
+  damaged = damaged_entries[each(0..3)]
+  for junk in ["-5", "2268000", "1.5", "1e999", "NaN", "null", `"\ud800"`, "[]", `{}`, deep] {
+    tab.store(:unsent, "pickups", "[{damaged.replace("#", junk)}]")
+    expect report_from(tab, "Black Mere")
+      == "I saw no kettle by the Black Mere. Only my spoon. My spoon is home."
+    expect report_from(tab, "Home")
+      == "I saw no kettle at home. Only my spoon, my pipe and my nightcap."
+  }
+}
+
+test "he tells the truth about a pickup that the browser won't save" {
+  tab = open_hunt(1, [nightcap_lost])
+  tab.set_storage_full(true)
+  expect report_from(tab, "Salt Caves") == nightcap_taken
+  expect report_from(tab, "Salt Caves") == caves_empty
 }
