@@ -260,6 +260,7 @@ test "the first steps show until there's a bookmark, and are always in the help"
   expect not tab.is_visible(css(".first-steps"))
   tab.click("How to play")
   expect tab.is_visible(css(".first-steps")) and tab.has_text(css(".help"), "2,268,000 moments")
+  expect tab.has_text(css(".help"), "even before tea, unless the kettle is in it")
   expect tab.has_text(css(".help"), "best haul") and tab.is_visible(css(".help .haul-rule"))
   tab.press("escape")
   expect not tab.is_visible(css(".help"))

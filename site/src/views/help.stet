@@ -28,16 +28,19 @@ pub view Help(on.close) {
       "The doodles by a century or a decade are the things that moved in it. The figures are goods "
       "gained and lost, and they always add up to those of their summary."
     </p>
-    <h3>"After tea, fetch the rest"</h3>
+    <h3>"Pick things up on the way"</h3>
     <p>
       <b>"Prove that a thing is his."</b>
       " Bookmark its last leaving home and every move since, and send him to it. From a wild place "
-      "it comes home at once."
+      "it comes home at once, even before tea, unless the kettle is in it. The walk that finds the "
+      "kettle brings only that."
     </p>
+    <h3>"After tea, fetch the rest"</h3>
     <p>
       <b>"Pay for its keep."</b>
-      " A neighbor demands his best haul of one good in one decade. While the thing’s trail is on "
-      "show, each of that decade’s gains of the good has an Offer button."
+      " Once a thing is proved, a neighbor who has it demands his best haul of one good in one "
+      "decade. While the thing’s trail is on show, each of that decade’s gains of the good has "
+      "an Offer button."
     </p>
     <HaulRule/>
     <p>
