@@ -42,7 +42,7 @@ pub proof fn unmoved_things_are_home(diary: Diary, thing: Possession) {
 }
 
 // Whether the thing is `outer` itself, or is somewhere inside it.
-spec fn is_within(lore: Lore, thing: Possession, outer: Possession) -> Bool {
+pub spec fn is_within(lore: Lore, thing: Possession, outer: Possession) -> Bool {
   decreases 3 - thing.bulk
 
   thing == outer or (lore.whereabouts(thing) is :inside(next) and is_within(lore, next, outer))

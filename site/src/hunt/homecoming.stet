@@ -7,7 +7,7 @@ import ../diary/laws
 import ../diary/ledger { Good }
 import ./demand { Demand, demand_for }
 import ./fairness
-import ./ownership { is_evidence, missing_moves }
+import ./ownership { is_proved, missing_moves }
 import ./recovery { Recovery, is_walk, left_at }
 import ./sites { Site }
 import ./trail { all_steps }
@@ -55,12 +55,6 @@ pub proof fn only_the_best_haul_will_do(diary: Diary, asked: Demand, offer: Mome
   claim (asked.fault_in(diary, offer) is none) == (offer == asked.best_haul(diary))
 
   the_best_haul_can_be_offered(diary, asked)
-}
-
-spec fn is_proved(diary: Diary, bookmarks: [MomentNumber], thing: Possession) -> Bool {
-  every step in all_steps(diary) {
-    if is_evidence(all_steps(diary), thing, step) { bookmarks.has(step.moment) }
-  }
 }
 
 // A walk fetches a thing just if it's there, it's proved, and any keeper is offered the best haul.

@@ -10,6 +10,12 @@ pub spec fn is_evidence(steps: [Step], thing: Possession, step: Step) -> Bool {
   }
 }
 
+pub spec fn is_proved(diary: Diary, bookmarks: [MomentNumber], thing: Possession) -> Bool {
+  every step in all_steps(diary) {
+    if is_evidence(all_steps(diary), thing, step) { bookmarks.has(step.moment) }
+  }
+}
+
 // A thing is proved when this is 0.
 pub fn missing_moves(diary: Diary, bookmarks: [MomentNumber], thing: Possession) -> Size {
   claim result == all_steps(diary).count(step => {

@@ -80,3 +80,19 @@ pub proof fn the_books_balance(diary: Diary, fetched: [Possession], good: Good) 
     prove Possession.all.sum(it => paid(diary, fetched, it, good)) == 0
   }
 }
+
+pub proof fn free_things_leave_the_store_alone(
+  diary: Diary,
+  fetched: [Possession],
+  other: [Possession],
+  good: Good,
+) {
+  require every it: Possession {
+    fetched.has(it) == other.has(it) or price(diary, it, good) == 0
+  }
+
+  claim left(diary, fetched, good) == left(diary, other, good)
+
+  prove Possession.all.sum(it => asked(diary, fetched, it, good))
+    == Possession.all.sum(it => asked(diary, other, it, good))
+}
