@@ -81,6 +81,8 @@ pub fn Demand.best_haul(self, diary: Diary) -> MomentNumber {
 
   // The moment is in each of the spans that led to it.
   prove Span.around(haul.index, :moment) == haul and Span.around(haul.index, :day) == best_day
+
+  // That goes for the month and the year too.
   prove Span.around(haul.index, :month) == best_month
     and Span.around(haul.index, :year) == best_year
   haul.index

@@ -69,6 +69,7 @@ pub proof fn he_opens_only_what_bookmarks_show(
   if chain.is_empty() {
     unmoved_things_are_home(diary, :kettle)
   } else {
+    // Each thing round the kettle has a step in the solution, which needs its bookmark.
     solution_has_each_layer(diary, 0, thing)
     if chain.first_where(it => it.move.possession == thing) is some(step) {
       trails_end_where_things_are(diary, step)
