@@ -28,7 +28,7 @@ The address names the open passage, so it can be shared. Back, Forward and a rel
 
 ## The rules that it keeps
 
-The proofs cover every diary and every moment. Most of the claims are in [laws.stet](site/src/diary/laws.stet), [fairness.stet](site/src/hunt/fairness.stet) and [homecoming.stet](site/src/hunt/homecoming.stet). They stop where the facts are put into words, so all that the reader reads or sees is only tested.
+The proofs cover every diary and every moment. Most of the claims are in [laws.stet](site/src/diary/laws.stet), [fairness.stet](site/src/hunt/fairness.stet), [pickups.stet](site/src/hunt/pickups.stet) and [homecoming.stet](site/src/hunt/homecoming.stet). They stop where the facts are put into words, so all that the reader reads or sees is only tested.
 
 Making a diary, working out an event, listing the moves, looking for the kettle and judging a claim or an offer are proved to end without a panic, short of running out of stack or memory. That nothing else panics, such as the grammar or the page, is only tested, and the claims about a passage or a walk suppose that it gets finished.
 
@@ -61,7 +61,11 @@ Making a diary, working out an event, listing the moves, looking for the kettle 
 - Proved: whatever the bookmarks are, no later walk misses the kettle or finds it again, and no walk or offer takes a thing from home. Given what's at home, he sees that there and nowhere else, and the rest just where the diary left them in the open.
 - Only tested: what he says, that the page remembers what's at home and tells him of it, and that this changes no passage, trail step, "At hand" or "In store".
 
-**Before tea he picks up nothing that isn't proved, and what he picks up is home for good.** He sees it at Home and nowhere else, and after tea it counts as fetched for nothing.
+**Before tea he picks up nothing that isn't proved, and what he picks up is home for good.**
+- Proved: a walk picks a thing up just when it's lying in that wild place, every move of it since it last left home is bookmarked, and the kettle isn't in it. No walk loses an earlier pickup.
+- Proved: whatever the bookmarks are, before tea or after, he sees a pickup at Home and nowhere else. Pickups never change where or when he finds the kettle.
+- Proved: after tea a pickup counts as home and he doesn't ask for it. It costs nothing, leaves the store as it was, and brings nothing else home.
+- Only tested: what he says, that the page remembers the pickups and tells him of them, that they open no ending or panel, and that the walk that finds the kettle picks up nothing.
 
 **All eight things can be brought home, in any order, and none without its proof and its price.**
 - Proved: a walk fetches a thing just when it's in the open at that spot, every move of it since it last left home is bookmarked, and any neighbor who has it is offered the very moment of the best haul. The inner container is home just when the outer is. No demand is made for an unproved thing.
@@ -80,7 +84,7 @@ Making a diary, working out an event, listing the moves, looking for the kettle 
 **A diary never changes.** Bookmarks and links are saved as numbers, so a change to the dice, the script or the plot would strand those that readers have.
 - Only tested: [editions.tests](site/src/diary/editions.tests) has checksums of every turn in 2,000 diaries, and of a sample of the events, figures and words in ten. The moments' words have one of their own, since only summaries may be reworded.
 
-**What's saved for one diary never costs another its progress.** An entry, a field, a bookmark, a demand, an offer or a fetching that can't be read is passed over, and all the rest is kept, in an earlier release's notes too.
+**What's saved for one diary never costs another its progress.** An entry, a field, a bookmark, a pickup, a demand, an offer or a fetching that can't be read is passed over, and all the rest is kept, in an earlier release's notes too.
 - Only tested: junk of ten kinds, at every level of the notes, before and after a change, and tabs that send him at the same time.
 
 Zooming, gestures, the history and its places, the map, the layout and saving are only tested. The layout is tried in windows from 320 to 1920 pixels wide, including phones on their sides, but only with the fonts of the machine that runs the tests. Two things have only been tried by hand, because the test browser can't do them: zooming with Ctrl and the wheel, which shares its code with the pinch, and killing the browser just after a bookmark.
@@ -93,7 +97,7 @@ Nothing is simulated from the first day onward, so the last moment costs no more
 |-|-|
 | diary/ | The facts. The totals of goods for a whole lifetime are settled first, and halved until a day is reached. The few dozen turns, such as a meeting or a loan, are plotted in advance. A moment's event is whatever explains the change across it. |
 | prose/ | The grammar that puts those facts into words. |
-| hunt/ | Trails, leads and the search for the kettle, and then the proofs, demands and payments that bring the rest home. |
+| hunt/ | Trails, leads and the search for the kettle, and the proofs, pickups, demands and payments that bring the rest home. |
 | zoom/ | Where each sentence goes at any zoom, and the flights between passages. |
 | the top | The page's state: `reading`, `address`, `progress` and `giant`. |
 | views/ | The markup and the drawings. Their styles are in site/styles. |
@@ -114,6 +118,6 @@ Nothing is simulated from the first day onward, so the last moment costs no more
 - A demand stays on its trail, and takes offers, even while the thing isn't proved. A refused offer stands until it's replaced or withdrawn. A demand doesn't change which trail is on show.
 - Two things can have the same best haul. Each needs its own offer, and is paid for in full.
 - Only the order of the fetchings is saved, and the payments are worked out from it. Demands, offers and fetchings are saved beside the bookmarks and not with them, so that an earlier release in another tab can't drop them. Any of them shows that the kettle was found.
-- Pickups are saved apart from those too, since an earlier release would take one for a sign that the kettle was found.
+- Pickups are saved apart from those too, since an earlier release would take one for a sign that the kettle was found. The first walk after tea copies them into the fetchings, where that release sees them too.
 - Two saved entries for one diary are put together. Notes that aren't a JSON list at all have no entries to tell apart, so they're set aside whole.
 - The page uses Stet's look, icons, dialog, tabs, tooltips, shortcuts and extra/gestures. It leaves extra/zoomable, which magnifies one picture, where here the sentences keep their size and new ones grow between them. It leaves extra/tree_view, whose branches are either open or closed, for the same reason, and extra/data_table, since the ledger's figures belong to those moving lines. It leaves extra/panes, since there's nothing to resize, and toasts, since the giant gives the news.
