@@ -30,14 +30,21 @@ The address names the open passage, so it can be shared. Back, Forward and a rel
 
 The proofs cover every diary and every moment. Most of the claims are in [laws.stet](site/src/diary/laws.stet), [fairness.stet](site/src/hunt/fairness.stet), [pickups.stet](site/src/hunt/pickups.stet) and [homecoming.stet](site/src/hunt/homecoming.stet). They stop where the facts are put into words, so all that the reader reads or sees is only tested.
 
-Making a diary, working out an event, listing the moves, looking for the kettle and judging a claim or an offer are proved to end without a panic, short of running out of stack or memory. That nothing else panics, such as the grammar or the page, is only tested, and the claims about a passage or a walk suppose that it gets finished.
+Several rules share these gaps:
+- **What counts as home.** The proofs about walks start from a list of what's at home. It's proved that a pickup is on that list. It's only tested that the found kettle and the fetched things are, and that nothing gets there without being fetched.
+- **What the page remembers.** It's only tested that the page saves the bookmarks, pickups, offers and fetchings, and gives the right ones to the rules. There's one known bug: if walks in two tabs end at the same instant, what one of them brought home can be lost ([REVIEWS.md](REVIEWS.md)).
+- **Panics.** Making a diary, working out an event, listing the moves, looking for the kettle and deciding whether a thing can be fetched after tea are proved to end without a panic, short of running out of stack or memory. For the rest, such as pickups, the grammar and the page, that's only tested, and their rules hold only if they don't panic.
+
+In these rules, a thing is *traced* when the reader has proved that it's his, by bookmarking every move of it since it last left home, that leaving included.
 
 **The finer entries add up to their summary.**
 - Proved: for each of the five goods, the gains of a passage's parts add up to its gains, and their losses to its losses. A moment's figures are just what its event gains and loses, and so is the change in what he has in store.
 - Only tested: that the words agree with those figures, and that the page draws them.
 
 **Each summary hints at what changed within it.**
-- Proved: a summary's hint is made from exactly the turns of events that its moments tell of, and its list of what moved has just the possessions that those turns move, and not what's inside them. Only a summary with no turns recalls something instead, and that's the event of one of its own moments.
+- Proved: a hint draws only on the *turns* within its summary, which are the moves, meetings, discoveries and lessons. It needn't mention them all.
+- Proved: a summary's list of what moved has just the possessions that those turns move, and not what's inside them.
+- Proved: a summary recalls an everyday event only if it has no turns, and the event is from one of its own moments.
 - Only tested: that a hint tells of the right things, kind of change and time, that the weather suits the season, and that an event is recalled as what it was. [glossary.tests](site/src/prose/glossary.tests) says what each phrase means, so a new phrase has to be added there too.
 
 **Events are chosen only from what the giant owns and knows at that moment.**
@@ -46,31 +53,32 @@ Making a diary, working out an event, listing the moves, looking for the kettle 
 - Only tested: that a moment's words name just the neighbors, places, crafts and possessions of its event, each in its role. Every move that could happen is tried.
 
 **A passage reads word for word the same, however you reach it.**
-- A passage is a pure function of the diary and a stretch of time. Proved: zooming down to a passage gives the same one as jumping to any moment in it.
+- Proved: a passage depends only on the diary and a stretch of time, so zooming down to a passage gives the same one as jumping to any moment in it.
 - Only tested: that an address leads back to its passage, and that the page shows the same words after a zoom, a link, a scroll and a reload.
 
 **The hunt is fair.**
 - Proved: the steps to be found are all the moves that the diary tells of, in order, and each thing is where its last one left it.
-- Proved: a possession's steps are its own moves and the tucking of things into it. Its trail shows just the bookmarked ones, each in its true place, and counts the rest. A gap's lead has its first missing step in it, and is a century at the start of a trail, or a year after a bookmark.
+- Proved: a possession's steps are its own moves and the tucking of things into it. Its trail shows just the bookmarked ones, each in its true place, and counts the rest. Where steps are missing, the lead names the year of the first, or its century at the start of a trail.
 - Proved: the kettle always ends up two containers deep and away from home. The giant asks after it and each container in turn, until their three last moves are bookmarked.
-- Proved: every hunt can be won. Once both hidings are bookmarked, he finds the kettle at the spot on the map where the outer container last went, and nowhere else.
-- Proved: he never gets to the kettle unless, for each container round it, a bookmark is at the moment that tells what was tucked into it. Until then he sees just what's lying in the open.
-- Only tested: what he says, that a move can be bookmarked, and that the page gives him and the trails the reader's own bookmarks.
+- Proved: every hunt can be won. Once both hidings are bookmarked (the kettle into one container, and that into the other), he finds the kettle at the spot on the map where the outer container last went, and nowhere else.
+- Proved: he never gets to the kettle without a bookmark on each of the two hidings. Until then he sees just what's lying in the open.
+- Only tested: what he says, and that a move can be bookmarked.
 
 **What's found or fetched is at home for good.** All of that comes after the diary's last page.
-- Proved: whatever the bookmarks are, no later walk misses the kettle or finds it again, and no walk or offer takes a thing from home. Given what's at home, he sees that there and nowhere else, and the rest just where the diary left them in the open.
-- Only tested: what he says, that the page remembers what's at home and tells him of it, and that this changes no passage, trail step, "At hand" or "In store".
+- Proved: once the kettle counts as home, he never searches for it or finds it again, whatever the bookmarks are. No walk or offer takes a thing from home.
+- Proved: he sees what counts as home there and nowhere else. He sees the rest just where the diary left them in the open.
+- Only tested: what he says, and that bringing things home changes no passage, trail step, "At hand" or "In store".
 
-**Before tea he picks up nothing that isn't proved, and what he picks up is home for good.**
-- Proved: a walk picks a thing up just when it's lying in that wild place, every move of it since it last left home is bookmarked, and the kettle isn't in it. No walk loses an earlier pickup.
+**Before tea he picks up nothing that isn't traced, and what he picks up is home for good.**
+- Proved: a walk that doesn't find the kettle picks a thing up just when it's lying in that wild place, it's traced, and the kettle isn't in it. He keeps all that he picked up before.
 - Proved: whatever the bookmarks are, before tea or after, he sees a pickup at Home and nowhere else. Pickups never change where or when he finds the kettle.
 - Proved: after tea a pickup counts as home and he doesn't ask for it. It costs nothing, leaves the store as it was, and brings nothing else home.
-- Only tested: what he says, that the page remembers the pickups and tells him of them, that they open no ending or panel, and that the walk that finds the kettle picks up nothing.
+- Only tested: what he says, that pickups open no ending or panel, and that the walk that finds the kettle picks up nothing.
 
-**All eight things can be brought home, in any order, and none without its proof and its price.**
-- Proved: a walk fetches a thing just when it's in the open at that spot, every move of it since it last left home is bookmarked, and any neighbor who has it is offered the very moment of the best haul. The inner container is home just when the outer is. No demand is made for an unproved thing.
+**All eight things can be brought home, in any order, and none without being traced and having any price paid.**
+- Proved: after tea, a walk fetches a thing that's away just when it's in the open at that spot, it's traced, and any neighbor who has it is offered the very moment of the best haul. The inner container is home just when the outer is. No demand is made for a thing that isn't traced.
 - Proved: the best haul is the best moment of the best day, month and year in the decade of the thing's last move, with ties to the earliest. A wrong offer is faulted for the first of its year, month and day that's wrong.
-- Proved: every decade gains some of every good. So whatever was fetched before, a walk to a proved thing either fetches it or lets the best haul be offered. He asks for a thing that can be fetched until all eight are home.
+- Proved: every decade gains some of every good. So whatever was fetched before, a walk to a traced thing either fetches it or lets the best haul be offered. Until all eight count as home, he asks for one that can be fetched.
 - Only tested: which good each neighbor wants, the order in which he asks, that no neighbor is dealt with before tea, which moments have an Offer button, and the endings.
 
 **What's left in store and what's been paid add up to the last page's store.**
@@ -78,14 +86,14 @@ Making a diary, working out an event, listing the moves, looking for the kettle 
 - Only tested: that the price is what the best haul gained, and that the page shows those figures.
 
 **No two summaries running have the same shape.** There are nine shapes, and three start with the news.
-- Proved: two neighbors under one summary are never given the same shape.
+- Proved: two sentences running under one summary are never given the same shape.
 - Only tested: that a sentence is written in the shape that it's given, that the nine read differently, and that they all come up.
 
 **A diary never changes.** Bookmarks and links are saved as numbers, so a change to the dice, the script or the plot would strand those that readers have.
 - Only tested: [editions.tests](site/src/diary/editions.tests) has checksums of every turn in 2,000 diaries, and of a sample of the events, figures and words in ten. The moments' words have one of their own, since only summaries may be reworded.
 
 **What's saved for one diary never costs another its progress.** An entry, a field, a bookmark, a pickup, a demand, an offer or a fetching that can't be read is passed over, and all the rest is kept, in an earlier release's notes too.
-- Only tested: junk of ten kinds, at every level of the notes, before and after a change, and tabs that send him at the same time.
+- Only tested: junk of ten kinds, at every level of the notes, before and after a change. Tabs that send him at the same time are tested too, but those tests miss the bug above.
 
 Zooming, gestures, the history and its places, the map, the layout and saving are only tested. The layout is tried in windows from 320 to 1920 pixels wide, including phones on their sides, but only with the fonts of the machine that runs the tests. Two things have only been tried by hand, because the test browser can't do them: zooming with Ctrl and the wheel, which shares its code with the pinch, and killing the browser just after a bookmark.
 
