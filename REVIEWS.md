@@ -39,3 +39,25 @@ The program makes neither of these. Each was planted in a scratch copy, where th
 
 - `Pickups.things_home` can leave out the kettle after tea, and can list unproved things before it.
 - `Recovery.is_home` can count the pipe as home though it was never fetched.
+
+## 2027-01-08, a second review, at da5f2ff
+
+No new bug was found. The code hasn't changed since the review above, so its bug and its questions still stand. The released page was driven in a real Chromium, and no other browser was tried.
+
+### For the owner to decide
+
+1. **Should the figures fit in a wider font?** README.md says that the layout is only tried with the test machine's fonts. That means Liberation Serif, and the page asks for three other fonts before it. Those weren't here to try, so Chromium was given just one of two others, and diary 1 was opened at its first page.
+   - In DejaVu Serif Condensed, whose text is 14% wider, at 375x800, every century's boulders are cut off. The first century's +33,224 reads "+33,", and the paper can't be moved sideways.
+   - In DejaVu Serif, 27% wider, at 390x800, that figure reads "+3", and the Moments button runs off the book. At 1280x720 the centuries' columns of figures overlap.
+   - The years' and months' figures that were looked at still fit, and a best haul needs no larger ones. It's worth a look on a real phone.
+2. **Should the page allow for a browser's larger text?** With Chromium's font size at 24 and its minimum at 18, at 1280x800, the centuries' figures are printed over each other and can't be read. Some of the map's names overlap too. The sentences can still be read.
+3. **Should one ribbon cover another?** In diary 1, bookmark the moves on 1.3.2.4.5 (the nightcap, year 22) and 1.3.5.1.3 (the kettle, year 25), and reload. Less than a fifth of the nightcap's ribbon shows, at 1280x800 or 390x800, and a press on its middle goes to year 25. With all 41 moves bookmarked in diaries 1 to 3, the middles of 11 to 13 ribbons are covered at 1280x800, and one ribbon is wholly hidden at 844x390. The trails still lead to every bookmark.
+
+### Also tried, with nothing wrong
+
+- Diary 1 was played through a pickup, tea, a demand and a payment by keyboard alone, and again by touch alone at 390x800 with the processor slowed four times. Each moment was reached by zooming, and not by a link.
+- The words of 181,136 passages, in and around every turn of diaries 500 to 599, were read by a separate checker that had only the text. He never used a thing that was away, or a neighbor, place or craft that he didn't know yet. Each move began where the last had ended, and each hint had the right things, count and kind of move.
+- Drags that end off the paper, pinches between centuries and moments, the ending opening under a finger or a held mouse button, turning a phone, and the diary's first and last lines.
+- Page Down or the down arrow held for up to 12 seconds, followed by a reload and Back. Keys over the help, and with Ctrl or Alt.
+- Back to another diary during a walk, a reload during a walk, a frozen tab that wakes after another's pickup, a clock that's put back a month, and the diary after 999999. With site data blocked, the page plays on and warns that it can't save.
+- Dark mode, forced colors, and whether each landmark can be pressed in six windows. Memory stayed level over 1,500 turns of the wheel, and the checksums in editions.tests also pass as JavaScript.
