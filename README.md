@@ -6,6 +6,7 @@ It's a web page of HTML and SVG, written in Stet. Stet's pages are experimental,
 
     stet run --watch    # serves the page, and needs Node 22.15 or later
     stet test           # runs the tests, many of which need Chromium
+    stet test --scripts # also runs test/, which drives the built page in a real Chromium
     stet prove          # proves the claims
     stet release        # writes the site to site/dist
 
@@ -32,7 +33,7 @@ The proofs cover every diary and every moment. Most of the claims are in [laws.s
 
 Several rules share these gaps:
 - **What counts as home.** The proofs about walks start from a list of what's at home. It's proved that a pickup is on that list. It's only tested that the found kettle and the fetched things are, and that nothing gets there without being fetched.
-- **What the page remembers.** It's only tested that the page saves the bookmarks, pickups, offers and fetchings, and gives the right ones to the rules. There's one known bug: if walks in two tabs end at the same instant, what one of them brought home can be lost ([REVIEWS.md](REVIEWS.md)).
+- **What the page remembers.** It's only tested that the page saves the bookmarks, pickups, offers and fetchings, and gives the right ones to the rules.
 - **Panics.** Making a diary, working out an event, listing the moves, looking for the kettle and deciding whether a thing can be fetched after tea are proved to end without a panic, short of running out of stack or memory. For the rest, such as pickups, the grammar and the page, that's only tested, and their rules hold only if they don't panic.
 
 In these rules, a thing is *traced* when the reader has proved that it's his, by bookmarking every move of it since it last left home, that leaving included.
@@ -92,10 +93,14 @@ In these rules, a thing is *traced* when the reader has proved that it's his, by
 **A diary never changes.** Bookmarks and links are saved as numbers, so a change to the dice, the script or the plot would strand those that readers have.
 - Only tested: [editions.tests](site/src/diary/editions.tests) has checksums of every turn in 2,000 diaries, and of a sample of the events, figures and words in ten. The moments' words have one of their own, since only summaries may be reworded.
 
-**What's saved for one diary never costs another its progress.** An entry, a field, a bookmark, a pickup, a demand, an offer or a fetching that can't be read is passed over, and all the rest is kept, in an earlier release's notes too.
-- Only tested: junk of ten kinds, at every level of the notes, before and after a change. Tabs that send him at the same time are tested too, but those tests miss the bug above.
+**All that a walk wins stays won, whatever other tabs do.** A *win* is the finding of the kettle, a pickup, a demand or a fetching. Each is saved by itself ([wins.stet](site/src/hunt/wins.stet)).
+- Proved: no two different wins are saved under the same name. A pickup, a demand or a fetching counts just when it's among the diary's wins or an earlier release saved it, whatever else has been saved.
+- Only tested: that every tab agrees on the order of the payments, and that a walk which has heard of the others comes after them. [many-tabs.mjs](test/many-tabs.mjs) ends eight walks at one instant in a real browser, and then kills it.
 
-Zooming, gestures, the history and its places, the map, the layout and saving are only tested. The layout is tried in windows from 320 to 1920 pixels wide, including phones on their sides, but only with the fonts of the machine that runs the tests. Two things have only been tried by hand, because the test browser can't do them: zooming with Ctrl and the wheel, which shares its code with the pinch, and killing the browser just after a bookmark.
+**What's saved for one diary never costs another its progress.** An entry, a field, a bookmark, a pickup, a demand, an offer or a fetching that can't be read is passed over, and all the rest is kept, in an earlier release's notes too.
+- Only tested: junk of ten kinds, at every level of the notes, before and after a change. A win that can't be read is tested too.
+
+Zooming, gestures, the history and its places, the map, the layout and saving are only tested. The layout is tried in windows from 320 to 1920 pixels wide, including phones on their sides, but only with the fonts of the machine that runs the tests. Zooming with Ctrl and the wheel, which shares its code with the pinch, has only been tried by hand.
 
 ## How it works
 
@@ -125,7 +130,9 @@ Nothing is simulated from the first day onward, so the last moment costs no more
 - His report of a walk stays until a bookmark or an offer changes. If he fetched something after tea, it ends with his next request, which is always under the map too.
 - A demand stays on its trail, and takes offers, even while the thing isn't proved. A refused offer stands until it's replaced or withdrawn. A demand doesn't change which trail is on show.
 - Two things can have the same best haul. Each needs its own offer, and is paid for in full.
-- Only the order of the fetchings is saved, and the payments are worked out from it. Demands, offers and fetchings are saved beside the bookmarks and not with them, so that an earlier release in another tab can't drop them. Any of them shows that the kettle was found.
-- Pickups are saved apart from those too, since an earlier release would take one for a sign that the kettle was found. The first walk after tea copies them into the fetchings, where that release sees them too.
+- Only the order of the fetchings is saved, and the payments are worked out from it. If two walks pay at once, the thing that's first in the tabs' order counts as first. A demand, an offer or a fetching shows that the kettle was found.
+- Wins are saved where no earlier release looks, and what those releases saved still counts. The page is drawn once they've been read.
+- If two tabs' walks bring the last two things home at once, neither opens the second ending. Its button does.
+- Bookmarks and offers are saved where they always were, by the press itself, so that leaving the page at once can't lose one. No walk saves there, except in a tab on an earlier release. A press can be lost only if another tab saves there within a few milliseconds.
 - Two saved entries for one diary are put together. Notes that aren't a JSON list at all have no entries to tell apart, so they're set aside whole.
 - The page uses Stet's look, icons, dialog, tabs, tooltips, shortcuts and extra/gestures. It leaves extra/zoomable, which magnifies one picture, where here the sentences keep their size and new ones grow between them. It leaves extra/tree_view, whose branches are either open or closed, for the same reason, and extra/data_table, since the ledger's figures belong to those moving lines. It leaves extra/panes, since there's nothing to resize, and toasts, since the giant gives the news.

@@ -7,6 +7,7 @@ import json
 import router
 import ./diary/calendar { Span, whole_diary }
 import ./diary/dice { Seed }
+import ./progress
 import ./reading
 import ./zoom/camera { Camera, zoom_to_read }
 
@@ -37,6 +38,7 @@ task read_address {
 
     // In a very short window the page itself has to scroll, once the paper has been measured.
     if @span.level == :moment and stored_place() is none {
+      await until not progress.is_loading
       _ = await Window.next_frame()
       Window.scroll_into_view("line-{@span.reference()}")
     }

@@ -26,6 +26,9 @@ view Page() {
     if @listener.press(key, keys.heard) is some(shortcut) { keys.run(shortcut) }
   }
 
+  // He mustn't be seen to miss a kettle that he has found.
+  if progress.is_loading { return }
+
   <div class="desk light" class.showing-notes={@is_showing_notes} on.keydown={hear(event)}>
     <aside class="side">
       <Greeting/>

@@ -3,7 +3,7 @@ import test_tabs { BoundingBox, BrowserTab, css, wait }
 import ./diary/calendar { Span }
 import ./diary/diary { Diary }
 import ./diary/ledger { Good }
-import ./helpers { bookmark, crumbs, go, in_entry, is_inside, open_diary }
+import ./helpers { bookmark, crumbs, forget, go, in_entry, is_inside, open_diary }
 import ./prose/passage
 
 with test_tabs
@@ -281,6 +281,7 @@ test "each dialog opens with its title in sight, even if it's higher than the wi
   tab = open_diary("/?at=7.8.8.7.18")
   for (width, height) in [(320, 568), (360, 320), (568, 320), (844, 390)] {
     tab.store(:unsent, "notes", notes)
+    forget(tab, 1, [:kettle])
     tab.resize(width, height)
     if width < 760 { tab.click("Map and bookmarks") }
     go(tab, opener)

@@ -3,8 +3,8 @@ import json
 import test_tabs { BrowserTab, css, role, wait }
 import ./diary/cast { Possession }
 import ./helpers {
-  bookmark, crumbs, go, home_now, in_entry, is_in_sight, is_inside, left_in_store, moment_at,
-  open_diary, open_solved, report_from, speech,
+  bookmark, crumbs, file_of, forget, go, is_saved, home_now, in_entry, is_in_sight, is_inside,
+  left_in_store, moment_at, open_diary, open_solved, report_from, speech,
 }
 
 with test_tabs
@@ -241,10 +241,11 @@ test "tabs that send him at once pay once, and keep each other's fetchings" {
 }
 
 // A test can't kill its browser, so this looks at where things are kept.
-test "demands, offers and fetchings are saved for their diary, in the area that outlasts a crash" {
+test "demands, offers and fetchings are saved for their diary, where they outlast a crash" {
   set_time_limit(120s)
   tab = open_solved(1, ["9.8.3.5.18", "8.8.2.12.15"])
   for landmark in ["Salt Caves", "Dragon’s Lair"] { go(tab, landmark) }
+  expect is_saved(tab, 1, :fetching(:nightcap, 0)) and is_saved(tab, 1, :demand(:pipe))
   offer(tab, "pipe", pipe_haul)
   expect tab.stored_keys(:local) == []
   expect tab.stored(:unsent, "recoveries")
@@ -255,6 +256,32 @@ test "demands, offers and fetchings are saved for their diary, in the area that 
   expect home_now(tab).has(:nightcap) and offer_shown(tab).contains("six sheep")
   tab.visit("/?diary=2")
   expect home_now(tab) == [:kettle, :spoon]
+}
+
+test "a walk saves nothing where an earlier release does, so that can't undo a payment" {
+  set_time_limit(120s)
+  offered = json.fill(`{"offers":[["pipe",?]],"fetched":["fiddle"]}`, moment_at(pipe_haul))
+  tab = open_solved(1, ["9.8.3.5.18"], recovery: offered)
+  slots = tab.stored_keys(:unsent).map(key => (key, tab.stored(:unsent, key)))
+  go(tab, "Dragon’s Lair")
+  expect tab.stored_keys(:unsent).map(key => (key, tab.stored(:unsent, key))) == slots
+  tab.store(:unsent, "notes", none)
+  tab.store(:unsent, "recoveries", `[[1,{"fetched":["nightcap"]}]]`)
+  tab.reload()
+  expect home_now(tab) == [:kettle, :spoon, :pipe, :fiddle, :nightcap, :trunk]
+  expect left_in_store(tab) == "37, 75, 71, 67, 61"
+}
+
+// The text is written out, since it's what readers will have saved.
+test "a win that can't be read costs no other" {
+  set_time_limit(120s)
+  tab = open_solved(1, [])
+  tab.store_file(file_of(1, :fetching(:pipe, 1)), `{"seed":1,"prize":{"fetching":["pipe",1]}}`)
+  for junk in ["", "-5", "null", `{"seed":1}`, `{"seed":1,"prize":{"fetching":["fum",0]}}`] {
+    tab.store_file(file_of(1, :fetching(:fiddle, 0)), junk)
+    tab.reload()
+    expect home_now(tab) == [:kettle, :spoon, :pipe, :trunk]
+  }
 }
 
 // Each of these says the same, and has a `#` wherever something is to go wrong.
@@ -272,6 +299,7 @@ test "whatever can't be read, all the other demands, offers and fetchings are ke
   deep = "[".repeat(300) + "]".repeat(300)
   damaged = damaged_entries[each(0..3)]
   for junk in ["-5", "2268000", "1.5", "1e999", "NaN", "null", `"\ud800"`, "[]", `{}`, deep] {
+    forget(tab, 1, [:demand(:bathtub), :fetching(:fiddle, 0), :fetching(:nightcap, 1)])
     tab.store(:unsent, "recoveries", "[{damaged.replace("#", junk)}]")
     expect home_now(tab) == [:kettle, :spoon, :fiddle, :trunk]
     go(tab, "Salt Caves")

@@ -5,6 +5,7 @@ import ./diary/cast { Possession }
 import ./diary/diary { Diary, MomentNumber }
 import ./diary/dice { Seed }
 import ./hunt/trail
+import ./hunt/wins { Prize, Win }
 
 // A few frames a second are enough to see where a zoom ends, and far quicker to draw.
 pub fn open_diary(address: Str = "/") -> BrowserTab {
@@ -75,6 +76,17 @@ pub fn open_solved(seed: Seed, days: [Str], recovery: Str = `{}`) -> BrowserTab 
   tab.store(:unsent, "notes", notes)
   tab.store(:unsent, "recoveries", "[[{seed},{recovery}]]")
   tab
+}
+
+pub fn file_of(seed: Seed, prize: Prize) -> Text { "wins/{Win { seed, prize }.key()}" }
+
+pub fn is_saved(tab: BrowserTab, seed: Seed, prize: Prize) -> Bool {
+  tab.stored_file(file_of(seed, prize)) is not none
+}
+
+// Lets a test make the same walk again.
+pub fn forget(tab: BrowserTab, seed: Seed, prizes: [Prize]) {
+  for prize in prizes { tab.store_file(file_of(seed, prize), none) }
 }
 
 // The slack is for rounding.

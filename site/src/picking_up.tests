@@ -1,12 +1,13 @@
 // Picking things up before tea, as the reader does it.
 import json
 import test_tabs { BrowserTab, css, role, wait }
+import ./diary/cast { Possession }
 import ./diary/diary { Diary }
 import ./diary/dice { Seed }
 import ./hunt/trail
 import ./helpers {
-  bookmark, go, home_now, in_entry, is_in_sight, left_in_store, moves_on, open_diary, report_from,
-  speech,
+  bookmark, forget, go, home_now, in_entry, is_in_sight, is_saved, left_in_store, moves_on,
+  open_diary, report_from, speech,
 }
 
 with test_tabs
@@ -168,10 +169,10 @@ test "a pickup is saved for its diary, where it outlasts a crash and no earlier 
   set_time_limit(120s)
   tab = open_hunt(1, [nightcap_lost])
   go(tab, "Crow Wood")
-  expect tab.stored(:unsent, "pickups") is none
+  expect not is_saved(tab, 1, :pickup(:nightcap))
   go(tab, "Salt Caves")
-  expect tab.stored(:unsent, "pickups") == `[[1,{"taken":["nightcap"]}]]`
-  expect tab.stored(:unsent, "recoveries") is none and tab.stored_keys(:local) == []
+  expect is_saved(tab, 1, :pickup(:nightcap))
+  expect tab.stored_keys(:unsent) == ["notes"] and tab.stored_keys(:local) == []
   tab.store(:unsent, "notes", "fum")
   tab.reload()
   expect report_from(tab, "Salt Caves") == caves_empty and is_still_hunting(tab)
@@ -207,9 +208,7 @@ test "tabs that send him at once pick a thing up once, and keep each other's pic
     expect report_from(tab, "Home") == "I saw no kettle at home. Only my spoon and my pipe."
   }
 
-  // The walks end at the same instant, so either may be saved first.
-  expect first.stored(:unsent, "pickups")?.replace(`"pipe","spoon"`, `"spoon","pipe"`)
-    == `[[34,{"taken":["spoon","pipe"]}]]`
+  expect Possession.all.filter(thing => is_saved(first, 34, :pickup(thing))) == [:spoon, :pipe]
 }
 
 test "he stops saying that a thing is lying there once another tab has picked it up" {
@@ -232,6 +231,7 @@ test "whatever can't be read, all the other pickups are kept" {
   deep = "[".repeat(300) + "]".repeat(300)
   damaged = damaged_entries[each(0..3)]
   for junk in ["-5", "2268000", "1.5", "1e999", "NaN", "null", `"\ud800"`, "[]", `{}`, deep] {
+    forget(tab, 3, [:pickup(:spoon)])
     tab.store(:unsent, "pickups", "[{damaged.replace("#", junk)}]")
     expect report_from(tab, "Black Mere")
       == "I saw no kettle by the Black Mere. Only my spoon. My spoon is home."

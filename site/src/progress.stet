@@ -7,6 +7,7 @@ import ./hunt/pickups { Pickups }
 import ./hunt/recovery { Dealing, Recovery }
 import ./hunt/sites { Site }
 import ./hunt/trail { Step }
+import ./hunt/wins { Prize, Win }
 import ./reading
 
 data Notes { bookmarks: List<MomentNumber> = [], is_kettle_found: Bool = false }
@@ -69,7 +70,18 @@ fn readable<T: Json + Owned>(list: json.Node) -> List<T> {
   items
 }
 
-// This is the one area that outlasts a crash.
+// A walk saves only here. A slot won't do, since two tabs that save one at once lose a change. Nor
+// will a slot for each win, since they're all copied together against a crash.
+live saved_wins = storage.records<Win>("wins")
+
+live prizes = @saved_wins.all.values().filter_map(win => {
+  if win.seed == reading.book.seed { win.prize } else { none }
+})
+
+pub live is_loading = @saved_wins.is_loading
+
+// The slots have the reader's own bookmarks and offers, and what was won in earlier releases. This
+// is the one area that outlasts a crash.
 live saved = storage.slot("notes", Map<Int, Notes>(), from_text: read_notes, area: :unsent)
 
 // Earlier releases saved here. A diary's notes are carried over when they next change.
@@ -82,13 +94,14 @@ live notes = @saved.value.get(reading.book.seed) else @earlier_notes
 live recoveries =
   storage.slot("recoveries", Map<Int, Recovery>(), from_text: read_recoveries, area: :unsent)
 
-live since_tea = @recoveries.value.get(reading.book.seed) else Recovery {}
+live since_tea =
+  wins.recovery_from(@prizes, @recoveries.value.get(reading.book.seed) else Recovery {})
 
-// These are kept apart from the recoveries, where they'd be taken to show that he has had his tea.
-live saved_pickups =
+live earlier_pickups =
   storage.slot("pickups", Map<Int, Pickups>(), from_text: read_pickups, area: :unsent)
 
-live before_tea = @saved_pickups.value.get(reading.book.seed) else Pickups {}
+live before_tea =
+  wins.pickups_from(@prizes, @earlier_pickups.value.get(reading.book.seed) else Pickups {})
 
 pub live recovered = @before_tea.added_to(reading.book, @since_tea)
 
@@ -96,7 +109,8 @@ pub live bookmarks = @notes.bookmarks
 pub live steps = trail.all_steps(reading.book)
 
 // A recovery is only saved after tea, and losing the notes mustn't send its things away again.
-pub live is_kettle_found = @notes.is_kettle_found
+pub live is_kettle_found = @prizes.has(:kettle)
+  or @notes.is_kettle_found
   or @earlier_notes.is_kettle_found
   or @since_tea != Recovery {}
 
@@ -111,10 +125,15 @@ pub live followed_offer = @since_tea.offer(reading.book, @followed)
 
 pub fn follow(possession: Possession) { @followed = possession }
 
-pub fn note_kettle_found() {
-  (seed, earlier) = (reading.book.seed, @earlier_notes)
-  @saved.change(all => all.get_or_insert(seed, earlier).is_kettle_found = true)
+fn keep(won: [Prize]) {
+  for prize in won {
+    if @prizes.has(prize) { continue }
+    win = Win { seed: reading.book.seed, prize }
+    @saved_wins.set(win.key(), win)
+  }
 }
+
+pub fn note_kettle_found() { keep([:kettle]) }
 
 pub fn set_bookmark(step: Step, is_wanted: Bool) {
   (seed, earlier) = (reading.book.seed, @earlier_notes)
@@ -129,23 +148,24 @@ pub fn set_bookmark(step: Step, is_wanted: Bool) {
 
 // This is for the followed thing. None withdraws its offer.
 pub fn set_offer(offer: MomentNumber?) {
-  (book, thing) = (reading.book, @followed)
-  @recoveries.change(all => all.get_or_insert(book.seed, Recovery {}).set_offer(book, thing, offer))
+  (book, thing, won) = (reading.book, @followed, @prizes)
+  @recoveries.change(all => {
+    edit saved_recovery = all.get_or_insert(book.seed, Recovery {})
+    saved_recovery = wins.recovery_from(won, saved_recovery)
+    saved_recovery.set_offer(book, thing, offer)
+  })
 }
 
 pub fn pick_up_at(site: Site) -> List<Possession> {
-  (book, marked) = (reading.book, @bookmarks)
-
-  // Most walks take nothing, and have nothing to save.
-  if @before_tea.waiting_at(book, marked, site).is_empty() { return [] }
-  @saved_pickups.change(all => all.get_or_insert(book.seed, Pickups {}).walk(book, marked, site))
+  var after = copy @before_tea
+  taken = after.walk(reading.book, @bookmarks, site)
+  keep(taken.map(thing => Prize.pickup(thing)))
+  taken
 }
 
 pub fn deal_at(site: Site) -> List<Dealing> {
-  (book, marked, early) = (reading.book, @bookmarks, @before_tea)
-  @recoveries.change(all => {
-    edit saved_recovery = all.get_or_insert(book.seed, Recovery {})
-    saved_recovery = early.added_to(book, saved_recovery)
-    saved_recovery.walk(book, marked, site)
-  })
+  var after = copy @recovered
+  dealt = after.walk(reading.book, @bookmarks, site)
+  keep(wins.prizes_in(after))
+  dealt
 }

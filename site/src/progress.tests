@@ -1,5 +1,5 @@
 import test_tabs { BrowserTab, TabStorageArea, css, role, wait }
-import ./helpers { bookmark, crumbs, go, in_entry, open_diary }
+import ./helpers { bookmark, crumbs, go, in_entry, is_saved, open_diary }
 
 with test_tabs
 
@@ -95,14 +95,15 @@ test "a short drag that starts on a bookmark doesn't take it out" {
 }
 
 // A test can't kill its browser, so this looks at where things are kept.
-test "all of a hunt is saved in the one area that outlasts a crash" {
+test "all of a hunt is saved where it outlasts a crash" {
   set_time_limit(120s)
   tab = open_diary()
   for day in ["5.6.6.10.28", "7.8.8.7.18"] { bookmark(tab, day) }
   go(tab, "Troll’s Bridge")
   expect tab.stored_keys(:local) == [] and tab.stored_keys(:session) == []
   expect tab.stored(:unsent, "notes")
-    == `[[1,{"bookmarks":[1148682,1707419],"is_kettle_found":true}]]`
+    == `[[1,{"bookmarks":[1148682,1707419],"is_kettle_found":false}]]`
+  expect is_saved(tab, 1, :kettle)
 }
 
 test "an earlier release's notes are kept through a change, and a bookmark that's taken out stays out" {
