@@ -246,3 +246,37 @@ test "he tells the truth about a pickup that the browser won't save" {
   expect report_from(tab, "Salt Caves") == nightcap_taken
   expect report_from(tab, "Salt Caves") == caves_empty
 }
+
+const bathtub_seen = "I saw no kettle in Crow Wood. Only my bathtub."
+const bathtub_waits = "That’s my bathtub all right, but it can wait until after tea."
+
+test "he says that the kettle's outer container can wait, once it's proved" {
+  set_time_limit(120s)
+  most: List<Str> = ["7.6.4.12.26", "8.8.4.12.22"]
+  tab = open_hunt(2, most)
+  expect report_from(tab, "Crow Wood") == bathtub_seen
+  set_bookmarks(tab, 2, most + ["9.2.1.1.14"])
+  expect report_from(tab, "Crow Wood") == "{bathtub_seen} {bathtub_waits}"
+  set_bookmarks(tab, 2, most + ["9.2.1.1.14", "5.1.8.4.15", "6.8.1.1.12"])
+  go(tab, "Crow Wood")
+  expect tab.texts(css(".ending h2")) == ["Tea at last!"]
+}
+
+test "he tells of what can wait last of all, in sight even if the notes were scrolled" {
+  set_time_limit(120s)
+  (width, height) = each((390, 800), (1024, 600))
+  tab = open_hunt(34, ["8.2.7.9.25", "8.4.8.1.11", "9.2.4.1.18", "9.4.4.8.22"])
+  tab.resize(width, height)
+  if width < 760 { tab.click("Map and bookmarks") }
+  for report in [
+    "I saw no kettle in Crow Wood. Only my spoon and my bathtub. My spoon is home.",
+    bathtub_seen,
+  ] {
+    tab.click("Crow Wood")
+    tab.click(role(:tab, "pipe"))
+    tab.scroll_by(css(".trails"), 0.0, 500.0)
+    wait(4s)
+    expect speech(tab) == "{report} {bathtub_waits}"
+    expect is_in_sight(tab, css(".speech"), width, height)
+  }
+}
