@@ -4,7 +4,10 @@ import test_tabs { BrowserTab, css, role, wait }
 import ./diary/cast { Possession }
 import ./diary/diary { Diary }
 import ./diary/dice { Seed }
+import ./hunt/recovery { left_at }
+import ./hunt/sites
 import ./hunt/trail
+import ./prose/remarks
 import ./helpers {
   bookmark, forget, go, home_now, in_entry, is_in_sight, is_saved, left_in_store, moves_on,
   open_diary, report_from, speech,
@@ -278,5 +281,39 @@ test "he tells of what can wait last of all, in sight even if the notes were scr
     wait(4s)
     expect speech(tab) == "{report} {bathtub_waits}"
     expect is_in_sight(tab, css(".speech"), width, height)
+  }
+}
+
+test "in a wild place he has a word for each proved thing, and elsewhere or for others he has none" {
+  set_time_limit(240s)
+
+  // The outer container is in a wild place in the first two, and at a neighbor's in the last.
+  (seed, is_proved) = (each(10, 16, 4), each(true, false))
+  diary = Diary(seed)
+  steps = trail.all_steps(diary)
+
+  // The hidings have no bookmarks, so he never finds the kettle.
+  marked = steps.filter(step => {
+    is_last = steps.last_where(it => it.move.possession == step.move.possession) == step
+    step.move.to is not :inside(_) and (is_proved or not is_last)
+  })
+
+  tab = open_diary("/?diary={seed}")
+  moments = marked.map(step => step.moment)
+  tab.store(:unsent, "notes", json.fill(`[[?,{"bookmarks":?}]]`, seed, moments))
+  for site in sites.all {
+    there = Possession.all.filter(it => sites.of(left_at(diary, it)) == site)
+    if site == :home or there.is_empty() { continue }
+    var expected = remarks.disappointment(site, there), ending = ""
+    for thing in there {
+      if not is_proved or site is not :wild(_) { continue }
+      if Possession.all.any(it => left_at(diary, it) == :inside(thing)) {
+        ending = " That’s my {thing.name} all right, but it can wait until after tea."
+      } else {
+        expected += " My {thing.name} is home."
+      }
+    }
+
+    expect report_from(tab, site.label()) == expected + ending
   }
 }
