@@ -16,7 +16,7 @@ It's a web page of HTML and SVG, written in Stet. Stet's pages are experimental,
 2. **Bookmark** the moment at which something moves. It joins that possession's trail, which is drawn on the map, and you get a lead to the next step.
 3. **Send the giant** to where the trail ends, by choosing it on the map. He only looks inside a thing if your bookmarks show that he tucked something into it.
 
-On the way, a walk to a wild place that doesn't find the kettle picks up whatever is lying there and is proved, as in step 4. He leaves the one thing that has the kettle in it. Neighbors give nothing back before tea.
+On the way, a walk to a wild place that doesn't find the kettle picks up whatever is lying there and is proved, as in step 4. He leaves the one thing that has the kettle in it, and says that it can wait. Neighbors give nothing back before tea.
 
 From the walk after the one that finds the kettle, he fetches the rest. One walk deals with everything at a spot, in the tabs' order.
 
@@ -72,6 +72,7 @@ In these rules, a thing is *traced* when the reader has proved that it's his, by
 
 **Before tea he picks up nothing that isn't traced, and what he picks up is home for good.**
 - Proved: a walk that doesn't find the kettle picks a thing up just when it's lying in that wild place, it's traced, and the kettle isn't in it. He keeps all that he picked up before.
+- Proved: he lists a thing as one that can wait until after tea just when it's lying in that wild place, it's traced, and the kettle is in it.
 - Proved: whatever the bookmarks are, before tea or after, he sees a pickup at Home and nowhere else. Pickups never change where or when he finds the kettle.
 - Proved: after tea a pickup counts as home and he doesn't ask for it. It costs nothing, leaves the store as it was, and brings nothing else home.
 - Only tested: what he says, that pickups open no ending or panel, and that the walk that finds the kettle picks up nothing.
@@ -126,7 +127,7 @@ Nothing is simulated from the first day onward, so the last moment costs no more
 - A possession can pass between two neighbors while it's away. The giant hears of it, and knows them both.
 - He's forgetful, so he may wear the nightcap with the kettle in it, and may look under the bed for a kettle that he has lent.
 - A thing doesn't count as moving when its container does. Once the kettle is tucked away it gets no more doodles, which would give away the hunt.
-- Before tea he leaves the kettle's outer container where it lies, even if it's proved, and says no more about it than about an unproved thing. Picking it up would carry the kettle off from the end of its trail, and bring it home without the hidings' bookmarks. The rule that the hunt is fair comes first.
+- Before tea he leaves the kettle's outer container where it lies, even if it's proved. Picking it up would carry the kettle off from the end of its trail, and bring it home without the hidings' bookmarks. The rule that the hunt is fair comes first.
 - His report of a walk stays until a bookmark or an offer changes. If he fetched something after tea, it ends with his next request, which is always under the map too.
 - A demand stays on its trail, and takes offers, even while the thing isn't proved. A refused offer stands until it's replaced or withdrawn. A demand doesn't change which trail is on show.
 - Two things can have the same best haul. Each needs its own offer, and is paid for in full.

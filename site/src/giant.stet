@@ -2,6 +2,7 @@
 import ./diary/calendar { moment_count }
 import ./diary/cast { Possession }
 import ./diary/dice { Seed }
+import ./hunt/pickups
 import ./hunt/recovery { Recovery }
 import ./hunt/search
 import ./hunt/sites { Site }
@@ -46,9 +47,11 @@ pub action send_to(site: Site) {
     }
     :only(things) => {
       taken = progress.pick_up_at(site)
-      tellings = taken.map(it => dealings.tell_pickup(reading.book, it))
+      left = pickups.left_until_tea(reading.book, progress.bookmarks, site)
+      tellings =
+        taken.map(it => dealings.tell_pickup(reading.book, it)) + left.map(remarks.postponement)
       report([remarks.disappointment(site, things)] + tellings)
-      if not taken.is_empty() { await show_speech() }
+      if not tellings.is_empty() { await show_speech() }
     }
     :sights(things) => {
       fetch_from(site, things)

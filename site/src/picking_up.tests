@@ -145,7 +145,8 @@ test "he leaves a proved bathtub that has the kettle in it, so the hunt ends whe
   proofs: List<Str> = ["7.2.3.7.8", "8.2.7.9.25", "8.4.8.1.11", "9.2.4.1.18", "9.4.4.8.22"]
   tab = open_hunt(34, proofs)
   expect report_from(tab, "Crow Wood")
-    == "I saw no kettle in Crow Wood. Only my spoon and my bathtub. My spoon is home."
+    == "I saw no kettle in Crow Wood. Only my spoon and my bathtub. My spoon is home. "
+      + bathtub_waits
   set_bookmarks(tab, 34, proofs + ["5.6.6.3.17", "7.3.9.7.14"])
   expect report_from(tab, "Home") == "I saw no kettle at home. Only my spoon."
   go(tab, "Crow Wood")

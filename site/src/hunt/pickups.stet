@@ -81,6 +81,26 @@ pub fn Pickups.walk(
   things
 }
 
+// What he knows for his at the site, and has to leave there until after tea.
+pub fn left_until_tea(diary: Diary, bookmarks: [MomentNumber], site: Site) -> List<Possession> {
+  claim every thing: Possession {
+    result.has(thing)
+      == (site is :wild(_)
+        and left_at(diary, thing) == site.whereabouts()
+        and is_proved(diary, bookmarks, thing)
+        and is_within(diary.lore(moment_count), :kettle, thing))
+  } by {
+    only_the_kettles_containers_are_left(diary, thing)
+  }
+
+  Possession.all.filter(thing => {
+    site is :wild(_)
+      and sites.of(left_at(diary, thing)) == site
+      and not can_be_picked_up(diary, thing)
+      and missing_moves(diary, bookmarks, thing) == 0
+  })
+}
+
 // After tea, a thing that he picked up counts like any other that he fetched.
 pub fn Pickups.added_to(self, diary: Diary, take since_tea: Recovery) -> Recovery {
   early = Possession.all.filter(thing => @has(diary, thing) and not since_tea.fetched.has(thing))

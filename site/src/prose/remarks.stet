@@ -27,6 +27,10 @@ pub fn disappointment(site: Site, things: [Possession]) -> Text {
   "I saw no kettle {at(site)}. Only {mine(things)}."
 }
 
+pub fn postponement(thing: Possession) -> Text {
+  "That’s my {thing.name} all right, but it can wait until after tea."
+}
+
 pub fn sights(site: Site, things: [Possession]) -> Text {
   if things.is_empty() { return "I saw nothing of mine {at(site)}." }
   "I saw {mine(things)} {at(site)}."
