@@ -112,6 +112,18 @@ test "a demand puts Offer on the decade's gains of its good, while its trail is 
   }
 }
 
+test "a reload keeps the trail and its Offer buttons, and a new tab starts with the kettle's" {
+  set_time_limit(120s)
+  tab = open_solved(1, ["9.8.3.5.18"])
+  go(tab, "Dragon’s Lair")
+  tab.click(role(:tab, "pipe"))
+  tab.visit("/?at=9.8.10.6.25")
+  tab.reload()
+  expect tab.is_visible("The trail of the pipe") and tab.is_visible(in_entry(pipe_haul, ".offer"))
+  other = open_diary(tab.address())
+  expect other.is_visible("The trail of the kettle") and other.count(css(".offer")) == 0
+}
+
 test "a wrong offer costs nothing, and the right one is paid for once" {
   set_time_limit(240s)
   tab = open_solved(1, ["9.8.3.5.18"])
