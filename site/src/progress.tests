@@ -1,5 +1,5 @@
 import test_tabs { BrowserTab, TabStorageArea, css, role, wait }
-import ./helpers { bookmark, crumbs, go, in_entry, is_saved, open_diary }
+import ./helpers { bookmark, crumbs, go, in_entry, is_saved, open_diary, open_solved }
 
 with test_tabs
 
@@ -176,4 +176,59 @@ test "an entry that can't be read doesn't hide what an earlier release saved for
   tab.store(:local, "notes", "[{second_solved}]")
   tab.store(:unsent, "notes", each(`[[2,"fum"]]`, `[[2]]`, "fum"))
   expect progress_in(tab, 2) == (2, true)
+}
+
+fn trail_title(tab: BrowserTab) -> Text { tab.texts(css(".trails h2")).join("") }
+
+test "however a trail came to be on show, a reload changes nothing that's shown" {
+  set_time_limit(120s)
+  (seed, hiding) = each((1, "5.6.6.10.28"), (2, "5.1.8.4.15"))
+  tab = open_solved(seed, [hiding])
+  other = open_diary("/?diary={seed}")
+  other.click(role(:tab, "trunk"))
+  tab.visit("/?diary={seed}&at={if seed == 1 { "8.8.2.12.15" } else { "9.9.10.10.22" }}")
+  for (target, thing) in [
+    (copy "Follow the boot", "boot"), (css(".request"), "pipe"), (copy "Bookmark", "nightcap"),
+    (role(:tab, "spoon"), "spoon"), (role(:tab, "kettle"), "kettle"),
+  ] {
+    tab.click(target)
+    shown = tab.texts(css(".side, .book"))
+    tab.reload()
+    expect trail_title(tab) == "The trail of the {thing}"
+      and tab.texts(css(".side, .book")) == shown
+  }
+
+  other.reload()
+  expect trail_title(other) == "The trail of the trunk"
+}
+
+test "another diary starts with the kettle's trail, however it's reached, and a reload keeps that" {
+  set_time_limit(120s)
+  tab = open_solved(1, [])
+  for way in ["ending", "back", "forward", "/", "/?diary=3"] {
+    tab.click(role(:tab, "pipe"))
+    match way {
+      "ending" => for button in ["Show the ending again", "Search another diary"] {
+        go(tab, button)
+      }
+      "back" => tab.back()
+      "forward" => tab.forward()
+      else => tab.visit(way)
+    }
+
+    expect trail_title(tab) == "The trail of the kettle"
+    tab.reload()
+    expect trail_title(tab) == "The trail of the kettle"
+  }
+
+  tab.click(role(:tab, "pipe"))
+  for address in ["/", "/?diary=3"] { tab.visit(address) }
+  expect trail_title(tab) == "The trail of the kettle"
+}
+
+test "a trail can be chosen though the browser won't keep it, and that needs no warning" {
+  tab = open_diary()
+  tab.set_storage_full(true)
+  tab.click(role(:tab, "pipe"))
+  expect trail_title(tab) == "The trail of the pipe" and not tab.is_visible(role(:alert))
 }
