@@ -25,7 +25,7 @@ From the walk after the one that finds the kettle, he fetches the rest. One walk
 
 The kettle's inner container comes home free with the outer. When all eight things are home there's a second ending, and a button shows the latest ending again.
 
-The address names the open passage, so it can be shared. Back, Forward and a reload return to the very lines that you were reading. Bookmarks, pickups, demands, offers and fetchings are kept in your browser, even through a crash. `?diary=2`, up to 999999, is another diary with a hunt of its own.
+The address names the open passage, so it can be shared. Back, Forward and a reload return to the very lines that you were reading. A reload keeps the trail that's on show too, while a new tab or another diary starts with the kettle's. Bookmarks, pickups, demands, offers and fetchings are kept in your browser, even through a crash. `?diary=2`, up to 999999, is another diary with a hunt of its own.
 
 ## The rules that it keeps
 

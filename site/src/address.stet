@@ -15,7 +15,7 @@ import ./zoom/camera { Camera, zoom_to_read }
 const pause = 400ms
 
 // A diary's number that makes no sense gives the first, and such a passage gives a closed book.
-live seed: Seed = Seed.of(router.query("diary")?.to_int() else 1) else 1
+pub live seed: Seed = Seed.of(router.query("diary")?.to_int() else 1) else 1
 live span = Span.from_reference(router.query("at") else "") else whole_diary
 
 live place_key = router.query("place").map(number => "place {number} {@seed} {@span.reference()}")

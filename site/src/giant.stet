@@ -108,5 +108,4 @@ task begin_each_diary_afresh {
   @standing_at = :home
   @news = none
   @is_celebrating = false
-  progress.follow(:kettle)
 }

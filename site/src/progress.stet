@@ -1,6 +1,7 @@
 // What the reader has found out so far. It's kept in the browser, for each diary.
 import json { Json }
 import storage
+import ./address
 import ./diary/cast { Possession }
 import ./diary/diary { MomentNumber }
 import ./hunt/pickups { Pickups }
@@ -117,13 +118,31 @@ pub live is_kettle_found = @prizes.has(:kettle)
 pub live things_home = @before_tea.things_home(reading.book, @since_tea, @is_kettle_found)
 pub live wanted = @recovered.wanted(reading.book)
 
+data Following { seed: Int = 1, thing: Possession = :kettle }
+Following is Json
+
+// This is the tab's own. If the browser won't store it, it still lasts until a reload.
+live following = storage.slot("trail", Following {}, area: :session, shows_notice: false)
+
 // The possession whose trail is on show.
-pub var followed = Possession.kettle
+pub live followed = if @following.value.seed == reading.book.seed {
+  @following.value.thing
+} else {
+  Possession.kettle
+}
+
 pub live followed_links = trail.links(trail.steps_of(@followed, @steps), @bookmarks)
 pub live followed_demand = @since_tea.demand(reading.book, @followed)
 pub live followed_offer = @since_tea.offer(reading.book, @followed)
 
-pub fn follow(possession: Possession) { @followed = possession }
+pub fn follow(thing: Possession) { @following.set(Following { seed: reading.book.seed, thing }) }
+
+// This goes by the address, since the book is the first diary until that has been read.
+task leave_the_trail_with_its_diary {
+  restart on address.seed
+
+  if @following.value.seed != address.seed { @following.set(Following { seed: address.seed }) }
+}
 
 fn keep(won: [Prize]) {
   for prize in won {

@@ -100,7 +100,7 @@ test "all of a hunt is saved where it outlasts a crash" {
   tab = open_diary()
   for day in ["5.6.6.10.28", "7.8.8.7.18"] { bookmark(tab, day) }
   go(tab, "Troll’s Bridge")
-  expect tab.stored_keys(:local) == [] and tab.stored_keys(:session) == []
+  expect tab.stored_keys(:local) == [] and tab.stored_keys(:session) == ["trail"]
   expect tab.stored(:unsent, "notes")
     == `[[1,{"bookmarks":[1148682,1707419],"is_kettle_found":false}]]`
   expect is_saved(tab, 1, :kettle)
