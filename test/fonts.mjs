@@ -1,0 +1,35 @@
+#!/usr/bin/env node
+// Nothing on the book is cut off or printed over anything else, at any level, in any of the fonts
+// and windows that README.md promises.
+import assert from "node:assert/strict";
+import { serve, withBrowser } from "./support/chromium.mjs";
+import { faultsAt, largeType, useFont } from "./support/layout.mjs";
+
+const site = await serve();
+
+// These have both sides of each change of layout.
+const windows = [
+  [320, 640], [344, 800], [364, 800], [390, 800], [414, 800], [457, 800], [480, 320], [543, 800],
+  [568, 320], [584, 800], [759, 479], [759, 800], [760, 800], [844, 390], [933, 700], [934, 700],
+  [1193, 700], [1194, 700], [1280, 600], [1280, 1000], [1440, 900], [1920, 1080],
+];
+
+// The first two have some of the longest sentences, and the last has the longest breadcrumbs.
+const passages = ["diary=94", "diary=98&at=2", "at=4.5", "at=4.5.2", "at=4.5.2.3", "at=7.8.8.11.22"];
+
+const faults = [];
+await Promise.all([[], [largeType]].map(flags => withBrowser(flags, async browser => {
+  await Promise.all(["Liberation Serif", "DejaVu Serif Condensed", "DejaVu Serif"].map(async font => {
+    const tab = await browser.open(site);
+    for (const passage of passages) {
+      await tab.visit(`${site}/?${passage}`);
+      if (!await useFont(tab, font)) return;
+      for (const [width, height] of windows) {
+        if (flags.includes(largeType) && width < 1280) continue;
+        const found = await faultsAt(tab, width, height);
+        if (found.length > 0) faults.push(`${font} ${flags} at ${width}x${height}, ${passage}: ${found[0]}`);
+      }
+    }
+  }));
+})));
+assert.equal(faults.length, 0, `${faults.length} pages have faults:\n${faults.sort().join("\n")}`);
