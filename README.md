@@ -101,7 +101,10 @@ In these rules, a thing is *traced* when the reader has proved that it's his, by
 **What's saved for one diary never costs another its progress.** An entry, a field, a bookmark, a pickup, a demand, an offer or a fetching that can't be read is passed over, and all the rest is kept, in an earlier release's notes too.
 - Only tested: junk of ten kinds, at every level of the notes, before and after a change. A win that can't be read is tested too.
 
-Zooming, gestures, the history and its places, the map, the layout and saving are only tested. The layout is tried in windows from 320 to 1920 pixels wide, including phones on their sides, but only with the fonts of the machine that runs the tests. Zooming with Ctrl and the wheel, which shares its code with the pinch, has only been tried by hand.
+**Every figure is whole and clear of the others,** and the zoom buttons and "In store" stay on the book. That holds for a font as wide as DejaVu Serif in windows from 320 to 1920 pixels wide, and for a minimum font size of up to 18 in windows from 1280 wide.
+- Only tested: [fonts.mjs](test/fonts.mjs) tries Liberation Serif, DejaVu Serif and DejaVu Serif Condensed at every level, in 23 windows, including phones on their sides. The map's names aren't covered, and can overlap in large type.
+
+Zooming, gestures, the history and its places, the map, the layout and saving are only tested. Zooming with Ctrl and the wheel, which shares its code with the pinch, has only been tried by hand.
 
 ## How it works
 
@@ -120,6 +123,7 @@ Nothing is simulated from the first day onward, so the last moment costs no more
 
 - The brief has years open into days. Decades and months come between here, so that no sentence opens into more than thirty.
 - A hint is vague, but true. It never says that two things changed places, that a loan made a new owner, or that one which was only tucked away went traveling.
+- In a wider font or larger type the columns widen and the lines grow, so fewer are in sight. On a phone the figures shrink to 10 pixels, and then take a second row. A narrow book has no "In store".
 - The paper always has room for a summary and one sentence. In a window that's too short for that, the page scrolls.
 - A passage that's opened by a click or a key is a step in the history at once, so Back undoes just that one. One that's scrolled into is a step if the reader stays in it for 0.4 seconds, and scrolling within a passage adds none.
 - The place within a passage is the tab's own, and the `place` in an address only names it there. Anywhere else, that address opens as it would without it. Back from a passage that was scrolled into returns to where the reader last paused.

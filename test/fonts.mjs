@@ -10,12 +10,15 @@ const site = await serve();
 // These have both sides of each change of layout.
 const windows = [
   [320, 640], [344, 800], [364, 800], [390, 800], [414, 800], [457, 800], [480, 320], [543, 800],
-  [568, 320], [584, 800], [759, 479], [759, 800], [760, 800], [844, 390], [933, 700], [934, 700],
+  [568, 320], [584, 800], [600, 900], [759, 479], [759, 800], [760, 800], [844, 390], [933, 700], [934, 700],
   [1193, 700], [1194, 700], [1280, 600], [1280, 1000], [1440, 900], [1920, 1080],
 ];
 
-// The first two have some of the longest sentences, and the last has the longest breadcrumbs.
-const passages = ["diary=94", "diary=98&at=2", "at=4.5", "at=4.5.2", "at=4.5.2.3", "at=7.8.8.11.22"];
+// The other diaries' passages have the longest sentences that were found at their levels.
+const passages = [
+  "diary=94", "diary=98&at=2", "at=4.5", "diary=117&at=4.4.9", "at=4.5.2.3", "at=7.8.8.11.22",
+  "diary=9&at=3.6.5.10.20.5",
+];
 
 const faults = [];
 await Promise.all([[], [largeType]].map(flags => withBrowser(flags, async browser => {

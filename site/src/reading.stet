@@ -17,16 +17,20 @@ live aim = if fly_to.running { @landing } else { @eye }
 // guess that was too high would pull a place near the diary's end back from it.
 var paper = (800.0, 0.0)
 
+// How high a full line comes out in the reader's font.
+var full_line_pixels = 0.0
+
 // A line is as high as lets the nine centuries fill the window. On a narrow one it has to be
 // higher, since each sentence wraps more.
 pub live is_narrow = @paper.0 < 780.0
 
-pub live line_pixels = if @is_narrow {
+pub live usual_line_pixels = if @is_narrow {
   if @paper.0 < 560.0 { 116.0 } else { 94.0 }
 } else {
   (@paper.1 / (9.0 * closed_height)).clamp(60.0, 92.0)
 }
 
+pub live line_pixels = max(@usual_line_pixels, @full_line_pixels)
 pub live window_height = @paper.1 / @line_pixels
 
 pub live level = @eye.level()
@@ -50,8 +54,9 @@ pub fn change_diary(seed: Seed) {
   address.note_stop()
 }
 
-pub fn resize(width: F64, height: F64) {
+pub fn resize(width: F64, height: F64, full_line_pixels: F64) {
   @paper = (width, height)
+  @full_line_pixels = full_line_pixels
   look_through(@eye)
 }
 

@@ -1,6 +1,10 @@
+/* These are in ch, which follows both the reader's font and their minimum font size. Declaring
+   them makes that the ch of the element that sets them, and not of each that uses them. */
+@property --date-width { syntax: "<length>"; inherits: true; initial-value: 142px }
+@property --figure-width { syntax: "<length>"; inherits: true; initial-value: 47px }
+
 .book {
-  --date-width: 142px;
-  --figure-width: 47px;
+  --figure-width: max(47px, 6.85ch + 5.8px);
   position: relative;
   container: book / inline-size;
   display: grid;
@@ -8,6 +12,8 @@
   border-radius: 3px 8px 8px 3px;
   background: var(--paper);
   color: var(--ink);
+  /* This is the figures' size. */
+  font-size: 12px;
   /* These are the edges of the pages underneath, and then the leather cover. */
   box-shadow:
     2px 1px 0 #cdb98c, 4px 2px 0 #efe3c4, 6px 3px 0 #bfa979,
@@ -29,7 +35,7 @@
   display: flex;
   align-items: center;
   justify-content: space-between;
-  height: 52px;
+  min-height: 52px;
   padding: 0 10px 0 20px;
   border-bottom: 3px double var(--rule);
 }
@@ -52,7 +58,7 @@
   align-self: stretch;
   font-size: 12px;
   font-variant-numeric: lining-nums tabular-nums;
-  line-height: 15px;
+  line-height: 1.25;
   transition: opacity 0.3s;
 
   @starting-style { opacity: 0 }
@@ -77,13 +83,15 @@
   touch-action: none;
   user-select: none;
   list-style: none;
-}
-
-/* The ledger's columns are ruled down the whole page. */
-#paper:not(.narrow-paper) {
+  /* The ledger's columns are ruled down the whole page. */
   background:
     repeating-linear-gradient(90deg, #c9785a40 0 1px, transparent 1px var(--figure-width))
     right 10px top / calc(5 * var(--figure-width)) 100% no-repeat;
+}
+
+.entry, #gauge {
+  --date-width: max(142px, 20px + 16ch);
+  font-size: 15px;
 }
 
 .entry {
@@ -142,13 +150,14 @@
   .open & { font-weight: bold }
 }
 
-.sentence {
+.sentence, #gauge p {
   margin: 0;
   padding-right: 14px;
-  font-size: clamp(15px, min(1.95cqw, 0.275 * var(--line)), 20px);
+  font-size: clamp(15px, min(1.95cqw, 0.275 * var(--usual-line)), 20px);
   line-height: 1.2;
 
-  em { color: var(--own-ink); font-weight: bold }
+  /* A bold face can sit differently, and mustn't make its row any higher. */
+  em { color: var(--own-ink); font-weight: bold; line-height: 1 }
 }
 
 .tally {
@@ -160,10 +169,41 @@
 }
 
 /* Smaller numbers have room to be larger. */
-:is(.level-year, .level-month, .level-day, .level-moment) .tally { font-size: 1.17em }
+:is(.level-year, .level-month, .level-day, .level-moment) .tally {
+  font-size: 1.17em;
+  line-height: 1.07;
+}
 
 .gained { color: var(--green-ink) }
 .lost { color: var(--red-ink) }
+
+/* This unseen line has about the longest summary, over the longest moment. No line of the paper is
+   lower than it comes out. */
+#gauge {
+  position: absolute;
+  inset: 0 0 auto;
+  display: grid;
+  padding-inline: var(--date-width) calc(5 * var(--figure-width) + 10px);
+  visibility: hidden;
+
+  .summary { grid-area: 1 / 1 }
+  .moment { grid-area: 1 / 1 / 3 }
+  div { display: none; grid-area: 2 / 1 }
+
+  .summary::before {
+    content: "Ah, the middling century when I ended 25 barrels of ale the poorer, and there was no "
+      "keeping track of my nightcap, or of three other things.";
+  }
+
+  .moment::before {
+    content: "The small folk left one cheese for me among the Standing Stones, with a note saying "
+      "NO MORE SINGING. Grinned all the way home, which frightened a shire.";
+  }
+
+  span::before { content: "+00,000\A−00,000"; white-space: pre }
+}
+
+html:has(.keeps-scrollbar) { overflow-y: scroll }
 
 /* Rows of ink, broken by gaps at two spacings, pass for writing that's too small to read. */
 .fine-print {
@@ -177,22 +217,28 @@
 
 .foot {
   display: flex;
+  flex-wrap: wrap;
   align-items: center;
   justify-content: space-between;
-  height: 42px;
+  min-height: 42px;
   padding: 0 10px 0 14px;
   border-top: 3px double var(--rule);
   color: var(--faint-ink);
   font-size: 14px;
 }
 
+/* The buttons give up their spare room before the store has to go under them. */
 .depths {
   display: flex;
+  flex: 1;
   align-items: center;
+  max-width: calc(37ch + 192px);
 }
 
 .depth {
-  padding: 3px 10px;
+  flex: auto;
+  padding: 3px 2px;
+  text-align: center;
   border-radius: 99px;
   transition: background-color 0.2s, color 0.2s;
 
@@ -204,6 +250,7 @@
   display: flex;
   align-items: center;
   gap: 6px;
+  margin-left: auto;
   white-space: nowrap;
 
   .figures { align-items: center; color: var(--ink); font-size: 14px; text-align: right }

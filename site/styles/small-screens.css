@@ -1,6 +1,8 @@
-/* On narrow paper, the date goes above its sentence and the figures go below it. */
-.narrow-paper {
-  --date-width: 14px;
+/* On narrow paper, the date goes above its sentence and the figures go below it. This is the width
+   at which reading.is_narrow changes. */
+@container book (width < 780px) {
+  #paper { background: none }
+  .entry { --date-width: 14px }
 
   .line {
     grid-template-columns: minmax(0, 1fr);
@@ -11,34 +13,50 @@
 
   .margin { display: flex; align-items: center; justify-content: space-between; padding: 0 }
   .doodles { max-width: none }
-  .doodle { height: 19px }
+  .line .doodle { height: 19px }
   .bookmark, .offer { margin: 0 }
-  .sentence { padding: 0; font-size: clamp(14px, 4.2cqw, 17px); line-height: 1.15 }
-  .figures { display: flex; gap: 7px; font-size: 12px; line-height: 12px }
+  .sentence, #gauge p { padding: 0; font-size: clamp(14px, 4.2cqw, 17px); line-height: 1.15 }
 
-  .tally {
+  .figures, #gauge div {
+    --doodle-width: 17px;
+    display: flex;
+    flex-wrap: wrap;
+    gap: 2px 7px;
+    font-size: 12px;
+    line-height: 1;
+  }
+
+  .entry .tally {
     grid-template-columns: auto auto;
     align-items: center;
     column-gap: 2px;
     padding: 0;
+    line-height: 1;
 
-    .doodle { grid-row: span 2; width: 17px; color: var(--faint-ink) }
+    .doodle { grid-row: span 2; width: var(--doodle-width); color: var(--faint-ink) }
     .sr-only + :last-child { grid-row: span 2 }
     &.blank { display: none }
   }
 
-  @container (width < 340px) {
-    .figures { gap: 2px; font-size: 10px }
-  }
+  /* It leaves room for the date, for a moment's one row of figures, and for each good's doodle. */
+  #gauge { gap: 2px; padding: 21px 8px 0 14px }
+  #gauge .moment { padding-bottom: 20px }
+  #gauge span { padding-left: calc(var(--doodle-width) + 2px) }
+}
+
+/* The figures get smaller before they take a second row. In the usual font this is 349px. */
+@container book (width < calc(34ch + 145px)) {
+  .figures, #gauge div { --doodle-width: 15px; gap: 2px; font-size: 10px }
 }
 
 /* The notes can leave the book narrow in a wide window, so this goes by the book's own width. */
 @container book (width < 520px) {
   .crumbs button + button::before { margin: 0 4px }
   .foot { padding: 0 6px; font-size: min(3.5cqw, 14px) }
-  .depths { flex: 1 }
   .depths .icon { flex: none; width: 28px; min-width: 0; padding-inline: 0 }
-  .depth { flex: auto; padding-inline: 2px; text-align: center }
+
+  /* These fill the book's width, so a wider font is scaled to the width of the usual one. */
+  .crumbs, .depths { font-size-adjust: ch-width 0.5 }
 }
 
 .desk > .segmented { display: none }
@@ -69,12 +87,12 @@
 
   .speech { padding: 5px 10px; font-size: 14px; line-height: 1.15 }
   .book { box-shadow: 2px 1px 0 #cdb98c, 1px 0 0 4px #5d2b1a }
-  .running-head { height: 46px; padding-left: 14px }
+  .running-head { min-height: 46px; padding-left: 14px }
   .crumbs { font-size: min(4.4cqw, 14px); line-height: 1.35 }
-  .foot { padding: 0 6px; font-size: min(3.5vw, 14px) }
-  .depths { flex: 1; justify-content: space-between }
+  .foot { padding: 0 6px; font-size: min(3.8cqw, 14px) }
+  .depths { max-width: none }
   .depths .icon { display: none }
-  .depth { padding: 6px 1.4vw }
+  .depth { padding-block: 6px }
   .ribbon, .ribbon:is(.followed, :hover, :focus-visible) { width: 15px }
 }
 
@@ -87,9 +105,9 @@
   }
 
   .book, .notes { grid-area: 1 / 2 / 3 }
-  .running-head, .foot { height: 38px }
+  .running-head, .foot { min-height: 38px }
   .crumbs { line-height: 1.2 }
-  .depth { flex: auto; padding: 3px 2px; text-align: center }
+  .depth { padding-block: 3px }
   .desk > .segmented { grid-area: 2 / 1; flex-direction: column; justify-self: stretch }
 
   .greeting {

@@ -74,7 +74,10 @@ class Browser {
   async send(method, params = {}, sessionId) {
     const id = ++this.#lastId;
     this.process.stdio[3].write(JSON.stringify({ id, method, params, sessionId }) + "\0");
-    const reply = await new Promise(resolve => this.#waiting.set(id, resolve));
+    const reply = await Promise.race([
+      new Promise(resolve => this.#waiting.set(id, resolve)),
+      sleep(60_000, { error: { message: "no answer, so the page may have hung" } }, { ref: false }),
+    ]);
     if (reply.error) throw new Error(`${method}: ${reply.error.message}`);
     return reply.result;
   }

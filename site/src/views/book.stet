@@ -9,7 +9,7 @@ import ./drawings { GoodDoodle }
 import ./paper { Paper }
 
 pub view Book() {
-  <main class="book">
+  <main class="book" style.--usual-line="{reading.usual_line_pixels}px">
     <header class="running-head">
       <Breadcrumbs/>
       if not reading.is_narrow { <ColumnHeads/> }
