@@ -76,11 +76,34 @@ test "notes that can't be read don't stop the hunt" {
   expect tab.count(css(".ribbon")) == 1
 }
 
+// This fails if anything else is there.
+fn press_middle(tab: BrowserTab, target: Str) {
+  box = tab.bounding_box(target)
+  tab.point_at(target, box.width / 2.0, box.height / 2.0)
+  tab.pointer_down()
+  tab.pointer_up()
+  wait(4s)
+}
+
 test "a ribbon is as far down the book as its moment is through the diary" {
   tab = open_diary()
   bookmark(tab, "7.8.8.7.18")
   (edge, ribbon) = (tab.bounding_box(css(".book")), tab.bounding_box(css(".ribbon")))
   expect ((ribbon.y - edge.y) / edge.height).is_near(678.0 / 900.0, 0.05)
+}
+
+test "a press on the middle of either of two ribbons that are years apart opens its own year" {
+  set_time_limit(120s)
+  (width, height) = each((1280, 800), (390, 800))
+  tab = open_diary()
+  for day in ["1.3.2.4.5", "1.3.5.1.3"] { bookmark(tab, day) }
+  tab.resize(width, height)
+  (nightcap, kettle) = (css(".ribbon.ink-nightcap"), css(".ribbon.ink-kettle"))
+  expect tab.bounding_box(nightcap).y < tab.bounding_box(kettle).y
+  for (ribbon, year) in [(nightcap, "Year 22"), (kettle, "Year 25")] {
+    press_middle(tab, ribbon)
+    expect crumbs(tab).contains("> {year} >")
+  }
 }
 
 test "a short drag that starts on a bookmark doesn't take it out" {
