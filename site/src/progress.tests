@@ -1,4 +1,7 @@
+import json
 import test_tabs { BrowserTab, TabStorageArea, css, role, wait }
+import ./diary/calendar { Span }
+import ./diary/diary { Diary }
 import ./helpers { bookmark, crumbs, go, in_entry, is_saved, open_diary, open_solved }
 
 with test_tabs
@@ -103,6 +106,37 @@ test "a press on the middle of either of two ribbons that are years apart opens 
   for (ribbon, year) in [(nightcap, "Year 22"), (kettle, "Year 25")] {
     press_middle(tab, ribbon)
     expect crumbs(tab).contains("> {year} >")
+  }
+}
+
+test "however many ribbons there are, each is in its place and opens its own moment" {
+  set_time_limit(240s)
+  (seed, every_nth, width, height) =
+    each((1, 1, 1280, 800), (1, 1, 390, 800), (1, 1, 844, 390), (2, 1, 568, 320), (3, 3, 1280, 800))
+  moments = trail.all_steps(Diary(seed)).chunks(every_nth).map(steps => steps[0].moment)
+  tab = open_diary("/?diary={seed}")
+  tab.set_reduced_motion(true)
+  tab.store(:unsent, "notes", json.fill(`[[?,{"bookmarks":?}]]`, seed, moments))
+  tab.resize(width, height)
+  wait(1s)
+  (book, ribbons) = (tab.bounding_box(css(".book")), tab.bounding_boxes(css(".ribbon")))
+  places = moments.map(it => book.y + 20.0 + (book.height - 60.0) * F64(it) / 2_268_000.0)
+  expect ribbons.size == moments.size
+
+  // Going upward puts the next ribbon under the last one's tooltip.
+  for i, ribbon in reverse ribbons {
+    expect ribbon.x.is_near(book.x + book.width, 0.5) and ribbon.height >= 3.0
+    expect book.y <= ribbon.y and ribbon.y + ribbon.height <= book.y + book.height
+    if i > 0 {
+      expect ribbons[i - 1].y + ribbons[i - 1].height < ribbon.y + 0.1
+    }
+
+    if places.count(it => it.is_near(places[i], 14.1)) == 1 {
+      expect ribbon.y.is_near(places[i], 0.1) and ribbon.height.is_near(14.0, 0.1)
+    }
+
+    press_middle(tab, css(".ribbon:nth-child({i + 1})"))
+    expect tab.is_visible(in_entry(Span.around(moments[i], :moment).reference(), ".bookmark"))
   }
 }
 
