@@ -101,6 +101,10 @@ In these rules, a thing is *traced* when the reader has proved that it's his, by
 **What's saved for one diary never costs another its progress.** An entry, a field, a bookmark, a pickup, a demand, an offer or a fetching that can't be read is passed over, and all the rest is kept, in an earlier release's notes too.
 - Only tested: junk of ten kinds, at every level of the notes, before and after a change. A win that can't be read is tested too.
 
+**A press on the middle of a ribbon goes to its own bookmark.**
+- Proved: for any bookmarks in the diary's order, the ribbons' places are in that order, on the book's edge and clear of each other. One that wouldn't overlap another keeps its own place and its full thickness ([ribbons.stet](site/src/hunt/ribbons.stet)).
+- Only tested: that the page draws them there, that a thinned one is still thick enough to press, and where a press leads.
+
 **Every figure is whole and clear of the others,** and the zoom buttons and "In store" stay on the book. That holds for a font as wide as DejaVu Serif in windows from 320 to 1920 pixels wide, and for a minimum font size of up to 18 in windows from 1280 wide.
 - Only tested: [fonts.mjs](test/fonts.mjs) tries Liberation Serif, DejaVu Serif and DejaVu Serif Condensed at every level, in 23 windows, including phones on their sides. The map's names aren't covered, and can overlap in large type.
 
@@ -114,7 +118,7 @@ Nothing is simulated from the first day onward, so the last moment costs no more
 |-|-|
 | diary/ | The facts. The totals of goods for a whole lifetime are settled first, and halved until a day is reached. The few dozen turns, such as a meeting or a loan, are plotted in advance. A moment's event is whatever explains the change across it. |
 | prose/ | The grammar that puts those facts into words. |
-| hunt/ | Trails, leads and the search for the kettle, and the proofs, pickups, demands and payments that bring the rest home. |
+| hunt/ | Trails, ribbons, leads and the search for the kettle, the proofs, pickups, demands and payments that bring the rest home, and the wins that are saved. |
 | zoom/ | Where each sentence goes at any zoom, and the flights between passages. |
 | the top | The page's state: `reading`, `address`, `progress` and `giant`. |
 | views/ | The markup and the drawings. Their styles are in site/styles. |
@@ -124,6 +128,7 @@ Nothing is simulated from the first day onward, so the last moment costs no more
 - The brief has years open into days. Decades and months come between here, so that no sentence opens into more than thirty.
 - A hint is vague, but true. It never says that two things changed places, that a loan made a new owner, or that one which was only tucked away went traveling.
 - In a wider font or larger type the columns widen and the lines grow, so fewer are in sight. On a phone the figures shrink to 10 pixels, and then take a second row. A narrow book has no "In store".
+- Ribbons that would overlap spread out evenly, up to halfway to the next, and grow thinner only if that isn't room enough.
 - The paper always has room for a summary and one sentence. In a window that's too short for that, the page scrolls.
 - A passage that's opened by a click or a key is a step in the history at once, so Back undoes just that one. One that's scrolled into is a step if the reader stays in it for 0.4 seconds, and scrolling within a passage adds none.
 - The place within a passage is the tab's own, and the `place` in an address only names it there. Anywhere else, that address opens as it would without it. Back from a passage that was scrolled into returns to where the reader last paused.

@@ -119,7 +119,6 @@
 .ribbon {
   position: absolute;
   width: 24px;
-  height: 14px;
   border-radius: 0;
   background: linear-gradient(90deg, #0006, transparent 8px), var(--own-ink);
   clip-path: polygon(0 0, 100% 0, calc(100% - 6px) 50%, 100% 100%, 0 100%);

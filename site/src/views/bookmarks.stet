@@ -1,8 +1,10 @@
 // The trail of each possession, and the ribbons that mark it in the book.
 import icons { Icon }
+import page
 import widgets/tabs
 import ../diary/calendar { Span, moment_count }
 import ../diary/cast { Possession }
+import ../hunt/ribbons { Thickness }
 import ../hunt/trail { Link, Step }
 import ../progress
 import ../prose/dates
@@ -102,15 +104,31 @@ pub view BookmarkButton(step: Step, ...button) {
   </button>
 }
 
-// Each sticks out of the book's edge, as far down as its moment is through the diary.
+const ribbon_pixels = 14.0
+
+// Each sticks out of the book's edge, about as far down as its moment is through the diary.
 pub view Ribbons() {
+  var thickness: Thickness = 1
+  live marked = progress.steps.filter(step => progress.bookmarks.has(step.moment))
+  live places = ribbons.lay_out(@marked.map(step => step.moment), @thickness)
+
+  task follow_size {
+    await page.watch_rect(".ribbons", box => {
+      if box is some(edge) and edge.height > ribbon_pixels {
+        @thickness =
+          (F64(moment_count) * ribbon_pixels / edge.height).to_int_clamped(1, moment_count)
+      }
+    })
+  }
+
   <div class="ribbons">
-    for step in progress.steps if progress.bookmarks.has(step.moment) {
+    for i, step in @marked {
       label = "The {step.move.possession.name}: {dates.full(span_of(step))}"
       <button
         class="plain ribbon ink-{step.move.possession.name}"
         class.followed={step.concerns(progress.followed)}
-        style.top="{100.0 * F64(step.moment) / F64(moment_count)}%"
+        style.top="{percent_of_edge(@places[i].top)}%"
+        style.height="{percent_of_edge(@places[i].bottom - @places[i].top)}%"
         aria-label={label}
         data-tip={label}
         on.click={reading.turn_to(span_of(step))}
@@ -118,3 +136,5 @@ pub view Ribbons() {
     }
   </div>
 }
+
+fn percent_of_edge(moments: Int) -> F64 { 100.0 * F64(moments) / F64(moment_count) }
