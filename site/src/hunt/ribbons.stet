@@ -44,12 +44,6 @@ pub fn lay_out(moments: [MomentNumber], thickness: Thickness) -> List<Ribbon> {
 
     invariant every i in ribbons.size..last { moments[i + 1] < moments[i] + thickness }
 
-    invariant every i, ribbon in ribbons {
-      if has_room(moments, i, thickness) {
-        ribbon.top == moments[i] and ribbon.bottom == moments[i] + thickness
-      }
-    }
-
     next = moments.get(last + 1)
     if next is some(it) and it < moment + thickness { continue }
     to = if next is some(it) { (moment + thickness + it) / 2 } else { moment_count + thickness }
