@@ -2,8 +2,9 @@
 // Walks of every kind end at the same instant, several to a diary and some for the same thing,
 // while another tab adds a bookmark. All that they won is in every tab, and outlasts a crash.
 import assert from "node:assert/strict";
+import { setTimeout as sleep } from "node:timers/promises";
 import { withBrowser } from "./support/chromium.mjs";
-import { household, offer, openDiary, site, walk, walkTogether } from "./support/play.mjs";
+import { household, offer, openDiary, site, soon, walk, walkTogether } from "./support/play.mjs";
 
 const hunts = {
   1: ["5.6.6.10.28", "7.8.8.7.18", "8.8.2.12.15", "9.8.3.5.18", "7.5.5.11.27", "8.3.5.8.29",
@@ -51,8 +52,10 @@ await withBrowser([], async browser => {
   const walkers = [];
   for (const [diary, landmark] of walks) walkers.push([await openDiary(browser, diary), landmark]);
   await Promise.all([walkTogether(walkers), tab.press(".bookmark", "", Date.now() + 1700)]);
-  await Promise.all(walks.map(([diary], i) => checks[diary](walkers[i][0])));
+  await Promise.all(walks.map(([diary], i) => soon(() => checks[diary](walkers[i][0]))));
 
+  // A bookmark is copied to the disk a moment after it's pressed.
+  await sleep(2000);
   await browser.kill();
   browser.start();
   for (const [diary, check] of Object.entries(checks)) {

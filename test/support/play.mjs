@@ -18,14 +18,26 @@ export async function openDiary(browser, diary, days = []) {
 export async function walk(tab, landmark, time) {
   await tab.press(".landmark", landmark, time);
   await tab.until(() => document.querySelector(".walking") === null);
+
+  // The page asks before it's left, for as long as a save is under way.
+  await tab.until(() => dispatchEvent(new Event("beforeunload", { cancelable: true })));
   return (await tab.texts(".speech"))[0];
 }
 
-// Each walk is a tab and a landmark. They end together, and are given a moment to be saved.
+// Each walk is a tab and a landmark. They end together.
 export async function walkTogether(walks) {
   const time = Date.now() + 300;
   await Promise.all(walks.map(([tab, landmark]) => walk(tab, landmark, time)));
-  await sleep(1000);
+}
+
+// It takes a tab a moment to hear of another's save, and longer on a busy machine.
+export async function soon(check) {
+  for (const deadline = Date.now() + 10_000; Date.now() < deadline; await sleep(100)) {
+    try {
+      return await check();
+    } catch {}
+  }
+  await check();
 }
 
 export async function offer(tab, diary, thing, moment) {
