@@ -95,8 +95,8 @@ In these rules, a thing is *traced* when the reader has proved that it's his, by
 - Only tested: [editions.tests](site/src/diary/editions.tests) has checksums of every turn in 2,000 diaries, and of a sample of the events, figures and words in ten. The moments' words have one of their own, since only summaries may be reworded.
 
 **All that a walk wins stays won, whatever other tabs do.** A *win* is the finding of the kettle, a pickup, a demand or a fetching. Each is saved by itself ([wins.stet](site/src/hunt/wins.stet)).
-- Proved: no two different wins are saved under the same name. A pickup, a demand or a fetching counts just when it's among the diary's wins or an earlier release saved it, whatever else has been saved.
-- Only tested: that every tab agrees on the order of the payments, and that a walk which has heard of the others comes after them. [many-tabs.mjs](test/many-tabs.mjs) ends eight walks at one instant in a real browser, and then kills it.
+- Proved: two different wins never have the same key to be saved under. A pickup, a demand or a fetching is read back just when it's among the diary's wins or was saved the earlier way, whatever else has been saved.
+- Only tested: that each win is saved, that the kettle's is read back, that every tab agrees on the order of the payments, and that a walk which has heard of the others comes after them. [many-tabs.mjs](test/many-tabs.mjs) ends eight walks at one instant in a real browser, and then kills it.
 
 **What's saved for one diary never costs another its progress.** An entry, a field, a bookmark, a pickup, a demand, an offer or a fetching that can't be read is passed over, and all the rest is kept, in an earlier release's notes too.
 - Only tested: junk of ten kinds, at every level of the notes, before and after a change. A win that can't be read is tested too.
@@ -128,6 +128,7 @@ Nothing is simulated from the first day onward, so the last moment costs no more
 - The brief has years open into days. Decades and months come between here, so that no sentence opens into more than thirty.
 - A hint is vague, but true. It never says that two things changed places, that a loan made a new owner, or that one which was only tucked away went traveling.
 - In a wider font or larger type the columns widen and the lines grow, so fewer are in sight. On a phone the figures shrink to 10 pixels, and then take a second row. A narrow book has no "In store".
+- The trail on show is the tab's own, so it also stays when another address in the same diary is opened there.
 - Ribbons that would overlap spread out evenly, up to halfway to the next, and grow thinner only if that isn't room enough.
 - The paper always has room for a summary and one sentence. In a window that's too short for that, the page scrolls.
 - A passage that's opened by a click or a key is a step in the history at once, so Back undoes just that one. One that's scrolled into is a step if the reader stays in it for 0.4 seconds, and scrolling within a passage adds none.

@@ -31,7 +31,7 @@ pub fn Pickups.has(self, diary: Diary, thing: Possession) -> Bool {
 }
 
 // What he would take from the site, in the tabs' order.
-pub fn Pickups.waiting_at(
+fn Pickups.waiting_at(
   self,
   diary: Diary,
   bookmarks: [MomentNumber],
