@@ -1,5 +1,5 @@
 import test_tabs { BrowserTab, becomes_true, css, wait }
-import ./helpers { crumbs, flick, go, in_entry, open_diary, paper_target }
+import ./helpers { crumbs, flick, go, in_entry, moves_on, open_diary, paper_target, set_bookmarks }
 
 with test_tabs
 
@@ -60,7 +60,7 @@ test "however a passage is opened, and however soon Back is pressed, it undoes j
   set_time_limit(240s)
   delay = each(0ms, 399ms, 4s)
   tab = open_diary("/?at=2")
-  tab.store(:unsent, "notes", `[[1,{"bookmarks":[1148682],"is_kettle_found":true}]]`)
+  set_bookmarks(tab, 1, moves_on(1, ["5.6.6.10.28"]), is_kettle_found: true)
   go(tab, "Years 111–120")
   tab.press("pagedown")
   before = title_and_crumbs(tab)

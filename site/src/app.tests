@@ -1,9 +1,10 @@
-import json
 import test_tabs { BoundingBox, BrowserTab, css, wait }
-import ./diary/calendar { Span }
 import ./diary/diary { Diary }
 import ./diary/ledger { Good }
-import ./helpers { bookmark, crumbs, forget, go, in_entry, is_inside, open_diary }
+import ./helpers {
+  crumbs, forget, go, in_entry, is_inside, moves_on, open_diary, set_bookmarks, show_map, span_at,
+  window_box,
+}
 import ./prose/passage
 
 with test_tabs
@@ -63,7 +64,7 @@ test "the page shows each passage as it's written, and only a move can be bookma
   tab.resize(1280, 3600)
   for reference in ["5", "5.3.8", "5.3.8.11.7", "9.10.1.12.30"] {
     tab.visit("/?diary=999999&at={reference}")
-    summary = Span.from_reference(reference) else panic("no such passage")
+    summary = span_at(reference)
     for span in [summary] + summary.parts() {
       written = passage.write(diary, span)
       var figures = ""
@@ -148,9 +149,9 @@ test "the book's controls stay on the book, whatever the size of the window" {
   for (width, height) in windows {
     tab.resize(width, height)
     wait(1s)
-    whole_window = BoundingBox { x: 0.0, y: 0.0, width: F64(width), height: F64(height) }
     cover = tab.bounding_box(css(".book"))
-    expect is_inside(cover, whole_window) and not tab.overflows_horizontally(css("html"))
+    expect is_inside(cover, window_box(width, height))
+      and not tab.overflows_horizontally(css("html"))
     if width >= 760 { expect is_inside(tab.bounding_box("Zoom in"), cover) }
     for strip in [".running-head", ".foot"] {
       room = tab.bounding_box(css(strip))
@@ -196,8 +197,7 @@ test "the desk fills every window, however far the page is scrolled" {
     tab.resize(width, height)
     wait(1s)
     tab.scroll_by(css(if width < 760 { ".segmented" } else { ".foot" }), 0.0, 2000.0)
-    whole_window = BoundingBox { x: 0.0, y: 0.0, width: F64(width), height: F64(height) }
-    expect is_inside(whole_window, tab.bounding_box(css(".desk")))
+    expect is_inside(window_box(width, height), tab.bounding_box(css(".desk")))
   }
 }
 
@@ -220,7 +220,7 @@ test "the hunt can be won on a phone on its side" {
     tab.click("Bookmark")
   }
 
-  if width < 760 { tab.click("Map and bookmarks") }
+  show_map(tab, width)
   go(tab, "Troll’s Bridge")
   expect tab.count(css(".ending li")) == 3
   tab.click("Keep reading")
@@ -277,13 +277,13 @@ test "each dialog opens with its title in sight, even if it's higher than the wi
   set_time_limit(120s)
   (opener, is_found) =
     each(("How to play", false), ("Troll’s Bridge", false), ("Show the ending again", true))
-  notes = json.fill(`[[1,{"bookmarks":[1148682,1707419],"is_kettle_found":?}]]`, is_found)
+  hidings = moves_on(1, ["5.6.6.10.28", "7.8.8.7.18"])
   tab = open_diary("/?at=7.8.8.7.18")
   for (width, height) in [(320, 568), (360, 320), (568, 320), (844, 390)] {
-    tab.store(:unsent, "notes", notes)
+    set_bookmarks(tab, 1, hidings, is_kettle_found: is_found)
     forget(tab, 1, [:kettle])
     tab.resize(width, height)
-    if width < 760 { tab.click("Map and bookmarks") }
+    show_map(tab, width)
     go(tab, opener)
     expect is_inside(tab.bounding_box(css("dialog h2")), tab.bounding_box(css("dialog")))
     tab.press("escape")
@@ -327,7 +327,6 @@ fn is_readable(tab: BrowserTab, reference: Str) -> Bool {
 test "a link to any moment shows the whole of it, in any window" {
   set_time_limit(240s)
   (width, height) = each((320, 568), (360, 320), (568, 320), (320, 200), (1366, 768))
-  whole_window = BoundingBox { x: 0.0, y: 0.0, width: F64(width), height: F64(height) }
   tab = open_diary()
   tab.resize(width, height)
   one_day = List.filled_by(7, i => "5.6.6.10.28.{i + 1}")
@@ -336,7 +335,7 @@ test "a link to any moment shows the whole of it, in any window" {
     wait(1s)
     expect is_readable(tab, reference)
     boxes = tab.bounding_boxes(in_entry(reference, ":is(.line, .sentence, button)"))
-    expect boxes.all(box => is_inside(box, whole_window))
+    expect boxes.all(box => is_inside(box, window_box(width, height)))
   }
 }
 
@@ -351,7 +350,7 @@ test "a link to a moment is just one step in the history" {
 
 test "a month's days read the same after a zoom as after a link" {
   set_time_limit(120s)
-  month = Span.from_reference("5.6.6.10") else panic("no such passage")
+  month = span_at("5.6.6.10")
   written = month.parts().map(day => passage.write(Diary(1), day).text)
   days = css(".level-day[data-at^='5.6.6.10.'] .sentence")
   tab = open_diary()

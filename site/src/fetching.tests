@@ -3,8 +3,9 @@ import json
 import test_tabs { BrowserTab, css, role, wait }
 import ./diary/cast { Possession }
 import ./helpers {
-  bookmark, crumbs, file_of, forget, go, is_saved, home_now, in_entry, is_in_sight, is_inside,
-  left_in_store, moment_at, open_diary, open_solved, report_from, speech,
+  bookmark, crumbs, file_of, forget, go, home_now, in_entry, is_in_sight, is_inside, is_saved,
+  left_in_store, moment_at, offer, offer_shown, open_diary, open_solved, pipe_haul, pipe_offered,
+  report_from, show_map, speech, turn_to,
 }
 
 with test_tabs
@@ -38,8 +39,7 @@ test "the walk that finds the kettle brings only that, and the next brings both 
   set_time_limit(240s)
   tab = open_diary()
   for day in ["5.1.8.4.15", "6.8.1.1.12", "7.6.4.12.26", "8.8.4.12.22", "9.2.1.1.14"] {
-    tab.visit("/?diary=2&at={day}")
-    tab.click("Bookmark")
+    bookmark(tab, day, seed: 2)
   }
 
   go(tab, "Crow Wood")
@@ -73,24 +73,10 @@ test "a fetched thing stays at home, whatever becomes of the notes" {
   expect report_from(tab, "Salt Caves") == "I saw nothing of mine in the Salt Caves."
 }
 
-// Opens a moment with the thing's trail on show, and returns where its Offer button would be.
-fn turn_to(tab: BrowserTab, thing: Str, moment: Str) -> Text {
-  tab.visit("/?at={moment}")
-  tab.click(role(:tab, thing))
-  expect tab.is_visible(in_entry(moment, ".sentence"))
-  in_entry(moment, ".offer")
-}
-
-fn offer(tab: BrowserTab, thing: Str, moment: Str) { tab.click(turn_to(tab, thing, moment)) }
-
-fn offer_shown(tab: BrowserTab) -> Text { tab.texts(css(".offered")).join("") }
-
 const pipe_seen = "I saw my pipe at the Old Dragon’s. "
 
 const pipe_demanded =
   pipe_seen + "For the pipe, she demands my best haul of sheep in Years 871–880."
-
-const pipe_haul = "9.8.10.6.25.2"
 
 test "a demand puts Offer on the decade's gains of its good, while its trail is on show" {
   set_time_limit(240s)
@@ -196,7 +182,7 @@ test "what's home, the store and a demand all fit the narrowest notes" {
   tab.click("“Now, where’s my nightcap?”")
   for width in [760, 320] {
     tab.resize(width, 600)
-    if width < 760 { tab.click("Map and bookmarks") }
+    show_map(tab, width)
     expect tab.is_visible(css(".offered .link"))
     expect not tab.overflows_horizontally(css("html, .at-hand, .household p, .demand p"))
   }
@@ -240,8 +226,7 @@ test "the last thing home opens the second ending, once" {
 
 test "tabs that send him at once pay once, and keep each other's fetchings" {
   set_time_limit(120s)
-  offered = json.fill(`{"offers":[["pipe",?]]}`, moment_at(pipe_haul))
-  first = open_solved(1, ["9.8.3.5.18", "8.8.2.12.15"], recovery: offered)
+  first = open_solved(1, ["9.8.3.5.18", "8.8.2.12.15"], recovery: pipe_offered)
   (second, third) = (open_diary(), open_diary())
   first.click("Dragon’s Lair")
   second.click("Dragon’s Lair")
@@ -373,7 +358,7 @@ test "his longest report is in sight, even if the notes were scrolled" {
   (width, height) = each((320, 568), (390, 800), (1024, 600))
   tab = open_solved(377_364, [])
   tab.resize(width, height)
-  if width < 760 { tab.click("Map and bookmarks") }
+  show_map(tab, width)
   tab.click("Dragon’s Lair")
   tab.click(role(:tab, "pipe"))
   tab.scroll_by(css(".household"), 0.0, 500.0)
@@ -402,8 +387,7 @@ test "a moment with an Offer fits its line, and a drag that starts on the Offer 
 }
 
 test "he tells the truth about a payment that the browser won't save" {
-  offered = json.fill(`{"offers":[["pipe",?]]}`, moment_at(pipe_haul))
-  tab = open_solved(1, ["9.8.3.5.18"], recovery: offered)
+  tab = open_solved(1, ["9.8.3.5.18"], recovery: pipe_offered)
   tab.set_storage_full(true)
   expect report_from(tab, "Dragon’s Lair").contains("I paid six sheep, and my pipe is home.")
   expect left_in_store(tab) == "37, 75, 77, 67, 61"

@@ -1,9 +1,9 @@
-import json
 import test_tabs { BrowserTab, TabStorageArea, css, open_tab, role, wait }
 import ./diary/cast { Possession }
 import ./diary/diary { Diary }
-import ./hunt/trail
-import ./helpers { bookmark, crumbs, go, in_entry, open_diary, report_from, speech }
+import ./helpers {
+  bookmark, crumbs, every_move, go, in_entry, open_diary, report_from, set_bookmarks, speech,
+}
 
 with test_tabs
 
@@ -105,11 +105,7 @@ test "he stops short of the kettle while either hiding has no bookmark" {
 test "a hunt in the second diary is saved for that diary alone" {
   set_time_limit(120s)
   tab = open_diary()
-  for day in ["5.1.8.4.15", "6.8.1.1.12"] {
-    tab.visit("/?diary=2&at={day}")
-    tab.click("Bookmark")
-  }
-
+  for day in ["5.1.8.4.15", "6.8.1.1.12"] { bookmark(tab, day, seed: 2) }
   go(tab, "Crow Wood")
   tab.reload()
   expect speech(tab).starts_with("Tea at last!") and tab.count(css(".ribbon")) == 2
@@ -145,12 +141,9 @@ test "a kettle that's been found stays at home, whatever happens to the bookmark
 test "in a solved diary, he names just what's in the open at each spot, and the kettle at home" {
   set_time_limit(120s)
   (seed, is_bookmarked) = each((1, false), (2, true), (999_999, true))
-  book = Diary(seed)
-  today = book.lore(moment_count)
-  moments = trail.all_steps(book).filter(_ => is_bookmarked).map(step => step.moment)
+  today = Diary(seed).lore(moment_count)
   tab = open_diary("/?diary={seed}")
-  solved = json.fill(`[[?,{"bookmarks":?,"is_kettle_found":true}]]`, seed, moments)
-  tab.store(:unsent, "notes", solved)
+  set_bookmarks(tab, seed, every_move(seed).filter(_ => is_bookmarked), is_kettle_found: true)
   for site in sites.all {
     // He goes on to say what he did about them. Home comes first, before anything is fetched.
     report = report_from(tab, site.label())

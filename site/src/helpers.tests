@@ -1,5 +1,5 @@
 import json
-import test_tabs { BoundingBox, BrowserTab, css, open_tab, wait }
+import test_tabs { BoundingBox, BrowserTab, css, open_tab, role, wait }
 import ./diary/calendar { Span }
 import ./diary/cast { Possession }
 import ./diary/diary { Diary, MomentNumber }
@@ -26,8 +26,8 @@ pub fn go(tab: BrowserTab, target: Str) {
 pub fn crumbs(tab: BrowserTab) -> Text { tab.texts(css(".crumbs button")).join(" > ") }
 
 // Bookmarks the move that happens on the day that has this reference.
-pub fn bookmark(tab: BrowserTab, day: Str) {
-  tab.visit("/?at={day}")
+pub fn bookmark(tab: BrowserTab, day: Str, seed: Seed = 1) {
+  tab.visit("/?diary={seed}&at={day}")
   tab.click("Bookmark")
 }
 
@@ -44,16 +44,41 @@ pub fn flick(tab: BrowserTab) {
   tab.finger_up()
 }
 
-pub fn moment_at(reference: Str) -> MomentNumber {
-  (Span.from_reference(reference) else panic("no such passage")).start()
+pub fn span_at(reference: Str) -> Span {
+  Span.from_reference(reference) else panic("no such passage")
+}
+
+pub fn moment_at(reference: Str) -> MomentNumber { span_at(reference).start() }
+
+pub fn every_move(seed: Seed) -> List<MomentNumber> {
+  trail.all_steps(Diary(seed)).map(step => step.moment)
 }
 
 // The moments of the moves that happen on these days.
 pub fn moves_on(seed: Seed, days: [Str]) -> List<MomentNumber> {
-  moments = trail.all_steps(Diary(seed)).map(step => step.moment)
+  moments = every_move(seed)
   days.map(day => {
     moments.first_where(it => Span.around(it, :day).reference() == day) else panic("nothing moved")
   })
+}
+
+// Opens a moment with the thing's trail on show, and returns where its Offer button would be.
+pub fn turn_to(tab: BrowserTab, thing: Str, moment: Str, seed: Seed = 1) -> Text {
+  tab.visit("/?diary={seed}&at={moment}")
+  tab.click(role(:tab, thing))
+  expect tab.is_visible(in_entry(moment, ".sentence"))
+  in_entry(moment, ".offer")
+}
+
+pub fn offer(tab: BrowserTab, thing: Str, moment: Str, seed: Seed = 1) {
+  tab.click(turn_to(tab, thing, moment, seed: seed))
+}
+
+pub fn offer_shown(tab: BrowserTab) -> Text { tab.texts(css(".offered")).join("") }
+
+// A phone shows the book or the map, and a wider window shows both already.
+pub fn show_map(tab: BrowserTab, width: Int) {
+  if width < 760 { tab.click("Map and bookmarks") }
 }
 
 pub fn speech(tab: BrowserTab) -> Text { tab.texts(css(".speech")).join("") }
@@ -69,14 +94,36 @@ pub fn home_now(tab: BrowserTab) -> List<Possession> {
 
 pub fn left_in_store(tab: BrowserTab) -> Text { tab.texts(css(".left-in-store b")).join(", ") }
 
-// Opens a diary whose kettle has been found, with bookmarks on the moves of these days.
-pub fn open_solved(seed: Seed, days: [Str], recovery: Str = `{}`) -> BrowserTab {
+// Saves these bookmarks in place of all others, as another tab might, which is quicker than
+// pressing.
+pub fn set_bookmarks(
+  tab: BrowserTab,
+  seed: Seed,
+  moments: [MomentNumber],
+  is_kettle_found: Bool = false,
+) {
+  text = json.fill(`[[?,{"bookmarks":?,"is_kettle_found":?}]]`, seed, moments, is_kettle_found)
+  tab.store(:unsent, "notes", text)
+}
+
+// Opens a diary that has bookmarks on the moves of these days.
+pub fn open_hunt(seed: Seed, days: [Str], is_kettle_found: Bool = false) -> BrowserTab {
   tab = open_diary("/?diary={seed}")
-  notes = json.fill(`[[?,{"bookmarks":?,"is_kettle_found":true}]]`, seed, moves_on(seed, days))
-  tab.store(:unsent, "notes", notes)
+  set_bookmarks(tab, seed, moves_on(seed, days), is_kettle_found: is_kettle_found)
+  tab
+}
+
+// Opens a hunt after tea. `recovery` is the JSON of its demands, offers and fetchings so far.
+pub fn open_solved(seed: Seed, days: [Str], recovery: Str = `{}`) -> BrowserTab {
+  tab = open_hunt(seed, days, is_kettle_found: true)
   tab.store(:unsent, "recoveries", "[[{seed},{recovery}]]")
   tab
 }
+
+// In the first diary, this is the best haul that the Old Dragon wants for the pipe.
+pub const pipe_haul = "9.8.10.6.25.2"
+
+pub const pipe_offered = json.fill(`{"offers":[["pipe",?]]}`, moment_at(pipe_haul))
 
 pub fn file_of(seed: Seed, prize: Prize) -> Text { "wins/{Win { seed, prize }.key()}" }
 
@@ -97,7 +144,10 @@ pub fn is_inside(inner: BoundingBox, outer: BoundingBox) -> Bool {
     and inner.y + inner.height <= outer.y + outer.height + 0.5
 }
 
+pub fn window_box(width: Int, height: Int) -> BoundingBox {
+  BoundingBox { x: 0.0, y: 0.0, width: F64(width), height: F64(height) }
+}
+
 pub fn is_in_sight(tab: BrowserTab, target: Str, width: Int, height: Int) -> Bool {
-  window = BoundingBox { x: 0.0, y: 0.0, width: F64(width), height: F64(height) }
-  is_inside(tab.bounding_box(target), window)
+  is_inside(tab.bounding_box(target), window_box(width, height))
 }

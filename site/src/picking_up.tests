@@ -9,8 +9,8 @@ import ./hunt/sites
 import ./hunt/trail
 import ./prose/remarks
 import ./helpers {
-  bookmark, forget, go, home_now, in_entry, is_in_sight, is_saved, left_in_store, moves_on,
-  open_diary, report_from, speech,
+  bookmark, every_move, forget, go, home_now, is_in_sight, is_saved, left_in_store, moves_on, offer,
+  open_diary, open_hunt, pipe_haul, report_from, set_bookmarks, show_map, speech, turn_to,
 }
 
 with test_tabs
@@ -18,17 +18,6 @@ with test_tabs
 const nightcap_lost = "8.8.2.12.15"
 const nightcap_taken = "I saw no kettle in the Salt Caves. Only my nightcap. My nightcap is home."
 const caves_empty = "No kettle in the Salt Caves, nor anything else of mine."
-
-// Leaves the diary with bookmarks on just the moves of these days, and its kettle still to find.
-fn set_bookmarks(tab: BrowserTab, seed: Seed, days: [Str]) {
-  tab.store(:unsent, "notes", json.fill(`[[?,{"bookmarks":?}]]`, seed, moves_on(seed, days)))
-}
-
-fn open_hunt(seed: Seed, days: [Str]) -> BrowserTab {
-  tab = open_diary("/?diary={seed}")
-  set_bookmarks(tab, seed, days)
-  tab
-}
 
 fn is_still_hunting(tab: BrowserTab) -> Bool {
   tab.is_visible(role(:img, "The giant, worried")) and tab.count(css("dialog, .household")) == 0
@@ -61,9 +50,7 @@ test "a neighbor names no price before tea, and gives nothing back" {
     expect report_from(tab, "Dragon’s Lair") == "I saw no kettle at the Old Dragon’s. Only my pipe."
   }
 
-  tab.visit("/?at=9.8.10.6.25.2")
-  tab.click(role(:tab, "pipe"))
-  expect tab.is_visible(in_entry("9.8.10.6.25.2", ".sentence"))
+  _ = turn_to(tab, "pipe", pipe_haul)
   expect tab.count(css(".offer, .demand")) == 0 and is_still_hunting(tab)
 }
 
@@ -71,10 +58,11 @@ test "after tea, a thing that he picked up counts like any other that he fetched
   set_time_limit(240s)
   tab = open_hunt(1, [nightcap_lost])
   go(tab, "Salt Caves")
-  set_bookmarks(tab, 1, [
+  days: List<Str> = [
     "5.6.6.10.28", "7.8.8.7.18", "9.8.3.5.18", "7.5.5.11.27", "8.3.5.8.29", "8.5.7.2.15",
     "8.10.7.7.4", "9.9.7.1.26",
-  ])
+  ]
+  set_bookmarks(tab, 1, moves_on(1, days))
   go(tab, "Troll’s Bridge")
   expect tab.texts(css(".ending h2")) == ["Tea at last!"]
   tab.click("Keep reading")
@@ -88,9 +76,7 @@ test "after tea, a thing that he picked up counts like any other that he fetched
     ("bathtub", "Troll’s Bridge", "9.9.9.5.25.4", "Everything is home."),
   ] {
     go(tab, landmark)
-    tab.visit("/?at={haul}")
-    tab.click(role(:tab, thing))
-    tab.click(in_entry(haul, ".offer"))
+    offer(tab, thing, haul)
     expect report_from(tab, landmark).ends_with(request)
   }
 
@@ -105,8 +91,7 @@ test "he picks up what's proved, and says no more about what isn't" {
   set_time_limit(120s)
   tab = open_hunt(3, ["9.1.5.5.7", "7.10.9.12.13", "8.5.8.9.17"])
   expect report_from(tab, "Black Mere") == "{spoon_and_pipe_seen} My spoon is home."
-  tab.visit("/?diary=3&at=5.9.9.12.28")
-  tab.click("Bookmark")
+  bookmark(tab, "5.9.9.12.28", seed: 3)
   expect report_from(tab, "Black Mere")
     == "I saw no kettle by the Black Mere. Only my pipe. My pipe is home."
 }
@@ -116,7 +101,7 @@ test "he tells of two pickups in the tabs' order, in sight even if the notes wer
   (width, height) = each((390, 800), (320, 568), (1024, 600))
   tab = open_hunt(3, ["5.9.9.12.28", "7.10.9.12.13", "8.5.8.9.17", "9.1.5.5.7"])
   tab.resize(width, height)
-  if width < 760 { tab.click("Map and bookmarks") }
+  show_map(tab, width)
   tab.click("Black Mere")
   tab.click(role(:tab, "pipe"))
   tab.scroll_by(css(".trails"), 0.0, 500.0)
@@ -147,7 +132,7 @@ test "he leaves a proved bathtub that has the kettle in it, so the hunt ends whe
   expect report_from(tab, "Crow Wood")
     == "I saw no kettle in Crow Wood. Only my spoon and my bathtub. My spoon is home. "
       + bathtub_waits
-  set_bookmarks(tab, 34, proofs + ["5.6.6.3.17", "7.3.9.7.14"])
+  set_bookmarks(tab, 34, moves_on(34, proofs + ["5.6.6.3.17", "7.3.9.7.14"]))
   expect report_from(tab, "Home") == "I saw no kettle at home. Only my spoon."
   go(tab, "Crow Wood")
   tab.click("Keep reading")
@@ -159,11 +144,10 @@ test "he leaves a proved bathtub that has the kettle in it, so the hunt ends whe
 test "his longest report before tea is in sight" {
   set_time_limit(120s)
   (width, height) = each((320, 568), (390, 800), (1024, 600))
-  moments = trail.all_steps(Diary(23_625)).map(step => step.moment)
   tab = open_diary("/?diary=23625")
-  tab.store(:unsent, "notes", json.fill(`[[23625,{"bookmarks":?}]]`, moments))
+  set_bookmarks(tab, 23_625, every_move(23_625))
   tab.resize(width, height)
-  if width < 760 { tab.click("Map and bookmarks") }
+  show_map(tab, width)
   expect report_from(tab, "Salt Caves").split_text("is home.").list().size == 6
   expect is_in_sight(tab, css(".speech"), width, height)
 }
@@ -183,7 +167,7 @@ test "a pickup is saved for its diary, where it outlasts a crash and no earlier 
 
   // The spoon is in a wild place in both of these.
   tab.visit("/?diary=3")
-  set_bookmarks(tab, 3, ["9.1.5.5.7"])
+  set_bookmarks(tab, 3, moves_on(3, ["9.1.5.5.7"]))
   expect report_from(tab, "Black Mere").ends_with("My spoon is home.")
   tab.visit("/?diary=11")
   expect report_from(tab, "Black Mere") == "I saw no kettle by the Black Mere. Only my spoon."
@@ -259,9 +243,9 @@ test "he says that the kettle's outer container can wait, once it's proved" {
   most: List<Str> = ["7.6.4.12.26", "8.8.4.12.22"]
   tab = open_hunt(2, most)
   expect report_from(tab, "Crow Wood") == bathtub_seen
-  set_bookmarks(tab, 2, most + ["9.2.1.1.14"])
+  set_bookmarks(tab, 2, moves_on(2, most + ["9.2.1.1.14"]))
   expect report_from(tab, "Crow Wood") == "{bathtub_seen} {bathtub_waits}"
-  set_bookmarks(tab, 2, most + ["9.2.1.1.14", "5.1.8.4.15", "6.8.1.1.12"])
+  set_bookmarks(tab, 2, moves_on(2, most + ["9.2.1.1.14", "5.1.8.4.15", "6.8.1.1.12"]))
   go(tab, "Crow Wood")
   expect tab.texts(css(".ending h2")) == ["Tea at last!"]
 }
@@ -271,7 +255,7 @@ test "he tells of what can wait last of all, in sight even if the notes were scr
   (width, height) = each((390, 800), (1024, 600))
   tab = open_hunt(34, ["8.2.7.9.25", "8.4.8.1.11", "9.2.4.1.18", "9.4.4.8.22"])
   tab.resize(width, height)
-  if width < 760 { tab.click("Map and bookmarks") }
+  show_map(tab, width)
   for report in [
     "I saw no kettle in Crow Wood. Only my spoon and my bathtub. My spoon is home.",
     bathtub_seen,
@@ -300,8 +284,7 @@ test "in a wild place he has a word for each proved thing, and elsewhere or for 
   })
 
   tab = open_diary("/?diary={seed}")
-  moments = marked.map(step => step.moment)
-  tab.store(:unsent, "notes", json.fill(`[[?,{"bookmarks":?}]]`, seed, moments))
+  set_bookmarks(tab, seed, marked.map(step => step.moment))
   for site in sites.all {
     there = Possession.all.filter(it => sites.of(left_at(diary, it)) == site)
     if site == :home or there.is_empty() { continue }

@@ -1,8 +1,8 @@
-import json
 import test_tabs { BrowserTab, TabStorageArea, css, role, wait }
 import ./diary/calendar { Span }
-import ./diary/diary { Diary }
-import ./helpers { bookmark, crumbs, go, in_entry, is_saved, open_diary, open_solved }
+import ./helpers {
+  bookmark, crumbs, every_move, go, in_entry, is_saved, open_diary, open_solved, set_bookmarks,
+}
 
 with test_tabs
 
@@ -113,10 +113,10 @@ test "however many ribbons there are, each is in its place and opens its own mom
   set_time_limit(240s)
   (seed, every_nth, width, height) =
     each((1, 1, 1280, 800), (1, 1, 390, 800), (1, 1, 844, 390), (2, 1, 568, 320), (3, 3, 1280, 800))
-  moments = trail.all_steps(Diary(seed)).chunks(every_nth).map(steps => steps[0].moment)
+  moments = every_move(seed).chunks(every_nth).map(chunk => chunk[0])
   tab = open_diary("/?diary={seed}")
   tab.set_reduced_motion(true)
-  tab.store(:unsent, "notes", json.fill(`[[?,{"bookmarks":?}]]`, seed, moments))
+  set_bookmarks(tab, seed, moments)
   tab.resize(width, height)
   wait(1s)
   (book, ribbons) = (tab.bounding_box(css(".book")), tab.bounding_boxes(css(".ribbon")))

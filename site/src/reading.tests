@@ -1,5 +1,5 @@
 import test_tabs { BrowserTab, css, wait }
-import ./helpers { crumbs, flick, go, in_entry, open_diary, paper_target }
+import ./helpers { crumbs, flick, go, in_entry, open_diary, paper_target, span_at }
 
 with test_tabs
 
@@ -153,7 +153,7 @@ test "Tab doesn't stop at the next day's summary while that's out of sight" {
 test "Tab shows each part of the open passage in turn, stops on nothing unseen, and then leaves" {
   set_time_limit(120s)
   reference = each("", "5.10.10.12.30")
-  parts = Span.from_reference(reference)?.parts() else panic("no such passage")
+  parts = span_at(reference).parts()
   tab = open_diary()
   for (width, height) in [(360, 320), (390, 844), (568, 320), (844, 390), (1280, 800)] {
     tab.resize(width, height)

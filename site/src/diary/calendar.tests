@@ -1,14 +1,15 @@
-fn at(reference: Str) -> Span { Span.from_reference(reference) else panic("no such passage") }
+import ../helpers { span_at }
 
 test "the diary opens into centuries, decades, years, months, days and moments" {
   references = ["", "4", "4.5", "4.5.3", "4.5.3.12", "4.5.3.12.30", "4.5.3.12.30.7"]
-  expect references.map(reference => Int(at(reference).parts().size)) == [9, 10, 10, 12, 30, 7, 0]
+  expect references.map(reference => Int(span_at(reference).parts().size))
+    == [9, 10, 10, 12, 30, 7, 0]
 }
 
 test "a reference counts from one at each level" {
-  expect at("4.5.3") == Span { level: :year, index: 342 }
-  expect at("1.1.1.1.1.1").start() == 0
-  expect at("9.10.10.12.30.7").end() == moment_count
+  expect span_at("4.5.3") == Span { level: :year, index: 342 }
+  expect span_at("1.1.1.1.1.1").start() == 0
+  expect span_at("9.10.10.12.30.7").end() == moment_count
 }
 
 test "a reference to no passage is refused" {

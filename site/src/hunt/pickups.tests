@@ -1,7 +1,4 @@
-import ../helpers { moves_on }
-import ./trail { all_steps }
-
-fn every_move(diary: Diary) -> List<MomentNumber> { all_steps(diary).map(step => step.moment) }
+import ../helpers { every_move, moves_on }
 
 test "he picks up a thing once, and only when every move of its proof is bookmarked" {
   diary = Diary(3)
@@ -11,7 +8,7 @@ test "he picks up a thing once, and only when every move of its proof is bookmar
   expect pickups.walk(diary, some_moves, :wild(:wood)) == []
   expect pickups.walk(diary, some_moves, :wild(:mere)) == [:spoon]
   expect pickups.walk(diary, some_moves + moves_on(3, ["5.9.9.12.28"]), :wild(:mere)) == [:pipe]
-  expect pickups.walk(diary, every_move(diary), :wild(:mere)) == []
+  expect pickups.walk(diary, every_move(3), :wild(:mere)) == []
   expect pickups.taken == [:spoon, :pipe]
 }
 
@@ -24,7 +21,7 @@ test "he takes nothing from a neighbor or from home, and leaves what has the ket
   )
   diary = Diary(seed)
   var pickups = Pickups {}
-  for site in sites.all { _ = pickups.walk(diary, every_move(diary), site) }
+  for site in sites.all { _ = pickups.walk(diary, every_move(seed), site) }
   expect pickups.taken == taken
 }
 

@@ -2,6 +2,7 @@ import ../diary/calendar { Level, whole_diary }
 import ../diary/cast { Neighbor, Place }
 import ../diary/diary { MomentNumber }
 import ../diary/dice { Seed }
+import ../helpers { span_at }
 import ./grammar { quantity }
 
 test "a passage doesn't depend on what was read before it" (
@@ -120,7 +121,7 @@ test "whoever and wherever a day's summary names is in one of its moments" {
 }
 
 test "the Troll finds the bathtub where it lay" {
-  day = Span.from_reference("9.9.7.1.26") else panic("no such passage")
+  day = span_at("9.9.7.1.26")
   texts = day.parts().map(moment => write(Diary(1), moment).text)
   expect texts.any(text => text.starts_with("The Bridge Troll found my bathtub in Crow Wood,"))
 }

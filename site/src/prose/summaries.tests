@@ -1,6 +1,7 @@
 import ../diary/calendar { Level, whole_diary }
 import ../diary/diary { MomentNumber }
 import ../diary/dice { Seed }
+import ../helpers { span_at }
 import ./glossary {
   true_dealings, true_hints, true_of_no_turns, true_recollections, true_shapes, true_weather,
 }
@@ -108,7 +109,7 @@ test "every level has summaries of all nine shapes" {
 
 test "the month in which the kettle was hidden has varied days, and keeps its hint" {
   diary = Diary(1)
-  month = Span.from_reference("5.6.6.10") else panic("no such passage")
+  month = span_at("5.6.6.10")
   found = shapes_under(diary, month)
   for i in 1..30 { expect found[i] != found[i - 1] }
   expect passage.write(diary, month.parts()[27]).text.contains("something with a spout")
