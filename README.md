@@ -108,7 +108,7 @@ In these rules, a thing is *traced* when the reader has proved that it's his, by
 **Every figure is whole and clear of the others,** and the zoom buttons and "In store" stay on the book. That holds for a font as wide as DejaVu Serif in windows from 320 to 1920 pixels wide, and for a minimum font size of up to 18 in windows from 1280 wide.
 - Only tested: [fonts.mjs](test/fonts.mjs) tries Liberation Serif, DejaVu Serif and DejaVu Serif Condensed at every level, in 23 windows, including phones on their sides. The map's names aren't covered, and can overlap in large type.
 
-Zooming, gestures, the history and its places, the map, the layout and saving are only tested. Zooming with Ctrl and the wheel, which shares its code with the pinch, has only been tried by hand.
+Zooming, gestures, the history and its places, the map, the layout and saving are only tested.
 
 ## How it works
 

@@ -3,9 +3,9 @@ import json
 import test_tabs { BrowserTab, css, role, wait }
 import ./diary/cast { Possession }
 import ./helpers {
-  bookmark, crumbs, file_of, forget, go, home_now, in_entry, is_in_sight, is_inside, is_saved,
-  left_in_store, moment_at, offer, offer_shown, open_diary, open_solved, pipe_haul, pipe_offered,
-  report_from, show_map, speech, turn_to,
+  bookmark, crumbs, every_move, file_of, forget, go, home_now, in_entry, is_in_sight, is_inside,
+  is_saved, left_in_store, moment_at, offer, offer_shown, open_diary, open_hunt, open_solved,
+  pipe_haul, pipe_offered, report_from, set_bookmarks, show_map, speech, turn_to,
 }
 
 with test_tabs
@@ -350,6 +350,59 @@ test "on a phone, one walk deals with two things, and she takes his last cheeses
   }
 
   expect left_in_store(tab) == "87, 0, 28, 74, 48"
+}
+
+test "two things that have the same best haul each need an offer, and are each paid for in full" {
+  set_time_limit(240s)
+  both = "I saw my fiddle and my bathtub at the Abbess’s."
+  demanded = "she demands my best haul of cheeses in Years 861–870."
+  haul = "9.7.1.3.19.1"
+  tab = open_hunt(22, [
+    "4.7.5.10.30", "6.10.3.9.12", "5.5.3.5.18", "7.6.6.2.5", "9.7.9.10.30", "7.6.3.1.7",
+    "8.6.2.12.26", "9.7.8.3.25",
+  ])
+  go(tab, "Abbey")
+  tab.click("Keep reading")
+  tab.click(role(:tab, "spoon"))
+  expect report_from(tab, "Abbey")
+    == "{both} For the fiddle, {demanded} For the bathtub, {demanded}"
+  expect tab.is_visible("The trail of the spoon") and left_in_store(tab) == "99, 53, 53, 54, 56"
+
+  offer(tab, "fiddle", haul, seed: 22)
+  expect report_from(tab, "Abbey")
+    == "{both} I paid eight cheeses, and my fiddle is home. "
+      + "For the bathtub, {demanded} Now, where’s my pipe?"
+
+  offer(tab, "bathtub", haul, seed: 22)
+  expect report_from(tab, "Abbey")
+    == "I saw my bathtub at the Abbess’s. I paid eight cheeses, and my bathtub is home, "
+      + "with my nightcap inside. Now, where’s my pipe?"
+  expect left_in_store(tab) == "99, 37, 53, 54, 56"
+}
+
+test "one walk pays for four things in the tabs' order, until he has nothing left to pay with" {
+  set_time_limit(240s)
+  tab = open_diary("/?diary=2932")
+  set_bookmarks(tab, 2932, every_move(2932))
+  go(tab, "Ferry")
+  tab.click("Keep reading")
+  go(tab, "Ferry")
+  for (thing, haul) in [
+    ("spoon", "8.5.7.4.1.1"), ("nightcap", "8.9.10.7.13.1"), ("trunk", "9.4.1.7.20.5"),
+    ("bathtub", "9.5.6.10.6.5"),
+  ] {
+    offer(tab, thing, haul, seed: 2932)
+  }
+
+  expect report_from(tab, "Ferry")
+    == "I saw my spoon, my nightcap, my trunk and my bathtub at the Ferryman’s. "
+      + "I paid six barrels of ale, and my spoon is home. "
+      + "I paid seven barrels of ale, and my nightcap is home. "
+      + "He took my last four barrels of ale, and my trunk is home, with my boot inside. "
+      + "I had no ale left, so he took nothing, and my bathtub is home. Now, where’s my pipe?"
+  expect left_in_store(tab) == "32, 46, 66, 0, 88"
+  tab.reload()
+  expect left_in_store(tab) == "32, 46, 66, 0, 88"
 }
 
 // No diary has more things at one spot than this one's six.

@@ -33,6 +33,13 @@ test "the giant guides the reader from the kettle to the boot to the bathtub, an
   expect speech(tab).starts_with("Tea at last!")
 }
 
+test "a bookmark on an earlier move of the kettle has him ask for its last" {
+  tab = open_diary()
+  bookmark(tab, "1.3.5.1.3")
+  expect speech(tab)
+    == "Ah, I remember that. But where did my kettle go last of all? Look for its last doodle."
+}
+
 test "he reports what he sees on a fruitless walk, until there's a new bookmark" {
   tab = open_diary("/?at={kettle_hidden}")
   go(tab, "Crow Wood")
@@ -66,6 +73,17 @@ test "another diary starts afresh, and a walk that was begun in one doesn't end 
   tab.back()
   wait(4s)
   expect not tab.is_visible(role(:dialog)) and tab.count(css(".ribbon")) == 2
+}
+
+test "the diary after the last is the first, whose title has no number" {
+  set_time_limit(120s)
+  tab = open_diary()
+  for day in ["5.3.8.11.7", "6.9.7.11.7"] { bookmark(tab, day, seed: 999_999) }
+  expect tab.texts(css("h1")) == ["The Giant’s Diary No. 999999"]
+  go(tab, "Dragon’s Lair")
+  go(tab, "Search another diary")
+  expect tab.address() == "/?diary=1&at=" and crumbs(tab) == "All 900 years"
+  expect tab.texts(css("h1")) == ["The Giant’s Diary"]
 }
 
 // These numbers and this address are as a reader of the first release would have kept them.

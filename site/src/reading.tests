@@ -119,6 +119,15 @@ test "zoom keys that are pressed in quick succession each count" {
   expect crumbs(tab) == "All 900 years > First century > Years 1–10 > Year 1"
 }
 
+test "the = key zooms in, as + does" {
+  tab = open_diary()
+  go(tab, "Second century")
+  tab.press("=")
+  wait(4s)
+  expect crumbs(tab) == "All 900 years > Second century > Years 101–110"
+  expect tab.texts(css(".depth[aria-pressed=true]")) == ["Years"]
+}
+
 test "Tab reaches a day below the window, which is still in sight after zooming out of it" {
   set_time_limit(120s)
   tab = open_diary()

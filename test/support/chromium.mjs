@@ -140,6 +140,13 @@ class Tab {
     }, time);
   }
 
+  // A change takes a few frames to be measured and drawn.
+  settle() {
+    return this.run(async () => {
+      for (let i = 0; i < 5; i++) await new Promise(requestAnimationFrame);
+    });
+  }
+
   resize(width, height) {
     return this.send("Emulation.setDeviceMetricsOverride", { width, height, deviceScaleFactor: 1, mobile: false });
   }

@@ -16,10 +16,8 @@ export async function useFont(tab, font) {
 // Whatever is cut off, out of its place, or printed over something else, in this window.
 export async function faultsAt(tab, width, height) {
   await tab.resize(width, height);
-  return tab.run(async () => {
-    // A change of size takes a few frames to be measured and drawn.
-    for (let i = 0; i < 5; i++) await new Promise(requestAnimationFrame);
-
+  await tab.settle();
+  return tab.run(() => {
     const all = (selector, root = document) => [...root.querySelectorAll(selector)];
     const box = element => element.getBoundingClientRect();
     const isInside = (inner, outer) => inner.left > outer.left - 0.5 && inner.right < outer.right + 0.5
