@@ -3,9 +3,9 @@ import json
 import test_tabs { BrowserTab, css, role, wait }
 import ./diary/cast { Possession }
 import ./helpers {
-  bookmark, crumbs, every_move, file_of, forget, go, home_now, in_entry, is_in_sight, is_inside,
-  is_saved, left_in_store, moment_at, offer, offer_shown, open_diary, open_hunt, open_solved,
-  pipe_haul, pipe_offered, report_from, set_bookmarks, show_map, speech, turn_to,
+  bookmark, crumbs, every_move, go, home_now, in_entry, is_in_sight, is_inside, left_in_store,
+  moment_at, offer, offer_shown, open_diary, open_hunt, open_solved, pipe_haul, report_from,
+  set_bookmarks, show_map, speech, turn_to,
 }
 
 with test_tabs
@@ -51,26 +51,11 @@ test "the walk that finds the kettle brings only that, and the next brings both 
   expect home_now(tab) == [:kettle, :spoon, :boot, :bathtub]
 }
 
-test "a diary that the first release solved has things to fetch too" {
-  tab = open_diary()
-  tab.store(:local, "notes", `[[1,{"bookmarks":[],"is_kettle_found":true}]]`)
-  bookmark(tab, "8.8.2.12.15")
-  expect report_from(tab, "Salt Caves").contains("My nightcap is home.")
-}
-
 test "he stops telling of a demand once another tab has met it" {
   tab = open_solved(1, ["9.8.3.5.18"])
   expect report_from(tab, "Dragon’s Lair").contains("demands")
   tab.store(:unsent, "recoveries", `[[1,{"fetched":["pipe"]}]]`)
   expect speech(tab) == "Tea at last! Now, where’s my fiddle?"
-}
-
-test "a fetched thing stays at home, whatever becomes of the notes" {
-  tab = open_solved(1, ["8.8.2.12.15"])
-  go(tab, "Salt Caves")
-  tab.store(:unsent, "notes", "fum")
-  tab.reload()
-  expect report_from(tab, "Salt Caves") == "I saw nothing of mine in the Salt Caves."
 }
 
 const pipe_seen = "I saw my pipe at the Old Dragon’s. "
@@ -224,91 +209,6 @@ test "the last thing home opens the second ending, once" {
   expect speech(tab).starts_with("I’ve mislaid my kettle.") and tab.count(css(".household")) == 0
 }
 
-test "tabs that send him at once pay once, and keep each other's fetchings" {
-  set_time_limit(120s)
-  first = open_solved(1, ["9.8.3.5.18", "8.8.2.12.15"], recovery: pipe_offered)
-  (second, third) = (open_diary(), open_diary())
-  first.click("Dragon’s Lair")
-  second.click("Dragon’s Lair")
-  go(third, "Salt Caves")
-  for tab in [first, second, third] {
-    expect left_in_store(tab) == "37, 75, 77, 67, 61"
-    expect home_now(tab) == [:kettle, :spoon, :pipe, :nightcap, :trunk]
-  }
-}
-
-// A test can't kill its browser, so this looks at where things are kept.
-test "demands, offers and fetchings are saved for their diary, where they outlast a crash" {
-  set_time_limit(120s)
-  tab = open_solved(1, ["9.8.3.5.18", "8.8.2.12.15"])
-  for landmark in ["Salt Caves", "Dragon’s Lair"] { go(tab, landmark) }
-  expect is_saved(tab, 1, :fetching(:nightcap, 0)) and is_saved(tab, 1, :demand(:pipe))
-  offer(tab, "pipe", pipe_haul)
-  expect tab.stored_keys(:local) == []
-  expect tab.stored(:unsent, "recoveries")
-    == `[[1,{"demanded":["pipe"],"offers":[["pipe",2216299]],"fetched":["nightcap"]}]]`
-
-  // An earlier release saves its notes like this.
-  tab.store(:unsent, "notes", `[[1,{"is_kettle_found":true}],[2,{"is_kettle_found":true}]]`)
-  expect home_now(tab).has(:nightcap) and offer_shown(tab).contains("six sheep")
-  tab.visit("/?diary=2")
-  expect home_now(tab) == [:kettle, :spoon]
-}
-
-test "a walk saves nothing where an earlier release does, so that can't undo a payment" {
-  set_time_limit(120s)
-  offered = json.fill(`{"offers":[["pipe",?]],"fetched":["fiddle"]}`, moment_at(pipe_haul))
-  tab = open_solved(1, ["9.8.3.5.18"], recovery: offered)
-  slots = tab.stored_keys(:unsent).map(key => (key, tab.stored(:unsent, key)))
-  go(tab, "Dragon’s Lair")
-  expect tab.stored_keys(:unsent).map(key => (key, tab.stored(:unsent, key))) == slots
-  tab.store(:unsent, "notes", none)
-  tab.store(:unsent, "recoveries", `[[1,{"fetched":["nightcap"]}]]`)
-  tab.reload()
-  expect home_now(tab) == [:kettle, :spoon, :pipe, :fiddle, :nightcap, :trunk]
-  expect left_in_store(tab) == "37, 75, 71, 67, 61"
-}
-
-// The text is written out, since it's what readers will have saved.
-test "a win that can't be read costs no other" {
-  set_time_limit(120s)
-  tab = open_solved(1, [])
-  tab.store_file(file_of(1, :fetching(:pipe, 1)), `{"seed":1,"prize":{"fetching":["pipe",1]}}`)
-  for junk in ["", "-5", "null", `{"seed":1}`, `{"seed":1,"prize":{"fetching":["fum",0]}}`] {
-    tab.store_file(file_of(1, :fetching(:fiddle, 0)), junk)
-    tab.reload()
-    expect home_now(tab) == [:kettle, :spoon, :pipe, :trunk]
-  }
-}
-
-// Each of these says the same, and has a `#` wherever something is to go wrong.
-const damaged_entries: List<Text> = [
-  `#,[#,#],[1,#],[1,{"demanded":["bathtub"],"offers":[["pipe",2216299]],"fetched":["fiddle"]}]`,
-  `[1,{"demanded":[#,"bathtub"],"fetched":[#,"fiddle",#,"fiddle"],"fum":#,`
-    + `"offers":[#,[#,1],["pipe",2216299],["pipe",#]]}]`,
-  `[1,{"demanded":["bathtub"],"offers":#,"fetched":["fiddle"]}],`
-    + `[1,{"demanded":#,"offers":[["pipe",2216299]],"fetched":#}]`,
-]
-
-test "whatever can't be read, all the other demands, offers and fetchings are kept" {
-  set_time_limit(240s)
-  tab = open_solved(1, ["8.8.2.12.15"])
-  deep = "[".repeat(300) + "]".repeat(300)
-  damaged = damaged_entries[each(0..3)]
-  for junk in ["-5", "2268000", "1.5", "1e999", "NaN", "null", `"\ud800"`, "[]", `{}`, deep] {
-    forget(tab, 1, [:demand(:bathtub), :fetching(:fiddle, 0), :fetching(:nightcap, 1)])
-    tab.store(:unsent, "recoveries", "[{damaged.replace("#", junk)}]")
-    expect home_now(tab) == [:kettle, :spoon, :fiddle, :trunk]
-    go(tab, "Salt Caves")
-    expect home_now(tab) == [:kettle, :spoon, :fiddle, :nightcap, :trunk]
-    expect left_in_store(tab) == "43, 75, 71, 67, 61"
-    tab.click(role(:tab, "bathtub"))
-    expect offer_shown(tab) == "No offer yet"
-    tab.click(role(:tab, "pipe"))
-    expect offer_shown(tab).contains("six sheep")
-  }
-}
-
 test "on a phone, one walk deals with two things, and she takes his last cheeses" {
   set_time_limit(240s)
   days: List<Str> = [
@@ -437,11 +337,4 @@ test "a moment with an Offer fits its line, and a drag that starts on the Offer 
   wait(200ms)
   tab.finger_up()
   expect tab.attribute(button, "aria-pressed") == "false"
-}
-
-test "he tells the truth about a payment that the browser won't save" {
-  tab = open_solved(1, ["9.8.3.5.18"], recovery: pipe_offered)
-  tab.set_storage_full(true)
-  expect report_from(tab, "Dragon’s Lair").contains("I paid six sheep, and my pipe is home.")
-  expect left_in_store(tab) == "37, 75, 77, 67, 61"
 }

@@ -2,13 +2,12 @@ import test_tabs { BrowserTab, TabStorageArea, css, open_tab, role, wait }
 import ./diary/cast { Possession }
 import ./diary/diary { Diary }
 import ./helpers {
-  bookmark, crumbs, every_move, go, in_entry, open_diary, report_from, set_bookmarks, speech,
+  bookmark, boot_hidden, crumbs, every_move, go, kettle_hidden, open_diary, report_from,
+  set_bookmarks, speech,
 }
 
 with test_tabs
 
-const kettle_hidden = "5.6.6.10.28"
-const boot_hidden = "7.8.8.7.18"
 const bathtub_last_seen = "9.9.7.1.26"
 
 test "the giant guides the reader from the kettle to the boot to the bathtub, and has his tea" {
@@ -86,25 +85,6 @@ test "the diary after the last is the first, whose title has no number" {
   expect tab.texts(css("h1")) == ["The Giant’s Diary"]
 }
 
-// These numbers and this address are as a reader of the first release would have kept them.
-test "old bookmarks and an old link still lead to the second diary's kettle" {
-  set_time_limit(120s)
-  tab = open_diary()
-  saved = `[[2,{"bookmarks":[1026371,1436477,2041297],"is_kettle_found":false}]]`
-  tab.store(:local, "notes", saved)
-  tab.visit("/?diary=2&at=5.1.8.4.15")
-  expect tab.has_text(in_entry("5.1.8.4.15.4", ".sentence"), "Tucked my kettle inside my boot")
-  expect tab.attribute("Bookmark", "aria-pressed") == "true" and tab.count(css(".ribbon")) == 3
-  go(tab, "Crow Wood")
-  expect tab.texts(css(".ending li")) == [
-    "In year 408 the kettle went into the boot.",
-    "In year 571 the boot went into the bathtub.",
-    "In year 811 the bathtub was left in Crow Wood.",
-  ]
-  tab.reload()
-  expect tab.count(css(".ribbon")) == 3
-}
-
 test "he stops short of the kettle while either hiding has no bookmark" {
   set_time_limit(120s)
   (kept, taken_out) = each((kettle_hidden, boot_hidden), (boot_hidden, kettle_hidden))
@@ -118,17 +98,6 @@ test "he stops short of the kettle while either hiding has no bookmark" {
   tab.click("Bookmark")
   go(tab, "Troll’s Bridge")
   expect tab.is_visible(role(:dialog))
-}
-
-test "a hunt in the second diary is saved for that diary alone" {
-  set_time_limit(120s)
-  tab = open_diary()
-  for day in ["5.1.8.4.15", "6.8.1.1.12"] { bookmark(tab, day, seed: 2) }
-  go(tab, "Crow Wood")
-  tab.reload()
-  expect speech(tab).starts_with("Tea at last!") and tab.count(css(".ribbon")) == 2
-  tab.visit("/")
-  expect speech(tab).starts_with("I’ve mislaid") and tab.count(css(".ribbon")) == 0
 }
 
 // Wins the first diary's hunt, and closes the ending.

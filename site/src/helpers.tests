@@ -88,6 +88,10 @@ pub fn report_from(tab: BrowserTab, landmark: Str) -> Text {
   speech(tab)
 }
 
+pub fn is_still_hunting(tab: BrowserTab) -> Bool {
+  tab.is_visible(role(:img, "The giant, worried")) and tab.count(css("dialog, .household")) == 0
+}
+
 pub fn home_now(tab: BrowserTab) -> List<Possession> {
   Possession.all.filter(thing => tab.count(css(".home-now [aria-label={thing.name}]")) == 1)
 }
@@ -119,6 +123,18 @@ pub fn open_solved(seed: Seed, days: [Str], recovery: Str = `{}`) -> BrowserTab 
   tab.store(:unsent, "recoveries", "[[{seed},{recovery}]]")
   tab
 }
+
+// In the first diary, bookmarks on these two days are enough to find the kettle.
+pub const kettle_hidden = "5.6.6.10.28"
+pub const boot_hidden = "7.8.8.7.18"
+
+// In the first diary, a bookmark on this day proves the nightcap, which lies in the Salt Caves.
+pub const nightcap_lost = "8.8.2.12.15"
+
+pub const nightcap_taken =
+  "I saw no kettle in the Salt Caves. Only my nightcap. My nightcap is home."
+
+pub const caves_empty = "No kettle in the Salt Caves, nor anything else of mine."
 
 // In the first diary, this is the best haul that the Old Dragon wants for the pipe.
 pub const pipe_haul = "9.8.10.6.25.2"

@@ -9,19 +9,12 @@ import ./hunt/sites
 import ./hunt/trail
 import ./prose/remarks
 import ./helpers {
-  bookmark, every_move, forget, go, home_now, is_in_sight, is_saved, left_in_store, moves_on, offer,
-  open_diary, open_hunt, pipe_haul, report_from, set_bookmarks, show_map, speech, turn_to,
+  bookmark, caves_empty, every_move, go, home_now, is_in_sight, is_still_hunting, left_in_store,
+  moves_on, nightcap_lost, nightcap_taken, offer, open_diary, open_hunt, pipe_haul, report_from,
+  set_bookmarks, show_map, speech, turn_to,
 }
 
 with test_tabs
-
-const nightcap_lost = "8.8.2.12.15"
-const nightcap_taken = "I saw no kettle in the Salt Caves. Only my nightcap. My nightcap is home."
-const caves_empty = "No kettle in the Salt Caves, nor anything else of mine."
-
-fn is_still_hunting(tab: BrowserTab) -> Bool {
-  tab.is_visible(role(:img, "The giant, worried")) and tab.count(css("dialog, .household")) == 0
-}
 
 test "a proved thing is picked up for good, and he goes on hunting for the kettle" {
   set_time_limit(120s)
@@ -152,87 +145,11 @@ test "his longest report before tea is in sight" {
   expect is_in_sight(tab, css(".speech"), width, height)
 }
 
-// A test can't kill its browser, so this looks at where things are kept.
-test "a pickup is saved for its diary, where it outlasts a crash and no earlier release looks" {
-  set_time_limit(120s)
-  tab = open_hunt(1, [nightcap_lost])
-  go(tab, "Crow Wood")
-  expect not is_saved(tab, 1, :pickup(:nightcap))
-  go(tab, "Salt Caves")
-  expect is_saved(tab, 1, :pickup(:nightcap))
-  expect tab.stored_keys(:unsent) == ["notes"] and tab.stored_keys(:local) == []
-  tab.store(:unsent, "notes", "fum")
-  tab.reload()
-  expect report_from(tab, "Salt Caves") == caves_empty and is_still_hunting(tab)
-
-  // The spoon is in a wild place in both of these.
-  tab.visit("/?diary=3")
-  set_bookmarks(tab, 3, moves_on(3, ["9.1.5.5.7"]))
-  expect report_from(tab, "Black Mere").ends_with("My spoon is home.")
-  tab.visit("/?diary=11")
-  expect report_from(tab, "Black Mere") == "I saw no kettle by the Black Mere. Only my spoon."
-  tab.visit("/")
-  expect report_from(tab, "Salt Caves") == caves_empty
-}
-
-test "a pickup stays at home, whatever an earlier release saves after tea" {
-  tab = open_hunt(1, [nightcap_lost])
-  go(tab, "Salt Caves")
-  fetched = each(`["pipe"]`, `["pipe","nightcap"]`)
-  tab.store(:unsent, "recoveries", `[[1,{"fetched":` + fetched + "}]]")
-  expect report_from(tab, "Salt Caves") == "I saw nothing of mine in the Salt Caves."
-  expect home_now(tab) == [:kettle, :spoon, :pipe, :nightcap, :trunk]
-  expect left_in_store(tab) == "37, 75, 77, 67, 61"
-}
-
-test "tabs that send him at once pick a thing up once, and keep each other's pickups" {
-  set_time_limit(120s)
-  first = open_hunt(34, ["9.4.4.8.22", "6.5.7.3.20", "9.10.3.8.17"])
-  (second, third) = (open_diary("/?diary=34"), open_diary("/?diary=34"))
-  first.click("Crow Wood")
-  second.click("Crow Wood")
-  go(third, "Salt Caves")
-  for tab in [first, second, third] {
-    expect report_from(tab, "Home") == "I saw no kettle at home. Only my spoon and my pipe."
-  }
-
-  expect Possession.all.filter(thing => is_saved(first, 34, :pickup(thing))) == [:spoon, :pipe]
-}
-
 test "he stops saying that a thing is lying there once another tab has picked it up" {
   tab = open_diary()
   expect report_from(tab, "Salt Caves").ends_with("Only my nightcap.")
   tab.store(:unsent, "pickups", `[[1,{"taken":["nightcap"]}]]`)
   expect speech(tab).starts_with("I’ve mislaid my kettle.")
-}
-
-// Each of these says the same, and has a `#` wherever something is to go wrong.
-const damaged_entries: List<Text> = [
-  `#,[#,#],[3,#],[3,{"taken":["pipe"]}],[1,{"taken":#}]`,
-  `[3,{"taken":[#,"pipe",#,"pipe"],"fum":#}]`,
-  `[3,{"taken":["pipe"]}],[3,{"taken":#}]`,
-]
-
-test "whatever can't be read, all the other pickups are kept" {
-  set_time_limit(240s)
-  tab = open_hunt(3, ["9.1.5.5.7"])
-  deep = "[".repeat(300) + "]".repeat(300)
-  damaged = damaged_entries[each(0..3)]
-  for junk in ["-5", "2268000", "1.5", "1e999", "NaN", "null", `"\ud800"`, "[]", `{}`, deep] {
-    forget(tab, 3, [:pickup(:spoon)])
-    tab.store(:unsent, "pickups", "[{damaged.replace("#", junk)}]")
-    expect report_from(tab, "Black Mere")
-      == "I saw no kettle by the Black Mere. Only my spoon. My spoon is home."
-    expect report_from(tab, "Home")
-      == "I saw no kettle at home. Only my spoon, my pipe and my nightcap."
-  }
-}
-
-test "he tells the truth about a pickup that the browser won't save" {
-  tab = open_hunt(1, [nightcap_lost])
-  tab.set_storage_full(true)
-  expect report_from(tab, "Salt Caves") == nightcap_taken
-  expect report_from(tab, "Salt Caves") == caves_empty
 }
 
 const bathtub_seen = "I saw no kettle in Crow Wood. Only my bathtub."

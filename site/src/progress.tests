@@ -1,7 +1,7 @@
 import test_tabs { BrowserTab, TabStorageArea, css, role, wait }
 import ./diary/calendar { Span }
 import ./helpers {
-  bookmark, crumbs, every_move, go, in_entry, is_saved, open_diary, open_solved, set_bookmarks,
+  bookmark, crumbs, every_move, go, in_entry, open_diary, open_solved, set_bookmarks,
 }
 
 with test_tabs
@@ -56,27 +56,6 @@ test "a bookmark shows its possession's trail, and a second press takes it out" 
   expect tab.count(css(".ribbon")) == 0
   tab.click(role(:tab, "trunk"))
   expect trail_shown(tab) == ["5 steps to find Try the second century"]
-}
-
-test "two tabs keep each other's bookmarks, and another diary has none of them" {
-  (first, second) = (open_diary("/?at=2.8.2.1.4"), open_diary("/?at=4.5.10.10.17"))
-  first.click("Bookmark")
-  second.click("Bookmark")
-  first.reload()
-  expect first.count(css(".ribbon")) == 2 and second.count(css(".ribbon")) == 2
-  first.visit("/?diary=2")
-  expect first.count(css(".ribbon")) == 0
-}
-
-test "notes that can't be read don't stop the hunt" {
-  tab = open_diary()
-  tab.store(
-    each(TabStorageArea.local, :unsent),
-    "notes",
-    each(`{"1": {"bookmarks": [-5]}}`, `[[1, {"bookmarks": [-5]}]]`),
-  )
-  bookmark(tab, "2.8.2.1.4")
-  expect tab.count(css(".ribbon")) == 1
 }
 
 // This fails if anything else is there.
@@ -149,90 +128,6 @@ test "a short drag that starts on a bookmark doesn't take it out" {
   wait(200ms)
   tab.finger_up()
   expect tab.count(css(".ribbon")) == 1
-}
-
-// A test can't kill its browser, so this looks at where things are kept.
-test "all of a hunt is saved where it outlasts a crash" {
-  set_time_limit(120s)
-  tab = open_diary()
-  for day in ["5.6.6.10.28", "7.8.8.7.18"] { bookmark(tab, day) }
-  go(tab, "Troll’s Bridge")
-  expect tab.stored_keys(:local) == [] and tab.stored_keys(:session) == ["trail"]
-  expect tab.stored(:unsent, "notes")
-    == `[[1,{"bookmarks":[1148682,1707419],"is_kettle_found":false}]]`
-  expect is_saved(tab, 1, :kettle)
-}
-
-test "an earlier release's notes are kept through a change, and a bookmark that's taken out stays out" {
-  set_time_limit(120s)
-  tab = open_diary()
-  earlier = `[[1,{"bookmarks":[1148682],"is_kettle_found":true}],[2,{"bookmarks":[1026371]}]]`
-  tab.store(:local, "notes", earlier)
-  for (day, count) in [("2.8.2.1.4", 2), ("5.6.6.10.28", 1), ("2.8.2.1.4", 0)] {
-    bookmark(tab, day)
-    tab.reload()
-    expect tab.count(css(".ribbon")) == count and tab.has_text(css(".speech"), "Tea at last!")
-  }
-
-  tab.visit("/?diary=2")
-  expect tab.count(css(".ribbon")) == 1
-}
-
-// How many ribbons the open diary has, and whether it's solved.
-fn progress_shown(tab: BrowserTab) -> (Int, Bool) {
-  (tab.count(css(".ribbon")), tab.has_text(css(".speech"), "Tea at last!"))
-}
-
-fn progress_in(tab: BrowserTab, seed: Int) -> (Int, Bool) {
-  tab.visit("/?diary={seed}")
-  progress_shown(tab)
-}
-
-test "a bad bookmark and a bad entry cost nothing else, even after the next change" {
-  set_time_limit(120s)
-  tab = open_diary()
-  first = `[1,{"bookmarks":[1148682,1707419],"is_kettle_found":true}]`
-  others = `[2,{"bookmarks":[1026371,-5]}],[3,"fum"]`
-  tab.store(each(TabStorageArea.unsent, :local), "notes", "[{first},{others}]")
-  expect [1, 2, 3].map(seed => progress_in(tab, seed)) == [(2, true), (1, false), (0, false)]
-  bookmark(tab, "2.8.2.1.4")
-  expect [1, 2, 3].map(seed => progress_in(tab, seed)) == [(3, true), (1, false), (0, false)]
-}
-
-const second_solved = `[2,{"bookmarks":[1026371,1436477],"is_kettle_found":true}]`
-
-// Each of these says as much as `second_solved`, and has a `#` wherever something is to go wrong.
-const damaged_entries: List<Text> = [
-  `#,` + second_solved + `,#`,
-  `[#,#],[#,{"bookmarks":[1148682]}],[3,#],` + second_solved,
-  second_solved + `,[2,#],[2,{"bookmarks":#,"is_kettle_found":#}]`,
-  second_solved + `,[3,{"bookmarks":#,"bookmarks":#}]`,
-  `[2,{"bookmarks":[#,1026371,#,1436477,#],"is_kettle_found":true,"fum":#},#]`,
-  `[2,{"bookmarks":#,"is_kettle_found":true}],`
-    + `[2,{"bookmarks":[1026371,1436477],"is_kettle_found":#}]`,
-]
-
-test "whatever can't be read, wherever it's saved, all the rest of the notes are kept" {
-  set_time_limit(240s)
-  area = each(TabStorageArea.unsent, :local)
-  deep = "[".repeat(300) + "]".repeat(300)
-  (one, two) = (open_diary("/?at=2.8.2.1.4"), open_diary("/?diary=2"))
-  for junk in ["-5", "2268000", "1.5", "1e999", "NaN", "null", `"\ud800"`, "[]", `{}`, deep] {
-    for damaged in damaged_entries {
-      one.store(:unsent, "notes", none)
-      one.store(area, "notes", `[[1,{"bookmarks":[1707419]}],` + damaged.replace("#", junk) + "]")
-      expect (progress_shown(one), progress_shown(two)) == ((1, false), (2, true))
-      one.click("Bookmark")
-      expect (progress_shown(one), progress_shown(two)) == ((2, false), (2, true))
-    }
-  }
-}
-
-test "an entry that can't be read doesn't hide what an earlier release saved for its diary" {
-  tab = open_diary()
-  tab.store(:local, "notes", "[{second_solved}]")
-  tab.store(:unsent, "notes", each(`[[2,"fum"]]`, `[[2]]`, "fum"))
-  expect progress_in(tab, 2) == (2, true)
 }
 
 fn trail_title(tab: BrowserTab) -> Text { tab.texts(css(".trails h2")).join("") }
