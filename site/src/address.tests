@@ -1,5 +1,10 @@
 import test_tabs { BrowserTab, becomes_true, css, wait }
-import ./helpers { crumbs, flick, go, in_entry, moves_on, open_diary, paper_target, set_bookmarks }
+import ./diary/diary { Diary }
+import ./helpers {
+  crumbs, flick, go, in_entry, is_inside, moves_on, open_diary, paper_target, set_bookmarks,
+  span_at, window_box,
+}
+import ./prose/passage
 
 with test_tabs
 
@@ -22,6 +27,19 @@ test "a day reads word for word the same by zooming, by a link, by scrolling and
 
   zoomed.reload()
   expect zoomed.texts(moments) == words
+}
+
+test "a month's days read the same after a zoom as after a link" {
+  set_time_limit(120s)
+  month = span_at("5.6.6.10")
+  written = month.parts().map(day => passage.write(Diary(1), day).text)
+  days = css(".level-day[data-at^='5.6.6.10.'] .sentence")
+  tab = open_diary()
+  tab.resize(1280, 3600)
+  for reference in ["5", "5.6", "5.6.6", "5.6.6.10"] { go(tab, in_entry(reference, ".date")) }
+  expect tab.texts(days) == written
+  tab.visit("/?at=5.6.6.10")
+  expect tab.texts(days) == written
 }
 
 test "Back undoes a zoom" {
@@ -296,4 +314,56 @@ test "a place that's garbled, or can't be stored, gives the top of the passage" 
   go(tab, "The 12th")
   tab.back()
   expect first_under(tab, "5.6.6.10") == "The 1st"
+}
+
+// Whether all of a moment's line is on the paper, and clear of its day's summary.
+fn is_readable(tab: BrowserTab, reference: Str) -> Bool {
+  line = tab.bounding_box(in_entry(reference, ".line"))
+  summary = tab.bounding_box(in_entry(reference.cut_last('.').0, ".line"))
+  is_inside(line, tab.bounding_box(css("#paper"))) and line.y > summary.y + summary.height - 0.5
+}
+
+test "a link to Dusk shows all of Dusk on a phone, and a link to its day starts at Dawn" {
+  set_time_limit(120s)
+  (width, height) = each((390, 800), (844, 390))
+  dusk = "9.9.7.1.26.6"
+  tab = open_diary()
+  tab.resize(width, height)
+  tab.visit("/?at={dusk}")
+  for ribbon_count in [1, 0] {
+    expect tab.texts(in_entry(dusk, ".sentence"))
+      == ["The Bridge Troll found my bathtub in Crow Wood, and is keeping hens by it."]
+    expect is_readable(tab, dusk)
+    tab.click("Bookmark")
+    expect tab.count(css(".ribbon")) == ribbon_count
+    wait(1s)
+    tab.reload()
+  }
+
+  tab.visit("/?at=9.9.7.1.26")
+  expect is_readable(tab, "9.9.7.1.26.1")
+}
+
+test "a link to any moment shows the whole of it, in any window" {
+  set_time_limit(240s)
+  (width, height) = each((320, 568), (360, 320), (568, 320), (320, 200), (1366, 768))
+  tab = open_diary()
+  tab.resize(width, height)
+  one_day = List.filled_by(7, i => "5.6.6.10.28.{i + 1}")
+  for reference in one_day + ["1.1.1.1.1.1", "9.10.10.12.30.7"] {
+    tab.visit("/?at={reference}")
+    wait(1s)
+    expect is_readable(tab, reference)
+    boxes = tab.bounding_boxes(in_entry(reference, ":is(.line, .sentence, button)"))
+    expect boxes.all(box => is_inside(box, window_box(width, height)))
+  }
+}
+
+test "a link to a moment is just one step in the history" {
+  tab = open_diary("/?at=2")
+  tab.visit("/?at=9.9.7.1.26.6")
+  wait(1s)
+  expect tab.address() == "/?at=9.9.7.1.26.6"
+  tab.back()
+  expect crumbs(tab) == "All 900 years > Second century"
 }

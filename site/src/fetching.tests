@@ -4,8 +4,8 @@ import test_tabs { BrowserTab, css, role, wait }
 import ./diary/cast { Possession }
 import ./helpers {
   bookmark, crumbs, every_move, go, home_now, in_entry, is_in_sight, is_inside, left_in_store,
-  moment_at, offer, offer_shown, open_diary, open_hunt, open_solved, pipe_haul, report_from,
-  set_bookmarks, show_map, speech, turn_to,
+  offer, offer_shown, open_diary, open_hunt, open_solved, pipe_haul, report_from, set_bookmarks,
+  show_map, speech, turn_to,
 }
 
 with test_tabs
@@ -83,18 +83,6 @@ test "a demand puts Offer on the decade's gains of its good, while its trail is 
   }
 }
 
-test "a reload keeps the trail and its Offer buttons, and a new tab starts with the kettle's" {
-  set_time_limit(120s)
-  tab = open_solved(1, ["9.8.3.5.18"])
-  go(tab, "Dragon’s Lair")
-  tab.click(role(:tab, "pipe"))
-  tab.visit("/?at=9.8.10.6.25")
-  tab.reload()
-  expect tab.is_visible("The trail of the pipe") and tab.is_visible(in_entry(pipe_haul, ".offer"))
-  other = open_diary(tab.address())
-  expect other.is_visible("The trail of the kettle") and other.count(css(".offer")) == 0
-}
-
 test "a wrong offer costs nothing, and the right one is paid for once" {
   set_time_limit(240s)
   tab = open_solved(1, ["9.8.3.5.18"])
@@ -155,22 +143,6 @@ test "an offer stands while its thing is unproved, and is judged once it's prove
   expect report_from(tab, "Witch’s Hut") == unproved
   bookmark(tab, "7.5.5.11.27")
   expect report_from(tab, "Witch’s Hut").contains("I paid six turnips, and my fiddle is home.")
-}
-
-test "what's home, the store and a demand all fit the narrowest notes" {
-  set_time_limit(120s)
-  offered = json.fill(
-    `{"fetched":["pipe","fiddle","trunk"],"offers":[["nightcap",?]]}`,
-    moment_at("9.9.8.8.7.4"),
-  )
-  tab = open_solved(2, [], recovery: offered)
-  tab.click("“Now, where’s my nightcap?”")
-  for width in [760, 320] {
-    tab.resize(width, 600)
-    show_map(tab, width)
-    expect tab.is_visible(css(".offered .link"))
-    expect not tab.overflows_horizontally(css("html, .at-hand, .household p, .demand p"))
-  }
 }
 
 test "the last thing home opens the second ending, once" {

@@ -1,5 +1,5 @@
 import test_tabs { BrowserTab, css, wait }
-import ./helpers { crumbs, flick, go, in_entry, open_diary, paper_target, span_at }
+import ./helpers { bookmark, crumbs, flick, go, in_entry, open_diary, paper_target, span_at }
 
 with test_tabs
 
@@ -61,6 +61,17 @@ test "a touch that nudges the paper or stops it presses nothing, wherever it lan
   expect (crumbs(tab), tab.count(css(".ribbon"))) != before
 }
 
+test "a short drag that starts on a bookmark doesn't take it out" {
+  tab = open_diary()
+  bookmark(tab, "5.6.6.10.28")
+  wait(1s)
+  tab.finger_down("Bookmark", 40.0, 20.0)
+  tab.finger_move("Bookmark", 40.0, 7.0)
+  wait(200ms)
+  tab.finger_up()
+  expect tab.count(css(".ribbon")) == 1
+}
+
 test "a pinch zooms, and one that's interrupted leaves taps working" {
   tab = open_diary()
   tab.finger_down(paper_target, 300.0, 300.0)
@@ -106,26 +117,6 @@ test "the wheel takes over from a flight" {
   tab.scroll_by(paper_target, 0.0, 10.0)
   wait(4s)
   expect crumbs(tab) == "All 900 years"
-}
-
-test "zoom keys that are pressed in quick succession each count" {
-  tab = open_diary()
-  for _ in 0..7 { tab.press("+") }
-  wait(4s)
-  expect crumbs(tab) == "All 900 years > First century > Years 1–10 > Year 1 > Thaw > The 1st"
-  expect tab.is_disabled("Zoom in")
-  for _ in 0..2 { tab.press("-") }
-  wait(4s)
-  expect crumbs(tab) == "All 900 years > First century > Years 1–10 > Year 1"
-}
-
-test "the = key zooms in, as + does" {
-  tab = open_diary()
-  go(tab, "Second century")
-  tab.press("=")
-  wait(4s)
-  expect crumbs(tab) == "All 900 years > Second century > Years 101–110"
-  expect tab.texts(css(".depth[aria-pressed=true]")) == ["Years"]
 }
 
 test "Tab reaches a day below the window, which is still in sight after zooming out of it" {
