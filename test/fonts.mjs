@@ -20,19 +20,31 @@ const passages = [
   "diary=9&at=3.6.5.10.20.5",
 ];
 
+// The first page's figures were once cut off, or printed over each other, in these.
+const firstPageWindows = [[320, 640], [375, 800], [390, 800], [1280, 720], [1280, 800]];
+
 const faults = [];
 await Promise.all([[], [largeType]].map(flags => withBrowser(flags, async browser => {
   await Promise.all(["Liberation Serif", "DejaVu Serif Condensed", "DejaVu Serif"].map(async font => {
     const tab = await browser.open(site);
-    for (const passage of passages) {
+    if (!await useFont(tab, font)) return;
+
+    async function inspect(passage, sizes, check = () => {}) {
       await tab.visit(`${site}/?${passage}`);
-      if (!await useFont(tab, font)) return;
-      for (const [width, height] of windows) {
+      await useFont(tab, font);
+      for (const [width, height] of sizes) {
         if (flags.includes(largeType) && width < 1280) continue;
         const found = await faultsAt(tab, width, height);
         if (found.length > 0) faults.push(`${font} ${flags} at ${width}x${height}, ${passage}: ${found[0]}`);
+        await check();
       }
     }
+
+    for (const passage of passages) await inspect(passage, windows);
+    await inspect("diary=1", firstPageWindows, async () => {
+      const figures = await tab.texts("[data-at='1'] :is(.gained, .lost)");
+      assert.deepEqual([figures.length, figures[0], figures[9]], [10, "+23,543", "−33,222"]);
+    });
   }));
 })));
 assert.equal(faults.length, 0, `${faults.length} pages have faults:\n${faults.sort().join("\n")}`);

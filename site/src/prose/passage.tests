@@ -3,7 +3,6 @@ import ../diary/cast { Neighbor, Place }
 import ../diary/diary { MomentNumber }
 import ../diary/dice { Seed }
 import ../helpers { span_at }
-import ./grammar { quantity }
 
 test "a passage doesn't depend on what was read before it" (
   seed: Seed,
@@ -52,37 +51,6 @@ test "a summary hints at a possession if one moved, and at none that didn't" {
   }
 }
 
-test "a hint points to the right third of its month" {
-  diary = Diary(each(1..=4))
-  for point in diary.turning_points(whole_diary) {
-    expected = match Span.around(point.moment, :day).position() + 1 {
-      1..=10 => "early on"
-      11..=20 => "about halfway"
-      else => "near the end"
-    }
-
-    expect write(diary, Span.around(point.moment, :month)).text.lower_ascii().contains(expected)
-  }
-}
-
-test "a summary's words agree with its figures" {
-  diary = Diary(each(1..=4))
-  for span in sample(diary).filter(it => it.level != :moment) {
-    passage = write(diary, span)
-    var truths = List<Text>()
-    for i, good in Good.all {
-      (gained, lost) = (passage.tallies[i].gained, passage.tallies[i].lost)
-      for verb in ["came by", "brought home"] { truths.push("{verb} {quantity(gained, good)}") }
-      for verb in ["got through", "parted with"] { truths.push("{verb} {quantity(lost, good)}") }
-      truths.push("ended {quantity(gained - lost, good)} the richer")
-      truths.push("ended {quantity(lost - gained, good)} the poorer")
-    }
-
-    if passage.tallies.all(it => it.gained + it.lost == 0) { truths = ["neither gained nor lost"] }
-    expect truths.any(truth => passage.text.contains(truth))
-  }
-}
-
 test "no passage names a neighbor or a place that he has yet to know" {
   diary = Diary(each(1..=4))
   for span in sample(diary) {
@@ -91,20 +59,6 @@ test "no passage names a neighbor or a place that he has yet to know" {
       it => lore.neighbors.has(it) or not text.contains(it.title.lower_ascii())
     )
     expect Place.all.all(it => lore.places.has(it) or not text.contains(it.title.lower_ascii()))
-  }
-}
-
-test "a hint points to the right season of its year" {
-  diary = Diary(each(1..=4))
-  for point in diary.turning_points(whole_diary) {
-    expected = match Span.around(point.moment, :month).position() + 1 {
-      1..=3 => "in spring"
-      4..=6 => "in summer"
-      7..=9 => "in autumn"
-      else => "in winter"
-    }
-
-    expect write(diary, Span.around(point.moment, :year)).text.lower_ascii().contains(expected)
   }
 }
 

@@ -16,8 +16,9 @@ fn read_summary(diary: Diary, span: Span) -> (Int, Text) {
   var truths = Good.all.flat_map(good => true_dealings(good, diary.tally(span, good)))
   if truths.is_empty() { truths = ["neither gained nor lost a crumb"] }
   for truth in truths { text = text.replace("I {truth}", "GOODS") }
-  mood = text.cut_text(" {span.level.name}").0.cut_last(' ').1 else panic("the summary has no mood")
-  frame = text.replace("{mood} {span.level.name}", "TIME")
+  period = if span.level == :whole { "life" } else { span.level.name }
+  mood = text.cut_text(" {period}").0.cut_last(' ').1 else panic("the summary has no mood")
+  frame = text.replace("{mood} {period}", "TIME")
 
   var readings = List<(Int, Text)>()
   for shape, spellings in true_shapes {
@@ -58,6 +59,19 @@ test "each summary on the way down to a turn is true" (seed: Seed) {
   for point in diary.turning_points(whole_diary) {
     for level in summed_up { expect_the_truth(diary, Span.around(point.moment, level)) }
   }
+}
+
+test "the first four diaries' summaries are true of their figures, turns and times" {
+  diary = Diary(each(1..=4))
+  expect_the_truth(diary, whole_diary)
+  turn_moments = diary.turning_points(whole_diary).map(point => Int(point.moment))
+  for moment in turn_moments + List.filled_by(60, i => i * 37_771) {
+    for level in summed_up { expect_the_truth(diary, Span.around(moment, level)) }
+  }
+
+  // A true hint of a lone turn gives its time, so each year has its season and each month its
+  // third.
+  expect turn_moments.all(moment => diary.turning_points(Span.around(moment, :year)).size == 1)
 }
 
 test "a quiet summary only recalls what happened in it" {
