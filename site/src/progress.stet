@@ -10,66 +10,10 @@ import ./hunt/sites { Site }
 import ./hunt/trail { Step }
 import ./hunt/wins { Prize, Win }
 import ./reading
+import ./salvage
 
-data Notes { bookmarks: List<MomentNumber> = [], is_kettle_found: Bool = false }
+pub data Notes { bookmarks: List<MomentNumber> = [], is_kettle_found: Bool = false }
 Notes is Json
-
-// Reading them whole comes first, so that stet goes on checking changes to the saved type.
-fn read_notes(text: Str) -> Map<Int, Notes>? {
-  json.decode_saved<Map<Int, Notes>>(text) catch _ { return salvage(text, Notes {}, keep_notes) }
-}
-
-fn read_recoveries(text: Str) -> Map<Int, Recovery>? {
-  json.decode_saved<Map<Int, Recovery>>(text) catch _ {
-    return salvage(text, Recovery {}, keep_recovery)
-  }
-}
-
-fn read_pickups(text: Str) -> Map<Int, Pickups>? {
-  json.decode_saved<Map<Int, Pickups>>(text) catch _ {
-    return salvage(text, Pickups {}, keep_pickups)
-  }
-}
-
-// Passes over each entry, field or item that can't be read, and keeps all the rest.
-fn salvage<T: Copy + Owned>(text: Str, blank: T, keep: fn(edit T, json.Node)) -> Map<Int, T>? {
-  options = json.Options { allow_duplicates: true, keep_deeper_raw: true }
-  document = json.parse_with(json.make_strict(text, :null), options) catch _ { return none }
-  var all = Map<Int, T>()
-  for entry in try document.root().as_list() {
-    seed = entry.item(0).decode<Int>() catch _ { continue }
-    fields = entry.item(1)
-    if fields.as_object() is not none { keep(edit all.get_or_insert(seed, blank), fields) }
-  }
-
-  all
-}
-
-fn keep_notes(edit kept: Notes, fields: json.Node) {
-  if fields.at("is_kettle_found").as_bool() == true { kept.is_kettle_found = true }
-  kept.bookmarks += readable<MomentNumber>(fields.at("bookmarks"))
-}
-
-fn keep_recovery(edit kept: Recovery, fields: json.Node) {
-  kept.demanded += readable<Possession>(fields.at("demanded"))
-  kept.fetched += readable<Possession>(fields.at("fetched"))
-  for (thing, moment) in readable<(Possession, MomentNumber)>(fields.at("offers")) {
-    kept.offers[thing] = moment
-  }
-}
-
-fn keep_pickups(edit kept: Pickups, fields: json.Node) {
-  kept.taken += readable<Possession>(fields.at("taken"))
-}
-
-fn readable<T: Json + Owned>(list: json.Node) -> List<T> {
-  var items = List<T>()
-  for item in list.as_list() else json.no_items {
-    items.push(item.decode<T>() catch _ { continue })
-  }
-
-  items
-}
 
 // A walk saves only here. A slot won't do, since two tabs that save one at once lose a change. Nor
 // will a slot for each win, since they're all copied together against a crash.
@@ -83,23 +27,23 @@ pub live is_loading = @saved_wins.is_loading
 
 // The slots have the reader's own bookmarks and offers, and what was won in earlier releases. This
 // is the one area that outlasts a crash.
-live saved = storage.slot("notes", Map<Int, Notes>(), from_text: read_notes, area: :unsent)
+live saved = storage.slot("notes", Map<Int, Notes>(), from_text: salvage.read<Notes>, area: :unsent)
 
 // Earlier releases saved here. A diary's notes are carried over when they next change.
-live saved_earlier = storage.slot("notes", Map<Int, Notes>(), from_text: read_notes)
+live saved_earlier = storage.slot("notes", Map<Int, Notes>(), from_text: salvage.read<Notes>)
 live earlier_notes = @saved_earlier.value.get(reading.book.seed) else Notes {}
 
 live notes = @saved.value.get(reading.book.seed) else @earlier_notes
 
 // These are kept apart from the notes, where an earlier release in another tab would drop them.
 live recoveries =
-  storage.slot("recoveries", Map<Int, Recovery>(), from_text: read_recoveries, area: :unsent)
+  storage.slot("recoveries", Map<Int, Recovery>(), from_text: salvage.read<Recovery>, area: :unsent)
 
 live since_tea =
   wins.recovery_from(@prizes, @recoveries.value.get(reading.book.seed) else Recovery {})
 
 live earlier_pickups =
-  storage.slot("pickups", Map<Int, Pickups>(), from_text: read_pickups, area: :unsent)
+  storage.slot("pickups", Map<Int, Pickups>(), from_text: salvage.read<Pickups>, area: :unsent)
 
 live before_tea =
   wins.pickups_from(@prizes, @earlier_pickups.value.get(reading.book.seed) else Pickups {})

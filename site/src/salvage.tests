@@ -1,4 +1,3 @@
-// Saved text that's damaged, as the reader meets it.
 import test_tabs { BrowserTab, TabStorageArea, css, role }
 import ./helpers {
   bookmark, file_of, forget, go, home_now, left_in_store, offer_shown, open_diary, open_hunt,
