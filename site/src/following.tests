@@ -1,4 +1,3 @@
-// Which trail is on show.
 import test_tabs { BrowserTab, css, role }
 import ./helpers { go, in_entry, open_diary, open_solved, pipe_haul }
 

@@ -62,32 +62,6 @@ pub live is_kettle_found = @prizes.has(:kettle)
 pub live things_home = @before_tea.things_home(reading.book, @since_tea, @is_kettle_found)
 pub live wanted = @recovered.wanted(reading.book)
 
-data Following { seed: Int = 1, thing: Possession = :kettle }
-Following is Json
-
-// This is the tab's own. If the browser won't store it, it still lasts until a reload.
-live following = storage.slot("trail", Following {}, area: :session, shows_notice: false)
-
-// The possession whose trail is on show.
-pub live followed = if @following.value.seed == reading.book.seed {
-  @following.value.thing
-} else {
-  Possession.kettle
-}
-
-pub live followed_links = trail.links(trail.steps_of(@followed, @steps), @bookmarks)
-pub live followed_demand = @since_tea.demand(reading.book, @followed)
-pub live followed_offer = @since_tea.offer(reading.book, @followed)
-
-pub fn follow(thing: Possession) { @following.set(Following { seed: reading.book.seed, thing }) }
-
-// This goes by the address, since the book is the first diary until that has been read.
-task leave_the_trail_with_its_diary {
-  restart on address.seed
-
-  if @following.value.seed != address.seed { @following.set(Following { seed: address.seed }) }
-}
-
 fn keep(won: [Prize]) {
   for prize in won {
     if @prizes.has(prize) { continue }
@@ -105,13 +79,11 @@ pub fn set_bookmark(step: Step, is_wanted: Bool) {
     marked.retain(moment => moment != step.moment)
     if is_wanted { marked.push(step.moment) }
   })
-
-  if is_wanted and not step.concerns(@followed) { follow(step.move.possession) }
 }
 
-// This is for the followed thing. None withdraws its offer.
-pub fn set_offer(offer: MomentNumber?) {
-  (book, thing, won) = (reading.book, @followed, @prizes)
+// None withdraws the offer.
+pub fn set_offer(thing: Possession, offer: MomentNumber?) {
+  (book, won) = (reading.book, @prizes)
   @recoveries.change(all => {
     edit saved_recovery = all.get_or_insert(book.seed, Recovery {})
     saved_recovery = wins.recovery_from(won, saved_recovery)

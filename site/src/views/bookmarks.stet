@@ -4,6 +4,7 @@ import page
 import widgets/tabs
 import ../diary/calendar { Span, moment_count }
 import ../diary/cast { Possession }
+import ../following
 import ../hunt/ribbons { Thickness }
 import ../hunt/trail { Link, Step }
 import ../progress
@@ -16,13 +17,13 @@ import ./offers { DemandNote }
 import ./paper
 
 pub view Trails(on.turn_page) {
-  <section class="trails ink-{progress.followed.name}" aria-label="Bookmarks">
+  <section class="trails ink-{following.thing.name}" aria-label="Bookmarks">
     <tabs.Tabs
       id="trails"
       aria-label="Possessions"
       items={Possession.all}
-      selected={progress.followed}
-      on.select={progress.follow(value)}
+      selected={following.thing}
+      on.select={following.follow(value)}
     >
       view label(possession) {
         <span data-tip={possession.name}><PossessionDoodle possession={possession}/></span>
@@ -30,10 +31,10 @@ pub view Trails(on.turn_page) {
       }
     </tabs.Tabs>
     <tabs.Panel id="trails">
-      <h2>"The trail of the {progress.followed.name}"</h2>
+      <h2>"The trail of the {following.thing.name}"</h2>
       <DemandNote on.turn_page={on.turn_page()}/>
       <ol class="trail">
-        for i, link in progress.followed_links key i {
+        for i, link in following.links key i {
           <TrailLink
             link={link}
             on.choose={
@@ -59,11 +60,11 @@ view TrailLink(link: Link, on.choose) {
   match link {
     :found(step) => <li class="found">
       <button class="plain" on.click={on.choose()}>
-        <span>{caption(step, progress.followed)}</span>
+        <span>{caption(step, following.thing)}</span>
         <small>{dates.short(Span.around(step.moment, :year))}</small>
       </button>
-      if step.move.to is :inside(container) and container != progress.followed {
-        <button class="link" on.click={progress.follow(container)}>
+      if step.move.to is :inside(container) and container != following.thing {
+        <button class="link" on.click={following.follow(container)}>
           "Follow the {container.name}"
         </button>
       }
@@ -93,10 +94,16 @@ pub fn caption(step: Step, possession: Possession) -> Text {
 pub view BookmarkButton(step: Step, ...button) {
   live is_marked = progress.bookmarks.has(step.moment)
 
+  fn toggle() {
+    is_wanted = not @is_marked
+    progress.set_bookmark(step, is_wanted)
+    if is_wanted { following.show_step(step) }
+  }
+
   <button
     class="plain bookmark ink-{step.move.possession.name}"
     aria-pressed={@is_marked}
-    on.click={if paper.is_meant(event) { progress.set_bookmark(step, not @is_marked) }}
+    on.click={if paper.is_meant(event) { toggle() }}
     ...
   >
     <Icon name={if @is_marked { icons.bookmark_check } else { icons.bookmark }}/>
@@ -126,7 +133,7 @@ pub view Ribbons() {
       label = "The {step.move.possession.name}: {dates.full(span_of(step))}"
       <button
         class="plain ribbon ink-{step.move.possession.name}"
-        class.followed={step.concerns(progress.followed)}
+        class.followed={step.concerns(following.thing)}
         style.top="{percent_of_edge(@places[i].top)}%"
         style.height="{percent_of_edge(@places[i].bottom - @places[i].top)}%"
         aria-label={label}

@@ -2,6 +2,7 @@
 import ../diary/cast { Possession }
 import ../diary/diary { Tally }
 import ../diary/ledger { Good }
+import ../following
 import ../progress
 import ../prose/dates
 import ../prose/ink
@@ -22,7 +23,7 @@ pub view Entry(line: Line, on.choose: PointerEvent) {
   }
 
   live can_be_offered = @span.level == :moment
-    and progress.followed_demand is some(asked)
+    and following.demand is some(asked)
     and asked.admits(reading.book, @span.index)
 
   live tab_index = if line.is_tab_stop(reading.open_span, reading.window_height) { 0 } else { -1 }

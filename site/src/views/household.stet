@@ -1,5 +1,6 @@
 // How things stand since tea, which is after the diary's last page.
 import ../diary/ledger { Good }
+import ../following
 import ../giant
 import ../hunt/payments
 import ../progress
@@ -30,7 +31,7 @@ pub view Household() {
     <p>
       // His request stays in sight here while he's telling of a walk.
       if progress.wanted is some(thing) {
-        <button class="link request" on.click={progress.follow(thing)}>
+        <button class="link request" on.click={following.follow(thing)}>
           "“{remarks.request(thing)}”"
         </button>
       }

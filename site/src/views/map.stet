@@ -1,6 +1,7 @@
 // The giant's country, with the bookmarked part of a trail drawn across it.
 import ../diary/cast { Possession }
 import ../diary/lore { Move }
+import ../following
 import ../giant
 import ../hunt/sites { Site }
 import ../progress
@@ -11,12 +12,12 @@ import ./landmarks { Landscape, map_height, map_width, position }
 import ./portrait { Figure }
 
 pub view Country() {
-  live moves = progress.followed_links.filter_map(link => {
+  live moves = following.links.filter_map(link => {
     if link is :found(step) { step.move } else { none }
   })
 
   <section class="country" aria-label="Map">
-    <div class="map ink-{progress.followed.name}">
+    <div class="map ink-{following.thing.name}">
       <svg class="land" viewBox="0 0 {map_width} {map_height}" aria-hidden="true">
         <Landscape/>
         for i, move in @moves key i {
@@ -30,7 +31,7 @@ pub view Country() {
         site = sites.of(move.to) else Site.home
         <Pin site={site}>
           <span class="token" role="img" aria-label="Last bookmarked at: {site.label()}">
-            <PossessionDoodle possession={progress.followed}/>
+            <PossessionDoodle possession={following.thing}/>
           </span>
         </Pin>
       }

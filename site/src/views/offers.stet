@@ -2,6 +2,7 @@
 import icons { Icon }
 import ../diary/calendar { Span }
 import ../diary/diary { MomentNumber }
+import ../following
 import ../progress
 import ../prose/dates
 import ../prose/dealings
@@ -10,7 +11,7 @@ import ../reading
 import ./paper
 
 pub view DemandNote(on.turn_page) {
-  asked = progress.followed_demand else return
+  asked = following.demand else return
 
   <div class="demand">
     <p>
@@ -27,7 +28,7 @@ pub view DemandNote(on.turn_page) {
       "."
     </p>
     <p class="offered">
-      if progress.followed_offer is some(moment) {
+      if following.offer is some(moment) {
         span = Span.around(moment, :moment)
         "Your offer: {quantity(reading.book.event(moment).gained(asked.good()), asked.good())}, at "
         <button
@@ -56,14 +57,14 @@ pub view HaulRule() {
 }
 
 pub view OfferButton(moment: MomentNumber, ...button) {
-  live is_offered = progress.followed_offer == moment
+  live is_offered = following.offer == moment
 
   <button
-    class="plain offer ink-{progress.followed.name}"
+    class="plain offer ink-{following.thing.name}"
     aria-pressed={@is_offered}
     on.click={
       if paper.is_meant(event) {
-        progress.set_offer(if @is_offered { none } else { moment })
+        progress.set_offer(following.thing, if @is_offered { none } else { moment })
       }
     }
     ...
