@@ -7,8 +7,8 @@ import json
 import router
 import ./diary/calendar { Span, whole_diary }
 import ./diary/dice { Seed }
-import ./progress
 import ./reading
+import ./saves
 import ./zoom/camera { Camera, zoom_to_read }
 
 // Passages that are scrolled past in less time than this stay out of the history.
@@ -38,7 +38,7 @@ task read_address {
 
     // In a very short window the page itself has to scroll, once the paper has been measured.
     if @span.level == :moment and stored_place() is none {
-      await until not progress.is_loading
+      await until not saves.is_loading
       _ = await Window.next_frame()
       Window.scroll_into_view("line-{@span.reference()}")
     }

@@ -5,6 +5,7 @@ import ./address
 import ./giant
 import ./keys
 import ./progress
+import ./saves
 import ./views/book { Book }
 import ./views/bookmarks { Trails }
 import ./views/ending { Ending }
@@ -27,7 +28,7 @@ view Page() {
   }
 
   // He mustn't be seen to miss a kettle that he has found.
-  if progress.is_loading { return }
+  if saves.is_loading { return }
 
   <div class="desk light" class.showing-notes={@is_showing_notes} on.keydown={hear(event)}>
     <aside class="side">

@@ -20,8 +20,8 @@ pub live thing = if @choice.value.seed == reading.book.seed {
 }
 
 pub live links = trail.links(trail.steps_of(@thing, progress.steps), progress.bookmarks)
-pub live demand = progress.recovered.demand(reading.book, @thing)
-pub live offer = progress.recovered.offer(reading.book, @thing)
+pub live demand = progress.recovery.demand(reading.book, @thing)
+pub live offer = progress.recovery.offer(reading.book, @thing)
 
 pub fn follow(next: Possession) { @choice.set(Choice { seed: reading.book.seed, thing: next }) }
 

@@ -6,10 +6,12 @@ import ./hunt/pickups
 import ./hunt/recovery { Recovery }
 import ./hunt/search
 import ./hunt/sites { Site }
+import ./hunt/wins { Prize }
 import ./progress
 import ./prose/dealings
 import ./prose/remarks
 import ./reading
+import ./saves
 
 const walking_time = 1400ms
 
@@ -41,12 +43,14 @@ pub action send_to(site: Site) {
   today = reading.book.lore(moment_count)
   match search.look(today, progress.steps, progress.bookmarks, site, home: progress.things_home) {
     :kettle => {
-      progress.note_kettle_found()
+      saves.add_wins(reading.book.seed, [:kettle])
       @news = none
       celebrate()
     }
     :only(things) => {
-      taken = progress.pick_up_at(site)
+      var after = copy progress.pickups
+      taken = after.walk(reading.book, progress.bookmarks, site)
+      saves.add_wins(reading.book.seed, taken.map(thing => Prize.pickup(thing)))
       left = pickups.left_until_tea(reading.book, progress.bookmarks, site)
       tellings =
         taken.map(it => dealings.tell_pickup(reading.book, it)) + left.map(remarks.postponement)
@@ -67,9 +71,11 @@ fn show_speech() {
 }
 
 fn fetch_from(site: Site, seen: [Possession]) {
-  dealt = progress.deal_at(site)
+  var after = copy progress.recovery
+  dealt = after.walk(reading.book, progress.bookmarks, site)
+  saves.add_wins(reading.book.seed, wins.prizes_in(after))
   var sentences: List<Text> = [remarks.sights(site, seen)]
-  sentences += dealt.map(it => dealings.tell(reading.book, progress.recovered.fetched, it))
+  sentences += dealt.map(it => dealings.tell(reading.book, progress.recovery.fetched, it))
   if dealt.any(it => it.outcome.brings_home()) {
     sentences.push(remarks.request(progress.wanted))
     if progress.wanted is none { celebrate() }
@@ -80,7 +86,7 @@ fn fetch_from(site: Site, seen: [Possession]) {
 
 fn report(sentences: [Text]) {
   @news = sentences.join(" ")
-  @reported = progress.recovered
+  @reported = progress.recovery
 }
 
 pub fn celebrate() { @is_celebrating = true }
@@ -96,9 +102,9 @@ task heed_progress {
 }
 
 task heed_recovery {
-  restart on progress.recovered
+  restart on progress.recovery
 
-  if progress.recovered != @reported { @news = none }
+  if progress.recovery != @reported { @news = none }
 }
 
 task begin_each_diary_afresh {

@@ -5,7 +5,7 @@ import ./diary/cast { Possession }
 import ./diary/diary { MomentNumber }
 import ./hunt/pickups { Pickups }
 import ./hunt/recovery { Recovery }
-import ./progress { Notes }
+import ./saves { SavedBookmarks }
 
 pub trait Salvageable {
   blank() -> Self
@@ -33,8 +33,8 @@ fn read_each_entry<T: Salvageable + Copy + Owned>(text: Str) -> Map<Int, T>? {
   all
 }
 
-Notes is Salvageable {
-  fn blank() -> Notes { Notes {} }
+SavedBookmarks is Salvageable {
+  fn blank() -> SavedBookmarks { SavedBookmarks {} }
 
   fn keep_readable(edit self, fields: json.Node) {
     if fields.at("is_kettle_found").as_bool() == true { @is_kettle_found = true }

@@ -11,6 +11,7 @@ import ../progress
 import ../prose/dates
 import ../prose/grammar { at }
 import ../reading
+import ../saves
 import ./drawings { PossessionDoodle }
 import ./help { FirstSteps }
 import ./offers { DemandNote }
@@ -96,7 +97,7 @@ pub view BookmarkButton(step: Step, ...button) {
 
   fn toggle() {
     is_wanted = not @is_marked
-    progress.set_bookmark(step, is_wanted)
+    saves.set_bookmark(reading.book.seed, step.moment, is_wanted)
     if is_wanted { following.show_step(step) }
   }
 

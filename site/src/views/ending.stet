@@ -48,7 +48,7 @@ view Homecoming() {
   <h2 tabindex="-1" autofocus>"Everything is home!"</h2>
   <ol>
     for thing in Possession.all {
-      story = dealings.recap(reading.book, progress.recovered.fetched, thing) else continue
+      story = dealings.recap(reading.book, progress.recovery.fetched, thing) else continue
       <li><PossessionDoodle possession={thing}/>{story}</li>
     }
   </ol>

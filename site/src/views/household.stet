@@ -23,7 +23,7 @@ pub view Household() {
       for good in Good.all {
         <span data-tip={good.plural}>
           <GoodDoodle good={good}/>
-          <b>"{payments.left(reading.book, progress.recovered.fetched, good)}"</b>
+          <b>"{payments.left(reading.book, progress.recovery.fetched, good)}"</b>
           <span class="sr-only">{good.plural}</span>
         </span>
       }

@@ -8,6 +8,7 @@ import ../prose/dates
 import ../prose/dealings
 import ../prose/grammar { quantity, with_capitals }
 import ../reading
+import ../saves
 import ./paper
 
 pub view DemandNote(on.turn_page) {
@@ -64,7 +65,7 @@ pub view OfferButton(moment: MomentNumber, ...button) {
     aria-pressed={@is_offered}
     on.click={
       if paper.is_meant(event) {
-        progress.set_offer(following.thing, if @is_offered { none } else { moment })
+        saves.set_offer(reading.book, following.thing, if @is_offered { none } else { moment })
       }
     }
     ...
