@@ -42,51 +42,55 @@ pub action send_to(site: Site) {
   await sleep(walking_time)
   today = reading.book.lore(moment_count)
   match search.look(today, progress.steps, progress.bookmarks, site, home: progress.things_home) {
-    :kettle => {
-      saves.add_wins(reading.book.seed, [:kettle])
-      @news = none
-      celebrate()
-    }
-    :only(things) => {
-      var after = copy progress.pickups
-      taken = after.walk(reading.book, progress.bookmarks, site)
-      saves.add_wins(reading.book.seed, taken.map(thing => Prize.pickup(thing)))
-      left = pickups.left_until_tea(reading.book, progress.bookmarks, site)
-      tellings =
-        taken.map(it => dealings.tell_pickup(reading.book, it)) + left.map(remarks.postponement)
-      report([remarks.disappointment(site, things)] + tellings)
-      if not tellings.is_empty() { await show_speech() }
-    }
-    :sights(things) => {
-      fetch_from(site, things)
-      await show_speech()
-    }
+    :kettle => have_tea()
+    :only(seen) => await pick_up_at(site, seen)
+    :sights(seen) => await fetch_from(site, seen)
   }
 }
 
-// The notes may have been scrolled, and have taken his words out of sight.
-fn show_speech() {
-  await next_draw()
-  Window.scroll_into_view("speech")
+fn have_tea() {
+  saves.add_wins(reading.book.seed, [:kettle])
+  @news = none
+  celebrate()
 }
 
+// This is how a walk ends before tea, if he doesn't find the kettle.
+fn pick_up_at(site: Site, seen: [Possession]) {
+  var after = copy progress.pickups
+  taken = after.walk(reading.book, progress.bookmarks, site)
+  saves.add_wins(reading.book.seed, taken.map(thing => Prize.pickup(thing)))
+
+  left = pickups.left_until_tea(reading.book, progress.bookmarks, site)
+  tellings = taken.map(remarks.pickup) + left.map(remarks.postponement)
+  report([remarks.disappointment(site, seen)] + tellings)
+  if not tellings.is_empty() { await show_speech() }
+}
+
+// This is how a walk ends after tea.
 fn fetch_from(site: Site, seen: [Possession]) {
   var after = copy progress.recovery
   dealt = after.walk(reading.book, progress.bookmarks, site)
   saves.add_wins(reading.book.seed, wins.prizes_in(after))
-  var sentences: List<Text> = [remarks.sights(site, seen)]
-  sentences += dealt.map(it => dealings.tell(reading.book, progress.recovery.fetched, it))
+
+  var tellings = dealt.map(it => dealings.tell(reading.book, progress.recovery.fetched, it))
   if dealt.any(it => it.outcome.brings_home()) {
-    sentences.push(remarks.request(progress.wanted))
+    tellings.push(remarks.request(progress.wanted))
     if progress.wanted is none { celebrate() }
   }
 
-  report(sentences)
+  report([remarks.sights(site, seen)] + tellings)
+  await show_speech()
 }
 
 fn report(sentences: [Text]) {
   @news = sentences.join(" ")
   @reported = progress.recovery
+}
+
+// Scrolling down to the bookmarks may have taken his words out of sight.
+fn show_speech() {
+  await next_draw()
+  Window.scroll_into_view("speech")
 }
 
 pub fn celebrate() { @is_celebrating = true }

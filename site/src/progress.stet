@@ -13,5 +13,11 @@ pub live pickups = saves.before_tea(@seed)
 // This counts the pickups among the things that he has fetched.
 pub live recovery = @pickups.added_to(reading.book, saves.since_tea(@seed))
 
-pub live things_home = @pickups.things_home(reading.book, saves.since_tea(@seed), @is_kettle_found)
+// Until tea, this has only what he has picked up.
+pub live things_home = if @is_kettle_found {
+  @recovery.things_home(reading.book)
+} else {
+  @pickups.things(reading.book)
+}
+
 pub live wanted = @recovery.wanted(reading.book)

@@ -30,6 +30,10 @@ pub fn Pickups.has(self, diary: Diary, thing: Possession) -> Bool {
   @taken.has(thing) and can_be_picked_up(diary, thing)
 }
 
+pub fn Pickups.things(self, diary: Diary) -> List<Possession> {
+  Possession.all.filter(thing => @has(diary, thing))
+}
+
 // What he would take from the site, in the tabs' order.
 fn Pickups.waiting_at(
   self,
@@ -107,19 +111,6 @@ pub fn Pickups.added_to(self, diary: Diary, take since_tea: Recovery) -> Recover
   Recovery { ..since_tea, fetched: early + since_tea.fetched }
 }
 
-// Until tea, this has only what he has picked up.
-pub fn Pickups.things_home(
-  self,
-  diary: Diary,
-  since_tea: Recovery,
-  is_kettle_found: Bool,
-) -> List<Possession> {
-  recovered = @added_to(diary, since_tea)
-  Possession.all.filter(thing => {
-    if is_kettle_found { recovered.is_home(diary, thing) } else { @has(diary, thing) }
-  })
-}
-
 proof fn only_the_kettles_containers_are_left(diary: Diary, thing: Possession) {
   claim can_be_picked_up(diary, thing)
     == (left_at(diary, thing) is :lost(_)
@@ -138,7 +129,11 @@ pub proof fn a_pickup_is_home_for_good(
   site: Site,
   thing: Possession,
 ) {
-  spec home = pickups.things_home(diary, since_tea, is_kettle_found)
+  spec home = if is_kettle_found {
+    pickups.added_to(diary, since_tea).things_home(diary)
+  } else {
+    pickups.things(diary)
+  }
 
   require pickups.has(diary, thing)
 
@@ -153,12 +148,11 @@ pub proof fn a_pickup_is_home_for_good(
 pub proof fn pickups_leave_the_hunt_alone(
   diary: Diary,
   pickups: Pickups,
-  since_tea: Recovery,
   bookmarks: [MomentNumber],
   site: Site,
 ) {
   spec today = diary.lore(moment_count)
-  spec home = pickups.things_home(diary, since_tea, false)
+  spec home = pickups.things(diary)
 
   claim every thing: Possession {
     if home.has(thing) { not is_within(today, :kettle, thing) }

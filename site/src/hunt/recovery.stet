@@ -32,6 +32,10 @@ pub fn Recovery.is_home(self, diary: Diary, thing: Possession) -> Bool {
   }
 }
 
+pub fn Recovery.things_home(self, diary: Diary) -> List<Possession> {
+  Possession.all.filter(thing => @is_home(diary, thing))
+}
+
 // Whether the thing is still to be fetched, and is in the open at this site.
 pub fn Recovery.is_at(self, diary: Diary, thing: Possession, site: Site) -> Bool {
   not @is_home(diary, thing) and sites.of(left_at(diary, thing)) == site
@@ -81,12 +85,12 @@ fn Recovery.note_demand(edit self, thing: Possession) {
 
 pub type Outcome =
   | unproved(missing_moves: Size)
-  | picked_up
+  | fetched_free
   | demanded(Demand)
   | refused(demand: Demand, fault: Level)
   | paid_for(Demand)
 
-pub fn Outcome.brings_home(self) -> Bool { self is :picked_up | :paid_for(_) }
+pub fn Outcome.brings_home(self) -> Bool { self is :fetched_free | :paid_for(_) }
 
 // What comes of going for a thing that's away.
 pub fn Recovery.outcome(
@@ -100,7 +104,7 @@ pub fn Recovery.outcome(
 
   missing = missing_moves(diary, bookmarks, thing)
   if missing > 0 { return :unproved(missing) }
-  asked = demand_for(diary, thing) else return :picked_up
+  asked = demand_for(diary, thing) else return :fetched_free
   offered = @offer(diary, thing) else return :demanded(asked)
   if asked.fault_in(diary, offered) is some(fault) {
     :refused(asked, fault)
@@ -173,7 +177,7 @@ fn Recovery.settle(edit self, dealings: [Dealing]) {
 
   for dealing in dealings {
     match dealing.outcome {
-      :picked_up | :paid_for(_) => @fetched.push(dealing.thing)
+      :fetched_free | :paid_for(_) => @fetched.push(dealing.thing)
       :demanded(_) => @note_demand(dealing.thing)
       :unproved(_) | :refused(_, _) => {}
     }

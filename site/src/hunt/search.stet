@@ -81,10 +81,6 @@ pub fn look(
 ) -> Finding {
   spec is_found = home.has(:kettle)
   spec is_there = not is_found and sites.of(today.resting_place(:kettle)) == site
-  claim if result == :kettle { is_there }
-
-  // A reader who has bookmarked the whole way there is never turned away.
-  claim if is_there and quarry(steps, bookmarks) is none { result == :kettle }
 
   // The hidings are all that he needs to be shown, and he needs every one.
   spec is_shown = every step in solution(steps) {

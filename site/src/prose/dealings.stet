@@ -1,4 +1,4 @@
-// What the giant says about fetching his things.
+// What the giant says about fetching his things after tea.
 import ../diary/calendar { moment_count }
 import ../diary/cast { Possession }
 import ../diary/diary { Diary }
@@ -19,7 +19,7 @@ pub fn tell(diary: Diary, fetched: [Possession], dealing: Dealing) -> Text {
       verb = if count == 1 { "is" } else { "are" }
       "I can’t claim the {name}: {number(count)} of its moves {verb} missing from the bookmarks."
     }
-    :picked_up => "{homecoming(diary, dealing.thing)}."
+    :fetched_free => "{homecoming(diary, dealing.thing)}."
     :demanded(asked) => "For the {name}, {asked.keeper.they} demands my {haul(asked)}."
     :refused(asked, fault) =>
       "For the {name}, {asked.keeper.they} says that’s the wrong {fault.name}."
@@ -28,10 +28,6 @@ pub fn tell(diary: Diary, fetched: [Possession], dealing: Dealing) -> Text {
       "{payment(diary, asked, amount)}, and {homecoming(diary, dealing.thing)}."
     }
   })
-}
-
-pub fn tell_pickup(diary: Diary, thing: Possession) -> Text {
-  tell(diary, [thing], Dealing { thing, outcome: :picked_up })
 }
 
 pub fn goods(asked: Demand) -> Text {

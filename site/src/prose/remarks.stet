@@ -27,6 +27,8 @@ pub fn disappointment(site: Site, things: [Possession]) -> Text {
   "I saw no kettle {at(site)}. Only {mine(things)}."
 }
 
+pub fn pickup(thing: Possession) -> Text { "My {thing.name} is home." }
+
 pub fn postponement(thing: Possession) -> Text {
   "That’s my {thing.name} all right, but it can wait until after tea."
 }
