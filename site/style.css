@@ -1,6 +1,7 @@
 @import "stet/look";
 @import "./styles/desk.css";
 @import "./styles/book.css";
+@import "./styles/lines.css";
 @import "./styles/bookmarks.css";
 @import "./styles/dialogs.css";
 @import "./styles/giant.css";

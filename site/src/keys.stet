@@ -1,5 +1,6 @@
 // The keyboard's shortcuts.
 import widgets/shortcuts
+import ./layout
 import ./reading
 
 pub table Shortcut | label: Str      | keys: Str {
@@ -22,7 +23,7 @@ pub const heard = commands + [
 
 pub fn run(shortcut: Shortcut) {
   // A page leaves out the heading, and keeps one line in sight.
-  page = max(reading.window_height - 2.0, 1.0)
+  page = max(layout.lines_in_sight - 2.0, 1.0)
   match shortcut {
     :zoom_in => reading.zoom_in()
     :zoom_out => reading.zoom_out()

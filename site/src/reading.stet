@@ -3,7 +3,8 @@ import ./address
 import ./diary/calendar { Level, Span }
 import ./diary/diary { Diary }
 import ./diary/dice { Seed }
-import ./zoom/camera { Camera, closed_height, zoom_to_read }
+import ./layout
+import ./zoom/camera { Camera, zoom_to_read }
 import ./zoom/flight { Flight }
 
 pub var book = Diary(1)
@@ -13,30 +14,10 @@ pub var eye = Camera {}
 var landing = Camera {}
 live aim = if fly_to.running { @landing } else { @eye }
 
-// The size of the window onto the diary, in pixels. It has no height until it's measured, since a
-// guess that was too high would pull a place near the diary's end back from it.
-var paper = (800.0, 0.0)
-
-// How high a full line comes out in the reader's font.
-var full_line_pixels = 0.0
-
-// A line is as high as lets the nine centuries fill the window. On a narrow one it has to be
-// higher, since each sentence wraps more.
-pub live is_narrow = @paper.0 < 780.0
-
-pub live usual_line_pixels = if @is_narrow {
-  if @paper.0 < 560.0 { 116.0 } else { 94.0 }
-} else {
-  (@paper.1 / (9.0 * closed_height)).clamp(60.0, 92.0)
-}
-
-pub live line_pixels = max(@usual_line_pixels, @full_line_pixels)
-pub live window_height = @paper.1 / @line_pixels
-
 pub live level = @eye.level()
 pub live open_span = @eye.open_span()
 pub live destination = @aim.open_span()
-pub live place = @aim.kept_within(@window_height)
+pub live place = @aim.kept_within(layout.lines_in_sight)
 
 // What the giant knew and had as the open span ended.
 pub live lore = @book.lore(@open_span.end())
@@ -54,13 +35,10 @@ pub fn change_diary(seed: Seed) {
   address.note_stop()
 }
 
-pub fn resize(width: F64, height: F64, full_line_pixels: F64) {
-  @paper = (width, height)
-  @full_line_pixels = full_line_pixels
-  look_through(@eye)
-}
+// A change of layout may have left the window past the diary's end.
+pub fn keep_in_bounds() { look_through(@eye) }
 
-fn look_through(next: Camera) { @eye = next.kept_within(@window_height) }
+fn look_through(next: Camera) { @eye = next.kept_within(layout.lines_in_sight) }
 
 // Moves the paper as the reader has, with no flight.
 fn slide_to(next: Camera) {
@@ -78,7 +56,7 @@ action fly_to(destination: Camera) {
 
   coast.stop()
   @landing = destination
-  journey = Flight(@eye, destination.kept_within(@window_height))
+  journey = Flight(@eye, destination.kept_within(layout.lines_in_sight))
   if not Window.matches_media("(prefers-reduced-motion: reduce)") {
     start = await Window.next_frame()
     while journey.camera_after((await Window.next_frame() - start) / 1000.0) is some(next) {
@@ -100,7 +78,7 @@ pub fn open(span: Span) { go_to(Camera.opening(span)) }
 
 // Goes to where the span's sentence is closed, among its neighbors.
 pub fn turn_to(span: Span) {
-  go_to(Camera.opening(span.parent() else span).showing(span, @window_height))
+  go_to(Camera.opening(span.parent() else span).showing(span, layout.lines_in_sight))
 }
 
 // A pinch can stop between two levels. The slack is for rounding.
@@ -118,11 +96,13 @@ pub fn read_at(wanted: Level) {
 }
 
 pub fn bring_into_view(span: Span) {
-  if span.level == @level and not fly_to.running { slide_to(@eye.showing(span, @window_height)) }
+  if span.level == @level and not fly_to.running {
+    slide_to(@eye.showing(span, layout.lines_in_sight))
+  }
 }
 
 pub fn scroll_by_lines(count: F64) {
-  follow_hand(0.0, -count * @line_pixels, 1.0)
+  follow_hand(0.0, -count * layout.line_height, 1.0)
   address.note_key()
 }
 
@@ -131,11 +111,11 @@ pub fn follow_hand(y: F64, dy: F64, scale: F64) {
   // A flight that's stopped short of its passage has opened nothing to go back to.
   if @destination != @open_span { address.note_passing() }
   hold_still()
-  moved = @eye.scrolled_by(-dy / @line_pixels)
+  moved = @eye.scrolled_by(-dy / layout.line_height)
 
   // Each level is ten times the last, which is more than one pinch would otherwise reach.
   zoom = moved.zoom * scale * scale
-  slide_to(if scale == 1.0 { moved } else { moved.zoomed_to(zoom, y / @line_pixels) })
+  slide_to(if scale == 1.0 { moved } else { moved.zoomed_to(zoom, y / layout.line_height) })
 }
 
 // Lets the paper slide on after a flick. The speed is in pixels a millisecond.
@@ -148,7 +128,7 @@ pub action coast(first_speed: F64) {
     now = await Window.next_frame()
     elapsed = min(now - last_frame, 50.0)
     last_frame = now
-    slide_to(@eye.scrolled_by(-speed * elapsed / @line_pixels))
+    slide_to(@eye.scrolled_by(-speed * elapsed / layout.line_height))
     speed *= 0.996.pow(elapsed)
   }
 }

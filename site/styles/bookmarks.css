@@ -96,21 +96,6 @@
   .haul-rule { color: var(--faint-ink); font-size: 14px }
 }
 
-.bookmark, .offer {
-  display: flex;
-  align-items: center;
-  gap: 3px;
-  margin-top: 3px;
-  padding: 3px 10px 3px 6px;
-  border: 1px solid var(--own-ink);
-  border-radius: 99px;
-  color: var(--own-ink);
-  font-size: 14px;
-  font-weight: bold;
-
-  &[aria-pressed="true"] { background: var(--own-ink); color: white }
-}
-
 .ribbons {
   position: absolute;
   inset: 20px auto 40px 100%;

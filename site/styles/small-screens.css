@@ -1,54 +1,3 @@
-/* On narrow paper, the date goes above its sentence and the figures go below it. This is the width
-   at which reading.is_narrow changes. */
-@container book (width < 780px) {
-  #paper { background: none }
-  .entry { --date-width: 14px }
-
-  .line {
-    grid-template-columns: minmax(0, 1fr);
-    align-content: center;
-    gap: 2px;
-    padding: 0 8px 0 14px;
-  }
-
-  .margin { display: flex; align-items: center; justify-content: space-between; padding: 0 }
-  .doodles { max-width: none }
-  .line .doodle { height: 19px }
-  .bookmark, .offer { margin: 0 }
-  .sentence, #gauge p { padding: 0; font-size: clamp(14px, 4.2cqw, 17px); line-height: 1.15 }
-
-  .figures, #gauge div {
-    --doodle-width: 17px;
-    display: flex;
-    flex-wrap: wrap;
-    gap: 2px 7px;
-    font-size: 12px;
-    line-height: 1;
-  }
-
-  .entry .tally {
-    grid-template-columns: auto auto;
-    align-items: center;
-    column-gap: 2px;
-    padding: 0;
-    line-height: 1;
-
-    .doodle { grid-row: span 2; width: var(--doodle-width); color: var(--faint-ink) }
-    .sr-only + :last-child { grid-row: span 2 }
-    &.blank { display: none }
-  }
-
-  /* It leaves room for the date, for a moment's one row of figures, and for each good's doodle. */
-  #gauge { gap: 2px; padding: 21px 8px 0 14px }
-  #gauge .moment { padding-bottom: 20px }
-  #gauge span { padding-left: calc(var(--doodle-width) + 2px) }
-}
-
-/* The figures get smaller before they take a second row. In the usual font this is 349px. */
-@container book (width < calc(34ch + 145px)) {
-  .figures, #gauge div { --doodle-width: 15px; gap: 2px; font-size: 10px }
-}
-
 /* The notes can leave the book narrow in a wide window, so this goes by the book's own width. */
 @container book (width < 520px) {
   .crumbs button + button::before { margin: 0 4px }

@@ -2,6 +2,7 @@
 import icons { Icon }
 import ../diary/calendar { Level, Span }
 import ../diary/ledger { Good }
+import ../layout
 import ../prose/dates
 import ../reading
 import ./bookmarks { Ribbons }
@@ -9,15 +10,15 @@ import ./drawings { GoodDoodle }
 import ./paper { Paper }
 
 pub view Book() {
-  <main class="book" style.--usual-line="{reading.usual_line_pixels}px">
+  <main class="book" style.--usual-line="{layout.usual_line_height}px">
     <header class="running-head">
       <Breadcrumbs/>
-      if not reading.is_narrow { <ColumnHeads/> }
+      if not layout.is_narrow { <ColumnHeads/> }
     </header>
     <Paper/>
     <footer class="foot">
       <Depths/>
-      if not reading.is_narrow { <Store/> }
+      if not layout.is_narrow { <Store/> }
     </footer>
     <Ribbons/>
   </main>

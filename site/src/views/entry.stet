@@ -3,6 +3,7 @@ import ../diary/cast { Possession }
 import ../diary/diary { Tally }
 import ../diary/ledger { Good }
 import ../following
+import ../layout
 import ../progress
 import ../prose/dates
 import ../prose/ink
@@ -26,7 +27,7 @@ pub view Entry(line: Line, on.choose: PointerEvent) {
     and following.demand is some(asked)
     and asked.admits(reading.book, @span.index)
 
-  live tab_index = if line.is_tab_stop(reading.open_span, reading.window_height) { 0 } else { -1 }
+  live tab_index = if line.is_tab_stop(reading.open_span, layout.lines_in_sight) { 0 } else { -1 }
 
   <li
     class="entry level-{@span.level.name}"
@@ -35,7 +36,7 @@ pub view Entry(line: Line, on.choose: PointerEvent) {
     aria-hidden={not line.is_legible()}
     on.click={on.choose(event)}
     on.keyup={if event.key == "Tab" { reading.bring_into_view(@span) }}
-    style.transform="translateY({line.y * reading.line_pixels}px)"
+    style.transform="translateY({line.y * layout.line_height}px)"
   >
     <div
       id="line-{@span.reference()}"
@@ -59,7 +60,7 @@ pub view Entry(line: Line, on.choose: PointerEvent) {
       <Sentence text={@written.text}/>
       if line.is_legible() { <Figures tallies={@written.tallies}/> }
     </div>
-    <div class="fine-print" style.height="{line.fine_print * reading.line_pixels}px"></div>
+    <div class="fine-print" style.height="{line.fine_print * layout.line_height}px"></div>
   </li>
 }
 
@@ -91,7 +92,7 @@ view Figures(tallies: [Tally]) {
       tally = tallies[Int(good)]
       <span class="tally" class.blank={tally.gained + tally.lost == 0} data-good={good.name}>
         if tally.gained + tally.lost > 0 {
-          if reading.is_narrow { <GoodDoodle good={good}/> }
+          if layout.is_narrow { <GoodDoodle good={good}/> }
           <span class="sr-only">{good.plural}</span>
         }
         if tally.gained > 0 { <span class="gained">"+{tally.gained.with_commas()}"</span> }

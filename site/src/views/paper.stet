@@ -1,8 +1,8 @@
 // The window onto the diary, which is clicked, dragged, scrolled and pinched.
-import page
 import extra/gestures
-import ../diary/ledger { Good }
+import ../layout
 import ../reading
+import ../scrollbar
 import ../zoom/lines { Line }
 import ./entry { Entry }
 
@@ -15,32 +15,9 @@ pub fn is_meant(click: PointerEvent) -> Bool {
   is_by_key or not (@has_dragged or click.click_count == 2)
 }
 
-// The page's scrollbar narrows the paper, which can lower the lines until it's no longer needed. It
-// would then come and go for ever, so after a few turns it stays, until the window is resized.
-var scrollbar_turns = 0
-var last_sizes = ((0, 0), 0.0)
-
-fn measure() {
-  paper = page.rect("#paper") else return
-  gauge = page.rect("#gauge") else return
-  (last_window, last_width) = @last_sizes
-  if Window.size() != last_window {
-    @scrollbar_turns = 0
-  } else if paper.width != last_width {
-    @scrollbar_turns += 1
-  }
-
-  @last_sizes = (Window.size(), paper.width)
-  reading.resize(paper.width, paper.height, gauge.height)
-}
-
 pub view Paper() {
   var pointers = gestures.Pointers.new()
   var flick = gestures.Flick.new()
-
-  task follow_size { await page.watch_rect("#paper", _ => measure()) }
-
-  task follow_font { await page.watch_rect("#gauge", _ => measure()) }
 
   fn press(event: PointerEvent) {
     if event.button != 0 { return }
@@ -81,27 +58,19 @@ pub view Paper() {
 
   <ol
     id="paper"
-    class.keeps-scrollbar={@scrollbar_turns > 2}
+    class.keeps-scrollbar={scrollbar.must_stay}
     aria-label="The diary"
     tabindex="-1"
-    style.--line="{reading.line_pixels}px"
+    style.--line="{layout.line_height}px"
     on.pointerdown={press(event)}
     on.pointermove={drag(event)}
     on.pointerup={lift(event)}
     on.pointercancel={@pointers.cancel(event)}
     on.wheel.prevent={turn_wheel(event)}
   >
-    for line in lines.in_window(reading.eye, reading.window_height) {
+    for line in lines.in_window(reading.eye, layout.lines_in_sight) {
       <Entry line={line} on.choose={if is_meant(value) { choose(line) }}/>
     }
   </ol>
-
-  // Its words and figures are in book.css, where nothing can take them for the diary's.
-  <div id="gauge">
-    <p class="summary"></p>
-    <p class="moment"></p>
-    <div>
-      for _ in Good.all { <span></span> }
-    </div>
-  </div>
+  <layout.Gauge/>
 }
