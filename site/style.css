@@ -2,10 +2,12 @@
 @import "./styles/desk.css";
 @import "./styles/book.css";
 @import "./styles/lines.css";
-@import "./styles/bookmarks.css";
+@import "./styles/trails.css";
+@import "./styles/ribbons.css";
 @import "./styles/dialogs.css";
 @import "./styles/giant.css";
 @import "./styles/map.css";
+@import "./styles/household.css";
 @import "./styles/small-screens.css";
 
 @palette { color: #8a3b1e; gray: warm }

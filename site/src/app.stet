@@ -7,11 +7,11 @@ import ./keys
 import ./progress
 import ./saves
 import ./views/book { Book }
-import ./views/bookmarks { Trails }
 import ./views/ending { Ending }
 import ./views/household { Household }
 import ./views/map { Country }
 import ./views/portrait { Greeting }
+import ./views/trails { Trails }
 
 const config = site.Config { base: "./" }
 

@@ -30,6 +30,8 @@ pub fn all_steps(diary: Diary) -> List<Step> {
   })
 }
 
+pub fn Step.span(self) -> Span { Span.around(@moment, :moment) }
+
 // Tucking one thing into another is on the trail of both.
 pub fn Step.concerns(self, possession: Possession) -> Bool {
   @move.possession == possession or @move.to == :inside(possession)

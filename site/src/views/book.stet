@@ -5,9 +5,9 @@ import ../diary/ledger { Good }
 import ../layout
 import ../prose/dates
 import ../reading
-import ./bookmarks { Ribbons }
 import ./drawings { GoodDoodle }
 import ./paper { Paper }
+import ./ribbons { Ribbons }
 
 pub view Book() {
   <main class="book" style.--usual-line="{layout.usual_line_height}px">
