@@ -18,33 +18,31 @@ const config = site.Config { base: "./" }
 view Page() {
   var listener = shortcuts.Listener()
 
-  // This only matters on a small screen, which hasn't room for both the notes and the book.
-  var is_showing_notes = false
+  // This only matters on a small screen, which hasn't room for both the map and the book.
+  var is_showing_map = false
 
   fn hear(key: KeyEvent) {
-    // While the notes cover the book, the keys are left to scroll them. See small-screens.css.
-    if @is_showing_notes and Window.matches_media("(width < 760px)") { return }
+    // While the map covers the book, the keys are left to scroll it. See small-screens.css.
+    if @is_showing_map and Window.matches_media("(width < 760px)") { return }
     if @listener.press(key, keys.heard) is some(shortcut) { keys.run(shortcut) }
   }
 
   // He mustn't be seen to miss a kettle that he has found.
   if saves.is_loading { return }
 
-  <div class="desk light" class.showing-notes={@is_showing_notes} on.keydown={hear(event)}>
+  <div class="desk light" class.showing-map={@is_showing_map} on.keydown={hear(event)}>
     <aside class="side">
       <Greeting/>
-      <div class="notes">
+      <div class="map-and-bookmarks">
         <Country/>
         if progress.is_kettle_found { <Household/> }
-        <Trails on.turn_page={@is_showing_notes = false}/>
+        <Trails on.turn_page={@is_showing_map = false}/>
       </div>
     </aside>
     <Book/>
     <div class="segmented" role="group" aria-label="Show">
-      <button aria-pressed={not @is_showing_notes} on.click={@is_showing_notes = false}>
-        "Diary"
-      </button>
-      <button aria-pressed={@is_showing_notes} on.click={@is_showing_notes = true}>
+      <button aria-pressed={not @is_showing_map} on.click={@is_showing_map = false}>"Diary"</button>
+      <button aria-pressed={@is_showing_map} on.click={@is_showing_map = true}>
         "Map and bookmarks"
       </button>
     </div>

@@ -278,7 +278,7 @@ test "one walk pays for four things in the tabs' order, until he has nothing lef
 }
 
 // No diary has more things at one spot than this one's six.
-test "his longest report is in sight, even if the notes were scrolled" {
+test "his longest report is in sight, even if the map was scrolled away" {
   set_time_limit(120s)
   (width, height) = each((320, 568), (390, 800), (1024, 600))
   tab = open_solved(377_364, [])

@@ -15,7 +15,7 @@ const windows = [
   (1920, 1080),
 ]
 
-test "a phone shows the book or the notes, and following a lead goes back to the book" {
+test "a phone shows the book or the map, and following a lead goes back to the book" {
   tab = open_diary()
   tab.resize(each(320, 390), 760)
   expect tab.is_visible("First century") and not tab.is_visible("Crow Wood")
@@ -124,7 +124,7 @@ test "the hunt can be won on a phone on its side" {
   tab.click("Keep reading")
 }
 
-test "what's home, the store and a demand all fit the narrowest notes" {
+test "what's home, the store and a demand all fit under the narrowest map" {
   set_time_limit(120s)
   offered = json.fill(
     `{"fetched":["pipe","fiddle","trunk"],"offers":[["nightcap",?]]}`,

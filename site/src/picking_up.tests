@@ -89,7 +89,7 @@ test "he picks up what's proved, and says no more about what isn't" {
     == "I saw no kettle by the Black Mere. Only my pipe. My pipe is home."
 }
 
-test "he tells of two pickups in the tabs' order, in sight even if the notes were scrolled" {
+test "he tells of two pickups in the tabs' order, in sight even if the map was scrolled away" {
   set_time_limit(120s)
   (width, height) = each((390, 800), (320, 568), (1024, 600))
   tab = open_hunt(3, ["5.9.9.12.28", "7.10.9.12.13", "8.5.8.9.17", "9.1.5.5.7"])
@@ -167,7 +167,7 @@ test "he says that the kettle's outer container can wait, once it's proved" {
   expect tab.texts(css(".ending h2")) == ["Tea at last!"]
 }
 
-test "he tells of what can wait last of all, in sight even if the notes were scrolled" {
+test "he tells of what can wait last of all, in sight even if the map was scrolled away" {
   set_time_limit(120s)
   (width, height) = each((390, 800), (1024, 600))
   tab = open_hunt(34, ["8.2.7.9.25", "8.4.8.1.11", "9.2.4.1.18", "9.4.4.8.22"])

@@ -20,7 +20,7 @@ const kinds_of_junk: List<Text> = [
   "[".repeat(300) + "]".repeat(300),
 ]
 
-test "notes that can't be read don't stop the hunt" {
+test "bookmarks that can't be read don't stop the hunt" {
   tab = open_diary()
   tab.store(
     each(TabStorageArea.local, :unsent),
@@ -65,7 +65,7 @@ const damaged_bookmarks: List<Text> = [
     + `[2,{"bookmarks":[1026371,1436477],"is_kettle_found":#}]`,
 ]
 
-test "whatever can't be read, wherever it's saved, all the rest of the notes are kept" {
+test "whatever can't be read, wherever it's saved, all the rest of the bookmarks are kept" {
   set_time_limit(240s)
   area = each(TabStorageArea.unsent, :local)
   (one, two) = (open_diary("/?at=2.8.2.1.4"), open_diary("/?diary=2"))

@@ -69,14 +69,14 @@ test "demands, offers and fetchings are saved for their diary, where they outlas
   expect tab.stored(:unsent, "recoveries")
     == `[[1,{"demanded":["pipe"],"offers":[["pipe",2216299]],"fetched":["nightcap"]}]]`
 
-  // An earlier release saves its notes like this.
+  // An earlier release saves a found kettle like this.
   tab.store(:unsent, "notes", `[[1,{"is_kettle_found":true}],[2,{"is_kettle_found":true}]]`)
   expect home_now(tab).has(:nightcap) and offer_shown(tab).contains("six sheep")
   tab.visit("/?diary=2")
   expect home_now(tab) == [:kettle, :spoon]
 }
 
-test "a fetched thing stays at home, whatever becomes of the notes" {
+test "a fetched thing stays at home, whatever becomes of the saved bookmarks" {
   tab = open_solved(1, ["8.8.2.12.15"])
   go(tab, "Salt Caves")
   tab.store(:unsent, "notes", "fum")
@@ -144,7 +144,7 @@ test "old bookmarks and an old link still lead to the second diary's kettle" {
   expect tab.count(css(".ribbon")) == 3
 }
 
-test "an earlier release's notes are kept through a change, and a bookmark that's taken out stays out" {
+test "an earlier release's bookmarks are kept through a change, and one that's taken out stays out" {
   set_time_limit(120s)
   tab = open_diary()
   earlier = `[[1,{"bookmarks":[1148682],"is_kettle_found":true}],[2,{"bookmarks":[1026371]}]]`

@@ -26,7 +26,7 @@ body {
   scrollbar-color: var(--faint-ink) transparent;
 }
 
-.notes {
+.map-and-bookmarks {
   display: flex;
   flex: 1;
   flex-direction: column;

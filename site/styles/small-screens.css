@@ -1,4 +1,4 @@
-/* The notes can leave the book narrow in a wide window, so this goes by the book's own width. */
+/* The map can leave the book narrow in a wide window, so this goes by the book's own width. */
 @container book (width < 520px) {
   .crumbs button + button::before { margin: 0 4px }
   .foot { padding: 0 6px; font-size: min(3.5cqw, 14px) }
@@ -10,7 +10,7 @@
 
 .desk > .segmented { display: none }
 
-/* A small screen shows either the book or the notes, with the giant above them both. */
+/* A small screen shows either the book or the map, with the giant above them both. */
 @media (width < 760px) {
   .desk {
     grid-template: auto 1fr auto / minmax(0, 1fr);
@@ -19,10 +19,10 @@
   }
 
   .side { display: contents }
-  .book, .notes { grid-area: 2 / 1 }
-  .notes { contain: size; overflow-y: auto }
-  .desk:not(.showing-notes) .notes { display: none }
-  .showing-notes .book { visibility: hidden }
+  .book, .map-and-bookmarks { grid-area: 2 / 1 }
+  .map-and-bookmarks { contain: size; overflow-y: auto }
+  .desk:not(.showing-map) .map-and-bookmarks { display: none }
+  .showing-map .book { visibility: hidden }
   .desk > .segmented { display: flex; justify-self: center; margin-top: 10px; background: var(--old-paper) }
 
   .greeting {
@@ -53,7 +53,7 @@
     padding-block: 5px;
   }
 
-  .book, .notes { grid-area: 1 / 2 / 3 }
+  .book, .map-and-bookmarks { grid-area: 1 / 2 / 3 }
   .running-head, .foot { min-height: 38px }
   .crumbs { line-height: 1.2 }
   .depth { padding-block: 3px }

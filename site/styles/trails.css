@@ -79,7 +79,7 @@
   }
 }
 
-/* A demand is too long to read through a slot, so all the notes scroll for it. */
+/* A demand is too long to read through a slot, so the map and bookmarks scroll together for it. */
 .trails:has(.demand) { flex-basis: auto }
 
 .demand {

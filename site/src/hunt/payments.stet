@@ -26,8 +26,8 @@ pub fn left(diary: Diary, fetched: [Possession], good: Good) -> Int {
 }
 
 pub fn paid(diary: Diary, fetched: [Possession], thing: Possession, good: Good) -> Int {
-  turn = fetched.find(thing) else return 0
-  min(price(diary, thing, good), left(diary, fetched[..turn], good))
+  rank = fetched.find(thing) else return 0
+  min(price(diary, thing, good), left(diary, fetched[..rank], good))
 }
 
 // He pays the price, or all that he has. It changes no other payment, and is never paid again.

@@ -14,7 +14,7 @@ import ./search { look }
 import ./sites { Site }
 import ./trail { all_steps }
 
-// This may have been read from damaged notes, so ask `has` and not the list.
+// This may have been read from damaged text, so ask `has` and not the list.
 pub data Pickups { taken: List<Possession> = [] }
 
 Pickups is Json

@@ -9,7 +9,7 @@ import ./demand { Demand, demand_for }
 import ./ownership { missing_moves }
 import ./sites { Site }
 
-// This may have been read from damaged notes, so nothing relies on its lists making sense.
+// This may have been read from damaged text, so nothing relies on its lists making sense.
 pub data Recovery {
   demanded: List<Possession> = [],
   offers: Map<Possession, MomentNumber> = Map(),
@@ -48,7 +48,7 @@ pub fn Recovery.wanted(self, diary: Diary) -> Possession? {
 
 // A demand stands from when it's made until the thing is home.
 pub fn Recovery.demand(self, diary: Diary, thing: Possession) -> Demand? {
-  // An offer shows that there was a demand, even if the note of that is lost.
+  // An offer shows that there was a demand, even if the demand itself was lost.
   was_made = @demanded.has(thing) or @offers.has(thing)
   if was_made and not @fetched.has(thing) { demand_for(diary, thing) } else { none }
 }

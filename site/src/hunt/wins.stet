@@ -5,12 +5,12 @@ import ../diary/cast { Possession }
 import ./pickups { Pickups }
 import ./recovery { Recovery }
 
-// A fetching's `turn` is how many things had been fetched before it, as far as its tab knew.
+// A fetching's `rank` is how many things had been fetched before it, as far as its tab knew.
 pub type Prize =
   | kettle
   | pickup(Possession)
   | demand(Possession)
-  | fetching(thing: Possession, turn: Int)
+  | fetching(thing: Possession, rank: Int)
 
 Prize is Json
 
@@ -49,30 +49,30 @@ pub fn recovery_from(prizes: [Prize], take earlier: Recovery) -> Recovery {
 
   demanded = Possession.all.filter(it => earlier.demanded.has(it) or prizes.has(:demand(it)))
   var fetched =
-    Possession.all.filter(it => earlier.fetched.has(it) or first_turn(prizes, it) is not none)
+    Possession.all.filter(it => earlier.fetched.has(it) or first_rank(prizes, it) is not none)
 
-  // A walk saves a turn for all that it knows was fetched. So whatever has none was fetched since,
-  // by an earlier release. Things that have the same turn stay in the tabs' order.
+  // A walk saves a rank for all that it knows was fetched. So whatever has none was fetched since,
+  // by an earlier release. Things that have the same rank stay in the tabs' order.
   fetched.sort_by(it => {
-    if first_turn(prizes, it) is some(turn) { return (0, turn) }
+    if first_rank(prizes, it) is some(rank) { return (0, rank) }
     (1, earlier.fetched.find(it) else panic("it wasn't fetched"))
   })
 
   Recovery { ..earlier, demanded, fetched }
 }
 
-fn first_turn(prizes: [Prize], thing: Possession) -> Int? {
+fn first_rank(prizes: [Prize], thing: Possession) -> Int? {
   claim (result is not none) == any prize in prizes { prize is :fetching(it, _) and it == thing }
 
   prizes
-    .filter_map(it => if it is :fetching(what, turn) and what == thing { turn } else { none })
+    .filter_map(it => if it is :fetching(what, rank) and what == thing { rank } else { none })
     .min()
 }
 
 // What there is to save after a walk that has left things so.
 pub fn prizes_in(since_tea: Recovery) -> List<Prize> {
   since_tea.demanded.map(thing => Prize.demand(thing))
-    + List.filled_by(since_tea.fetched.size, turn => Prize.fetching(since_tea.fetched[turn], turn))
+    + List.filled_by(since_tea.fetched.size, rank => Prize.fetching(since_tea.fetched[rank], rank))
 }
 
 // Whatever else has been saved, before or since, a walk's demands and fetchings are read back.

@@ -8,7 +8,7 @@ test "every tab agrees on the order of fetchings, and a walk that has heard all 
   var saved = List<Prize>(), earlier = Recovery {}
   for errand in errands {
     before = recovery_from(saved, earlier).fetched
-    (thing, is_in_turn) = match errand {
+    (thing, goes_last) = match errand {
       :walk(thing, unheard) => {
         heard = max(saved.size - Int(unheard % 4), 0)
         var known = recovery_from(saved[..heard], earlier)
@@ -26,7 +26,7 @@ test "every tab agrees on the order of fetchings, and a walk that has heard all 
     after = recovery_from(saved, earlier).fetched
     expected = if before.has(thing) { before } else { before + [thing] }
     expect after.sorted_by(it => Int(it)) == expected.sorted_by(it => Int(it))
-    if is_in_turn { expect after == expected }
+    if goes_last { expect after == expected }
     expect recovery_from(saved.reversed(), earlier).fetched == after
   }
 }
