@@ -3,9 +3,9 @@ import json
 import test_tabs { BrowserTab, css, role, wait }
 import ./diary/cast { Possession }
 import ./helpers {
-  bookmark, crumbs, every_move, go, home_now, in_entry, is_in_sight, is_inside, left_in_store,
-  offer, offer_shown, open_diary, open_hunt, open_solved, pipe_haul, report_from, set_bookmarks,
-  show_map, speech, turn_to,
+  bookmark, boot_hidden, crumbs, every_move, go, home_now, in_entry, is_in_sight, is_inside,
+  kettle_hidden, left_in_store, nightcap_lost, offer, offer_shown, open_diary, open_hunt,
+  open_solved, pipe_haul, report_from, set_bookmarks, show_map, speech, turn_to,
 }
 
 with test_tabs
@@ -13,9 +13,9 @@ with test_tabs
 test "a thing that's proved after he has passed it comes home for good after tea" {
   set_time_limit(240s)
   tab = open_diary()
-  for day in ["5.6.6.10.28", "7.8.8.7.18"] { bookmark(tab, day) }
+  for day in [kettle_hidden, boot_hidden] { bookmark(tab, day) }
   expect report_from(tab, "Salt Caves") == "I saw no kettle in the Salt Caves. Only my nightcap."
-  bookmark(tab, "8.8.2.12.15")
+  bookmark(tab, nightcap_lost)
   expect not tab.is_visible(css(".household"))
   go(tab, "Troll’s Bridge")
   expect tab.texts(css(".ending h2")) == ["Tea at last!"]
@@ -27,7 +27,7 @@ test "a thing that's proved after he has passed it comes home for good after tea
       + "I can’t claim the bathtub: three of its moves are missing from the bookmarks."
   expect report_from(tab, "Salt Caves")
     == "I saw my nightcap in the Salt Caves. My nightcap is home. Now, where’s my pipe?"
-  bookmark(tab, "8.8.2.12.15")
+  bookmark(tab, nightcap_lost)
   tab.reload()
   expect tab.count(css(".ribbon")) == 2
   expect report_from(tab, "Home") == "I saw my kettle, my spoon, my nightcap and my trunk at home."

@@ -2,8 +2,8 @@
 import json
 import test_tabs { css, wait }
 import ./helpers {
-  forget, go, in_entry, is_inside, moment_at, moves_on, open_diary, open_solved, set_bookmarks,
-  show_map, window_box,
+  boot_hidden, forget, go, in_entry, is_inside, kettle_hidden, moment_at, moves_on, open_diary,
+  open_solved, set_bookmarks, show_map, window_box,
 }
 
 with test_tabs
@@ -104,7 +104,7 @@ test "the hunt can be won on a phone on its side" {
   tab = open_diary()
   (width, height) = each((568, 320), (844, 390))
   tab.resize(width, height)
-  for day in ["5.6.6.10.28", "7.8.8.7.18"] {
+  for day in [kettle_hidden, boot_hidden] {
     tab.visit("/?at={day}")
     paper = tab.bounding_box(css("#paper"))
     for _ in 0..20 {
@@ -144,7 +144,7 @@ test "each dialog opens with its title in sight, even if it's higher than the wi
   set_time_limit(120s)
   (opener, is_found) =
     each(("How to play", false), ("Troll’s Bridge", false), ("Show the ending again", true))
-  hidings = moves_on(1, ["5.6.6.10.28", "7.8.8.7.18"])
+  hidings = moves_on(1, [kettle_hidden, boot_hidden])
   tab = open_diary("/?at=7.8.8.7.18")
   for (width, height) in [(320, 568), (360, 320), (568, 320), (844, 390)] {
     set_bookmarks(tab, 1, hidings, is_kettle_found: is_found)

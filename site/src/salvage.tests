@@ -1,7 +1,7 @@
 import test_tabs { BrowserTab, TabStorageArea, css, role }
 import ./helpers {
-  bookmark, file_of, forget, go, home_now, left_in_store, offer_shown, open_diary, open_hunt,
-  open_solved, report_from,
+  bookmark, file_of, forget, go, home_now, left_in_store, nightcap_lost, offer_shown, open_diary,
+  open_hunt, open_solved, report_from,
 }
 
 with test_tabs
@@ -119,7 +119,7 @@ const damaged_recoveries: List<Text> = [
 
 test "whatever can't be read, all the other demands, offers and fetchings are kept" {
   set_time_limit(240s)
-  tab = open_solved(1, ["8.8.2.12.15"])
+  tab = open_solved(1, [nightcap_lost])
   damaged = damaged_recoveries[each(0..3)]
   for junk in kinds_of_junk {
     forget(tab, 1, [:demand(:bathtub), :fetching(:fiddle, 0), :fetching(:nightcap, 1)])

@@ -6,9 +6,10 @@ import json
 import test_tabs { TabStorageArea, css, role, wait }
 import ./diary/cast { Possession }
 import ./helpers {
-  bookmark, caves_empty, go, home_now, in_entry, is_saved, is_still_hunting, left_in_store,
-  moment_at, moves_on, nightcap_lost, nightcap_taken, offer, offer_shown, open_diary, open_hunt,
-  open_solved, pipe_haul, pipe_offered, report_from, set_bookmarks, speech,
+  bookmark, boot_hidden, caves_empty, go, home_now, in_entry, is_saved, is_still_hunting,
+  kettle_hidden, left_in_store, moment_at, moves_on, nightcap_lost, nightcap_taken, offer,
+  offer_shown, open_diary, open_hunt, open_solved, pipe_haul, pipe_offered, report_from,
+  set_bookmarks, speech,
 }
 
 with test_tabs
@@ -18,7 +19,7 @@ with test_tabs
 test "all of a hunt is saved where it outlasts a crash" {
   set_time_limit(120s)
   tab = open_diary()
-  for day in ["5.6.6.10.28", "7.8.8.7.18"] { bookmark(tab, day) }
+  for day in [kettle_hidden, boot_hidden] { bookmark(tab, day) }
   go(tab, "Troll’s Bridge")
   expect tab.stored_keys(:local) == [] and tab.stored_keys(:session) == ["trail"]
   expect tab.stored(:unsent, "notes")
@@ -61,7 +62,7 @@ test "a pickup is saved for its diary, where it outlasts a crash and no earlier 
 
 test "demands, offers and fetchings are saved for their diary, where they outlast a crash" {
   set_time_limit(120s)
-  tab = open_solved(1, ["9.8.3.5.18", "8.8.2.12.15"])
+  tab = open_solved(1, ["9.8.3.5.18", nightcap_lost])
   for landmark in ["Salt Caves", "Dragon’s Lair"] { go(tab, landmark) }
   expect is_saved(tab, 1, :fetching(:nightcap, 0)) and is_saved(tab, 1, :demand(:pipe))
   offer(tab, "pipe", pipe_haul)
@@ -77,7 +78,7 @@ test "demands, offers and fetchings are saved for their diary, where they outlas
 }
 
 test "a fetched thing stays at home, whatever becomes of the saved bookmarks" {
-  tab = open_solved(1, ["8.8.2.12.15"])
+  tab = open_solved(1, [nightcap_lost])
   go(tab, "Salt Caves")
   tab.store(:unsent, "notes", "fum")
   tab.reload()
@@ -112,7 +113,7 @@ test "tabs that send him at once pick a thing up once, and keep each other's pic
 
 test "tabs that send him at once pay once, and keep each other's fetchings" {
   set_time_limit(120s)
-  first = open_solved(1, ["9.8.3.5.18", "8.8.2.12.15"], recovery: pipe_offered)
+  first = open_solved(1, ["9.8.3.5.18", nightcap_lost], recovery: pipe_offered)
   (second, third) = (open_diary(), open_diary())
   first.click("Dragon’s Lair")
   second.click("Dragon’s Lair")
@@ -162,7 +163,7 @@ test "an earlier release's bookmarks are kept through a change, and one that's t
 test "a diary that the first release solved has things to fetch too" {
   tab = open_diary()
   tab.store(:local, "notes", `[[1,{"bookmarks":[],"is_kettle_found":true}]]`)
-  bookmark(tab, "8.8.2.12.15")
+  bookmark(tab, nightcap_lost)
   expect report_from(tab, "Salt Caves").contains("My nightcap is home.")
 }
 

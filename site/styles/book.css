@@ -90,7 +90,7 @@
   display: flex;
   flex: 1;
   align-items: center;
-  /* The six names come to 37ch. The rest is the two icons, and about 10px on each side of a name. */
+  /* The six names come to 37ch. The rest is the two icons, and about 10px each side of a name. */
   max-width: calc(37ch + 192px);
 }
 

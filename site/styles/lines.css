@@ -1,6 +1,6 @@
-/* The paper and its lines. src/layout.stet chooses the height of a line, --line, which is the greater
-   of --usual-line and the height of the #gauge below. A rule that changes how much room a line's words
-   or figures take has to reach the gauge too. */
+/* The paper and its lines. src/layout.stet chooses the height of a line, --line, which is the
+   greater of --usual-line and the height of the #gauge below. A rule that changes how much room a
+   line's words or figures take has to reach the gauge too. */
 
 /* This is declared for the same reason as --figure-width in book.css. */
 @property --date-width { syntax: "<length>"; inherits: true; initial-value: 142px }
@@ -102,8 +102,8 @@
 .sentence, #gauge p {
   margin: 0;
   padding-right: 14px;
-  /* The words grow with the paper, while three rows of them still fit the usual line. Going by --line
-     would let the gauge enlarge its own words. */
+  /* The words grow with the paper, while three rows of them still fit the usual line. Going by
+     --line would let the gauge enlarge its own words. */
   font-size: clamp(15px, min(1.95cqw, 0.275 * var(--usual-line)), 20px);
   line-height: 1.2;
 
@@ -218,8 +218,8 @@ html:has(.keeps-scrollbar) { overflow-y: scroll }
   #gauge span { padding-left: calc(var(--doodle-width) + 2px) }
 }
 
-/* The figures get smaller before they take a second row. Five of them come to 34ch, and their doodles,
-   their gaps and the line's padding to 145px. In the usual font that's 349px. */
+/* The figures get smaller before they take a second row. Five of them come to 34ch, and their
+   doodles, their gaps and the line's padding to 145px. In the usual font that's 349px. */
 @container book (width < calc(34ch + 145px)) {
   .figures, #gauge div { --doodle-width: 15px; gap: 2px; font-size: 10px }
 }
